@@ -1,0 +1,3 @@
+# The Warden's Last Look
+
+A practice walk for volunteer fire wardens, in a full-screen terminal.
