@@ -69,3 +69,11 @@ pub fn Floor.from_drawing(rows: [Str]) -> Floor {
 
   Floor { width, tiles }
 }
+
+pub spec fn are_adjacent(floor: Floor, a: Int, b: Int) -> Bool {
+  b == a - floor.width or b == a + 1 or b == a + floor.width or b == a - 1
+}
+
+pub spec fn is_standable(floor: Floor, cell: Int) -> Bool {
+  0 <= cell < floor.tiles.size and floor.tiles[cell] is :carpet | :door
+}
