@@ -1,0 +1,56 @@
+// What a trainer decides before a drill.
+import graph
+import ./floor { Cell, Floor }
+import ./routes { Distances }
+
+// Its cells are a stretch of carpet between doors, and the doors that it shares with larger rooms.
+pub data Room { name: Text, cells: List<Cell> }
+
+pub data Exit { name: Text, distances: Distances }
+
+pub fn Exit.cell(self) -> Cell { @distances.goal }
+
+pub data Plan {
+  title: Text,
+  floor: Floor,
+  start: Cell,
+  shut_doors: List<Cell>,
+  // Every cell that someone can stand on is in one of these.
+  rooms: List<Room>,
+  exits: List<Exit>,
+}
+
+pub fn Plan.exit_at(self, cell: Cell) -> Size? { @exits.find_where(exit => exit.cell() == cell) }
+
+// Names the room or the exit that a person at this cell is in.
+pub fn Plan.place_name(self, cell: Cell) -> Str {
+  if @exit_at(cell) is some(exit) { return @exits[exit].name }
+  room = @rooms.find_where(each => each.cells.has(cell)) else panic("nobody can stand there")
+  @rooms[room].name
+}
+
+// Divides a floor into the cells of its rooms, smallest room first.
+pub fn room_cells(floor: Floor) -> List<List<Cell>> {
+  var carpets = List<List<Cell>>(), taken = Set<Cell>()
+  for cell, tile in floor.tiles {
+    if tile is not :carpet or taken.has(cell) { continue }
+    carpet = graph.reachable([cell], from => {
+      floor.neighbors(from).filter(next => floor.tile(next) is :carpet)
+    })
+
+    taken.add_all(carpet)
+    carpets.push(carpet.keys())
+  }
+
+  var rooms = List<List<Cell>>()
+  for carpet in carpets.sorted_by(cells => cells.size) {
+    room = graph.reachable(carpet, from => {
+      floor.neighbors(from).filter(next => floor.tile(next) is :door and not taken.has(next))
+    })
+
+    taken.add_all(room)
+    rooms.push(room.keys())
+  }
+
+  rooms
+}

@@ -1,0 +1,183 @@
+// Reads a plan from the text that a trainer writes. README.md describes the format.
+import ./floor { Cell, Floor, tile_for }
+import ./plan { Exit, Plan, Room, room_cells }
+import ./routes { distances_to }
+
+// The line is none if the problem is something that's missing.
+pub data Problem { line: Int?, message: Text }
+
+pub fn Problem.describe(self) -> Text {
+  if @line is some(line) { "line {line}: {@message}" } else { @message }
+}
+
+// A line outside the map, such as `room k Kitchen`.
+data Entry { line: Int, keyword: Str, rest: Str }
+
+fn Entry.problem(self, message: Str) -> Problem { Problem { line: @line, message } }
+
+data Sections { entries: List<Entry>, map_rows: List<Str>, first_map_line: Int }
+
+// A plan that's being read. A mark is a character that names one cell of the map.
+data Reader { plan: Plan, first_map_line: Int, marks: Map<Char, Cell>, used_marks: Set<Char> }
+
+pub fn parse(text: Str) -> Plan {
+  sections = split_sections(text)
+  var reader = Reader.from_map(sections.map_rows, sections.first_map_line)
+
+  // Exits change the floor's shape, which rooms and routes depend on.
+  for entry in sections.entries {
+    if entry.keyword == "exit" { reader.cut_exit(entry) }
+  }
+
+  reader.check_shape()
+  reader.plan.rooms = room_cells(reader.plan.floor).map(cells => Room { name: "", cells })
+  for entry in sections.entries { reader.add(entry) }
+  reader.finish()
+}
+
+fn split_sections(text: Str) -> Sections {
+  var entries = List<Entry>(), map_rows = List<Str>()
+  var map_line: Int? = none, is_in_map = false
+  for index, raw_line in text.trim_prefix("\u{feff}").lines() {
+    line = index + 1
+    content = raw_line.trim()
+    if raw_line.trim_end().char_list().any(char => char.is_unsafe_to_print()) {
+      fail Problem { line, message: "tabs and control characters aren't allowed" }
+    }
+
+    if is_in_map {
+      if content == "end" { is_in_map = false } else { map_rows.push(raw_line.trim_end()) }
+    } else if content == "map" {
+      if map_line is not none { fail Problem { line, message: "there's already a map" } }
+      (map_line, is_in_map) = (line, true)
+    } else if not content.is_empty() and not content.starts_with("//") {
+      (keyword, rest) = first_word(content)
+      entries.push(Entry { line, keyword, rest })
+    }
+  }
+
+  line = map_line else fail Problem { line: none, message: "the plan has no map" }
+  if is_in_map { fail Problem { line, message: "the map has no `end` line" } }
+  Sections { entries, map_rows, first_map_line: line + 1 }
+}
+
+fn first_word(text: Str) -> (Str, Str) {
+  (word, rest) = text.trim().cut(' ')
+  (word, (rest else "").trim())
+}
+
+fn Reader.from_map(rows: [Str], first_map_line: Int) -> Reader {
+  floor = Floor.from_drawing(rows)
+  var marks = Map<Char, Cell>(), shut_doors = List<Cell>()
+  for row, symbols in rows {
+    for column, symbol in symbols.char_list() {
+      cell = row * floor.width + column
+      if symbol == '+' { shut_doors.push(cell) }
+      if symbol == '.' or tile_for(symbol) is not :carpet { continue }
+      if marks.has(symbol) {
+        fail Problem { line: first_map_line + row, message: "{symbol} is on the map twice" }
+      }
+
+      marks[symbol] = cell
+    }
+  }
+
+  start = marks.get('@')
+    else fail Problem { line: none, message: "the map has no @ for the warden" }
+  plan = Plan { title: "Fire drill", floor, start, shut_doors, rooms: [], exits: [] }
+  Reader { plan, first_map_line, marks, used_marks: Set() }
+}
+
+fn Reader.problem_at(self, cell: Cell, message: Str) -> Problem {
+  (column, row) = @plan.floor.position(cell)
+  Problem { line: @first_map_line + row, message: "column {column + 1}: {message}" }
+}
+
+fn Reader.marked_cell(edit self, entry: Entry, word: Str) -> Cell {
+  [mark] = word.char_list() else fail entry.problem("expected a mark, which is one character")
+  cell = @marks.get(mark) else fail entry.problem("{mark} isn't a mark on the map")
+  @used_marks.add(mark)
+  cell
+}
+
+// Reads a mark and the name that follows it.
+fn Reader.named_cell(edit self, entry: Entry, text: Str) -> (Cell, Text) {
+  (mark, name) = first_word(text)
+  cell = @marked_cell(entry, mark)
+  if name.is_empty() { fail entry.problem("expected a name after {mark}") }
+  (cell, name)
+}
+
+fn Reader.cut_exit(edit self, entry: Entry) {
+  (cell, _) = @named_cell(entry, entry.rest)
+  if cell == @plan.start { fail entry.problem("the warden can't start on an exit") }
+  if @plan.floor.tile(cell) is :exit { fail entry.problem("that's already an exit") }
+  @plan.floor.tiles[cell] = :exit
+}
+
+// A cell that nobody can walk to could never be checked, so it must be a slip in the drawing.
+fn Reader.check_shape(self) {
+  floor = @plan.floor
+  if not floor.tiles.has(:exit) { fail Problem { line: none, message: "the plan has no exit" } }
+  for cell in 0..floor.size() {
+    (column, _) = floor.position(cell)
+    is_exposed = column == 0
+      or column == floor.width - 1
+      or floor.neighbors(cell).any(next => floor.tile(next) is :outside)
+    if floor.can_stand(cell) and is_exposed {
+      fail @problem_at(cell, "there's a gap in the outer wall")
+    }
+  }
+
+  distances = distances_to(floor, @plan.start)
+  for cell, tile in floor.tiles {
+    is_reached =
+      cell == @plan.start or floor.neighbors(cell).any(next => distances.from(next) is not none)
+    if (tile.can_stand or tile is :exit) and not is_reached {
+      fail @problem_at(cell, "the warden can't walk to this cell")
+    }
+  }
+}
+
+fn Reader.add(edit self, entry: Entry) {
+  match entry.keyword {
+    "title" => @plan.title = entry.rest
+    "room" => @name_room(entry)
+    "exit" => @add_exit(entry)
+    else => fail entry.problem("a line can't begin with `{entry.keyword}`")
+  }
+}
+
+fn Reader.name_room(edit self, entry: Entry) {
+  (cell, name) = @named_cell(entry, entry.rest)
+  edit room = @plan.rooms.first_where(each => each.cells.has(cell))
+    else fail entry.problem("that mark is an exit")
+  if not room.name.is_empty() {
+    fail entry.problem("no door separates this room from {room.name}")
+  }
+
+  room.name = name
+}
+
+fn Reader.add_exit(edit self, entry: Entry) {
+  (cell, name) = @named_cell(entry, entry.rest)
+  @plan.exits.push(Exit { name, distances: distances_to(@plan.floor, cell) })
+}
+
+fn Reader.finish(take self) -> Plan {
+  for mark, cell in @marks {
+    if mark != '@' and not @used_marks.has(mark) {
+      fail @problem_at(cell, "no line says what {mark} is")
+    }
+  }
+
+  var unnamed = 0
+  for edit room in @plan.rooms {
+    if room.name.is_empty() {
+      unnamed += 1
+      room.name = "Unnamed room {unnamed}"
+    }
+  }
+
+  @plan
+}

@@ -1,0 +1,74 @@
+const annex = """
+  title The annex
+  map
+  #########
+  1@..+k..#
+  #...#####
+  #####
+  end
+
+  // The hall has no name.
+  room k Tea room
+  exit 1 West stairs
+  """
+
+// Returns what's wrong with the annex after a change to its text.
+fn problem_after(before: Str, after: Str) -> Text {
+  _ = parse(annex.replace(before, after)) catch problem { return problem.describe() }
+  "nothing"
+}
+
+fn problem_with(line: Str) -> Text { problem_after("// The hall has no name.", line) }
+
+test "a plan has a title, a start, doors, rooms and exits" {
+  plan = parse(annex)
+  expect plan.title == "The annex" and plan.start == 10 and plan.shut_doors == [13]
+  expect plan.rooms.map(room => room.name) == ["Tea room", "Unnamed room 1"]
+  expect plan.place_name(9) == "West stairs" and plan.exits[0].distances.from(16) == 7
+}
+
+test "a door belongs to the smaller of its rooms" {
+  expect parse(annex).rooms[0].cells.sorted() == [13, 14, 15, 16]
+}
+
+test "a plan that was saved on Windows reads the same" {
+  expect parse("\u{feff}" + annex.replace("\n", "\r\n")) == parse(annex)
+}
+
+test "a plan that lacks a part is refused" {
+  expect problem_after(annex, "") == "the plan has no map"
+  expect problem_after("end", "") == "line 2: the map has no `end` line"
+  expect problem_after("@", ".") == "the map has no @ for the warden"
+  expect problem_after("exit 1 West stairs", "") == "the plan has no exit"
+}
+
+test "a slip in the map is reported where it is" {
+  expect problem_after("k..#", "k...") == "line 4: column 9: there's a gap in the outer wall"
+  expect problem_after("#...#####", "#...#") == "line 4: column 6: there's a gap in the outer wall"
+  expect problem_after("+", "#") == "line 4: column 6: the warden can't walk to this cell"
+  expect problem_after("1@.", "1#@") == "line 4: column 1: the warden can't walk to this cell"
+  expect problem_after("k..", "k.k") == "line 4: k is on the map twice"
+  expect problem_after("k..", "k.z") == "line 4: column 8: no line says what z is"
+}
+
+test "a slip in a line is reported where it is" {
+  expect problem_with("rooms k A") == "line 9: a line can't begin with `rooms`"
+  expect problem_with("room Hall") == "line 9: expected a mark, which is one character"
+  expect problem_with("room h Hall") == "line 9: h isn't a mark on the map"
+  expect problem_with("room @") == "line 9: expected a name after @"
+  expect problem_with("room 1 Hall") == "line 9: that mark is an exit"
+  expect problem_with("room k Hall") == "line 10: no door separates this room from Hall"
+  expect problem_with("exit 1 Lift") == "line 11: that's already an exit"
+  expect problem_with("exit @ Lift") == "line 9: the warden can't start on an exit"
+  expect problem_with("map") == "line 9: there's already a map"
+  expect problem_with("title \x1b[2J") == "line 9: tabs and control characters aren't allowed"
+}
+
+test "a damaged plan is refused, or puts each cell in one room" (damage: List<(u8, u8)>) {
+  var bytes = copy annex.bytes
+  for (at, from) in damage { bytes[at % bytes.size] = annex.bytes[from % annex.size] }
+  plan = parse(bytes.utf8_lossy()) catch _ { return }
+  for cell, tile in plan.floor.tiles {
+    expect plan.rooms.count(room => room.cells.has(cell)) == if tile.can_stand { 1 } else { 0 }
+  }
+}
