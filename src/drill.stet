@@ -1,13 +1,74 @@
-// One practice walk. This module knows nothing about the screen.
+// One practice walk, a second at a time. Time passes only when the warden does something.
 import ./floor { Cell, Direction, Floor }
+import ./plan { Plan, Second }
+import ./sight
 
-pub type Drill { pub readonly floor: Floor, pub readonly warden: Cell }
+pub type Action = step(Direction) | wait | shut_door
 
-pub fn Drill.new() -> Drill {
-  Drill { floor: Floor.from_drawing(["#######", "#..=..#", "#.....#", "#######"]), warden: 8 }
+// An action that's refused takes no time.
+pub table Refusal | message: Str {
+  over            | "The drill is over."
+  obstacle        | "You can't walk there."
+  no_open_door    | "There's no open door beside you."
 }
 
-pub fn Drill.step(edit self, direction: Direction) {
-  target = @floor.beside(@warden, direction)
-  if @floor.can_stand(target) { @warden = target }
+// Exits are numbered as in the plan.
+pub type Ending = left(exit: Size)
+
+// How things really stood at one second.
+pub data Scene {
+  warden: Cell,
+  // The doors that are shut, and since when.
+  shut_since: Map<Cell, Second>,
+}
+
+pub fn Scene.in_view(self, floor: Floor) -> List<Bool> {
+  sight.in_view(floor, @warden, cell => @shut_since.has(cell))
+}
+
+pub type Drill {
+  pub readonly plan: Plan,
+  // One for each second since the alarm.
+  pub readonly scenes: List<Scene>,
+  pub readonly ending: Ending? = none,
+} where scenes.size > 0
+
+pub fn Drill.new(take plan: Plan) -> Drill {
+  scene = Scene {
+    warden: plan.start,
+    shut_since: Map.of(plan.shut_doors, door => (door, Second(0))),
+  }
+
+  Drill { plan, scenes: [scene] }
+}
+
+pub fn Drill.time(self) -> Second { @scenes.size - 1 }
+
+pub fn Drill.now(self) -> read Scene { @scenes[@time()] }
+
+pub fn Drill.act(edit self, action: Action) {
+  if @ending is not none { fail Refusal.over }
+  var next = copy @now()
+  match action {
+    :step(direction) => next.step(@plan, direction)
+    :wait => {}
+    :shut_door => next.shut_doors(@plan.floor, @time() + 1)
+  }
+
+  if @plan.exit_at(next.warden) is some(exit) { @ending = :left(exit) }
+  @scenes.push(next)
+}
+
+// A step toward a shut door only opens it, so that she can look before she goes in.
+fn Scene.step(edit self, plan: Plan, direction: Direction) {
+  target = plan.floor.beside(@warden, direction)
+  if plan.exit_at(target) is none and not plan.floor.can_stand(target) { fail Refusal.obstacle }
+  if @shut_since.swap_remove(target) is none { @warden = target }
+}
+
+fn Scene.shut_doors(edit self, floor: Floor, time: Second) {
+  doors =
+    floor.neighbors(@warden).filter(cell => floor.tile(cell) is :door and not @shut_since.has(cell))
+  if doors.is_empty() { fail Refusal.no_open_door }
+  for door in doors { @shut_since[door] = time }
 }

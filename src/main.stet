@@ -1,26 +1,32 @@
-// warden
+// warden PLAN
 //
 // A practice walk for volunteer fire wardens.
 import cli
 import io
 import screen_io { ScreenIo }
+import system
 import terminal
 import extra/term_ui as ui
-import ./drill { Drill }
+import ./app { App }
+import ./plan_file
 import ./view
 
-// Walks an office floor during a fire drill.
-data Options is cli.Cli {}
+// Practice checking that an office floor is empty during a fire drill.
+data Options { plan: cli.File }
+
+Options is cli.Cli { plan as "PLAN" }
 
 // How long the program has to finish after a signal such as SIGTERM.
 const time_to_stop = 5s
 
-// Takes over the terminal, runs the view until it ends, and then puts the terminal back.
-fn run_on_screen(edit walk: Drill) -> ui.Ending {
+// The state holds every second of the walk, which is too much to copy for each key as `ui.run`
+// does.
+fn run_on_screen(edit state: App) -> ui.Ending {
   (ending, received) = terminal.full_screen(time_to_stop, screen => with ScreenIo = screen.io() {
-    ui.run(edit walk, (edit draft, edit provider) => with ui.View = edit provider {
-      view.show(edit draft)
-    })
+    ui.run_without_undo(
+      ui.Options { uses_mouse: false },
+      (edit provider) => with ui.View = edit provider { view.show(edit state) },
+    )
   })
 
   // If a signal stopped the program, it exits by that signal once main has returned.
@@ -29,9 +35,14 @@ fn run_on_screen(edit walk: Drill) -> ui.Ending {
 }
 
 fn main() -> u8 {
-  _ = cli.read<Options>("warden") catch e { return cli.report(e) }
-  var walk = Drill.new()
-  ending = run_on_screen(edit walk) catch e {
+  options = cli.read<Options>("warden") catch e { return cli.report(e) }
+  text = io.read_text(options.plan.path()) catch e { return io.report(1, "warden: {e}") }
+  plan = plan_file.parse(text) catch problem {
+    return io.report(1, "warden: {system.unquoted_line(problem.describe())}")
+  }
+
+  var state = App.new(plan)
+  ending = run_on_screen(edit state) catch e {
     return io.report(1, "warden: can't use the terminal: {e}")
   }
 

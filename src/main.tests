@@ -1,9 +1,17 @@
 // These tests run the real main on a fake terminal. Time is simulated, so waiting takes no time.
 import sockets { FakeSignals }
-import system { FakeEnv, FakeLog, FakeStdin, FakeStdout }
+import system { FakeDisk, FakeEnv, FakeLog, FakeStdin, FakeStdout }
 import unix { FakeTerminal }
+import ./helpers { suite_with }
 
-with Env = FakeEnv.new(),
+fn disk_with_plan() -> FakeDisk {
+  var disk = FakeDisk.new()
+  disk.files["suite.plan"] = suite_with("").into_bytes()
+  disk
+}
+
+with Env = FakeEnv { vars: Map(), arguments: ["suite.plan"] },
+  Fs, Disk = disk_with_plan(),
   Log = FakeLog.new(),
   Signals = FakeSignals.new(),
   Stdin = FakeStdin { input: [], stays_open: true },
@@ -34,4 +42,14 @@ test "the terminal is put back after SIGTERM" {
 test "it says so if there's no terminal" {
   Terminal.attached = false
   expect main() == 1 and Log.lines.any(line => line.contains("can't use the terminal"))
+}
+
+test "a plan that's missing is reported" {
+  Fs.files.clear()
+  expect main() == 1 and Log.lines.any(line => line.contains("no such file"))
+}
+
+test "a slip in the plan is reported with its line" {
+  Fs.files["suite.plan"] = suite_with("room z Attic").into_bytes()
+  expect main() == 1 and Log.lines == ["warden: line 14: z isn't a mark on the map"]
 }

@@ -3,6 +3,11 @@ import graph
 import ./floor { Cell, Floor }
 import ./routes { Distances }
 
+// The time since the alarm. A step takes one second.
+pub type Second = Size
+
+pub fn clock(time: Second) -> Text { "{time / 60}:{(time % 60).zero_pad(2)}" }
+
 // Its cells are a stretch of carpet between doors, and the doors that it shares with larger rooms.
 pub data Room { name: Text, cells: List<Cell> }
 

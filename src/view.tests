@@ -1,14 +1,34 @@
 // A Session runs the view with no terminal.
+import ./helpers { suite_with }
+import ./plan_file
 
-// Returns the text on the screen after these keys are typed.
-fn screen_after(keys: Str) -> Text {
-  var walk = Drill.new(), session = ui.Session.new((40, 10))
-  session.send_keys(keys)
-  frame = session.render((edit provider) => with ui.View = edit provider { show(edit walk) })
-  frame.text()
+fn render(edit session: ui.Session, edit state: App) -> Text {
+  session.render((edit provider) => with ui.View = edit provider { show(edit state) }).text()
 }
 
-test "the warden walks until something is in her way" {
-  expect screen_after("").contains("██@ · ██")
-  expect screen_after("\x1b[C\x1b[C").contains("██· @ ██")
+// Returns the text on the screen after these keys are typed.
+fn screen_after(keys: Str, lines: Str = "", size: (Int, Int) = (80, 24)) -> Text {
+  var state = App.new(plan_file.parse(suite_with(lines))), session = ui.Session.new(size)
+  session.send_keys(keys)
+  render(edit session, edit state)
+}
+
+test "the arrows and h, j, k and l walk" {
+  screen = screen_after(each("\x1b[C\x1b[A\x1b[A\x1b[B\x1b[D", "lkkjh"))
+  expect screen.contains("EX@ ") and screen.contains("0:05")
+  expect screen.contains("████/ ████████++██████")
+}
+
+test "rooms are named on their outer walls" {
+  expect screen_after("").contains("██Kitchen███Store█████")
+}
+
+test "a key that does nothing says why, until the next key" {
+  expect screen_after("s").contains("no open door")
+  expect not screen_after("s ").contains("no open door")
+}
+
+test "a floor that doesn't fit follows the warden" {
+  expect screen_after("", size: (12, 24)).contains("EX@ ")
+  expect screen_after("llllllll", size: (12, 24)).contains("@ EX")
 }

@@ -1,0 +1,44 @@
+import ./drill { Action, Drill }
+import ./floor { Cell }
+import ./plan_file
+
+// Two rooms off a hall. The store has a corner behind a cabinet.
+const suite = """
+  map
+  ###########
+  #k...#s.%.#
+  #....#....#
+  ##+####+###
+  1@........2
+  ###########
+  end
+  room @ Hall
+  room k Kitchen
+  room s Store
+  exit 1 West stairs
+  exit 2 East stairs
+  """
+
+// The text of a small plan, with these lines added.
+pub fn suite_with(lines: Str) -> Text { "{suite}\n{lines}" }
+
+table action_for(key: Char) -> Action {
+  '^'  => :step(:north)
+  '>'  => :step(:east)
+  'v'  => :step(:south)
+  '<'  => :step(:west)
+  's'  => :shut_door
+  else => :wait
+}
+
+pub fn perform(edit walk: Drill, keys: Str) {
+  for key in keys.chars { walk.act(action_for(key)) }
+}
+
+pub fn after(keys: Str, lines: Str = "") -> Drill {
+  var walk = Drill.new(plan_file.parse(suite_with(lines)))
+  perform(edit walk, keys)
+  walk
+}
+
+pub fn suite_cell(column: Int, row: Int) -> Cell { row * 11 + column }

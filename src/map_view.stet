@@ -1,0 +1,86 @@
+// Draws a floor. A cell is two columns wide, so that it looks square. Each kind of cell has a glyph
+// of its own, so the map can be read without color.
+import extra/tui { Frame, Style }
+import ./floor { Cell, Direction, Floor }
+import ./plan { Plan, Room }
+
+// The colors are from the 256-color palette.
+pub table Symbol | glyph: Str | ink: u8 | paper: u8 {
+  warden         | "@ "       | 231     | 27
+  carpet         | "· "       | 250     | 236
+  wall           | "██"       | 60      | 60
+  cabinet        | "▓▓"       | 137     | 94
+  desk           | "=="       | 180     | 58
+  shut_door      | "++"       | 16      | 179
+  open_door      | "/ "       | 222     | 236
+  open_exit      | "EX"       | 16      | 46
+}
+
+pub fn Symbol.style(self) -> Style {
+  Style { color: :numbered(@ink), background: :numbered(@paper) }
+}
+
+// What to draw on the plan.
+pub data Picture { warden: Cell, shut_doors: Set<Cell> }
+
+// A floor that's too large for the frame scrolls to keep the warden in the middle.
+pub fn draw(edit frame: Frame, plan: Plan, picture: Picture) {
+  (focus_column, focus_row) = plan.floor.position(picture.warden)
+  left = first_shown(plan.floor.width, frame.columns / 2, focus_column)
+  top = first_shown(plan.floor.height(), frame.rows, focus_row)
+  for row in 0..frame.rows {
+    for column in 0..frame.columns / 2 {
+      cell = plan.floor.cell_at(left + column, top + row) else continue
+      symbol = symbol_at(plan, picture, cell) else continue
+      frame.put(column * 2, row, symbol.glyph, symbol.style())
+    }
+  }
+
+  for room in plan.rooms {
+    (start, length) = name_plate(plan.floor, room) else continue
+    (column, row) = plan.floor.position(start)
+    style = Style { ..Symbol.wall.style(), color: :numbered(231) }
+    frame.put((column - left) * 2, row - top, tui.truncate(room.name, length * 2), style)
+  }
+}
+
+fn first_shown(length: Int, room: Int, focus: Int) -> Int {
+  if length <= room { (length - room) / 2 } else { (focus - room / 2).clamp(0, length - room) }
+}
+
+fn symbol_at(plan: Plan, picture: Picture, cell: Cell) -> Symbol? {
+  if cell == picture.warden { return :warden }
+  match plan.floor.tile(cell) {
+    :outside => none
+    :wall => :wall
+    :cabinet => :cabinet
+    :desk => :desk
+    :carpet => :carpet
+    :door => if picture.shut_doors.has(cell) { :shut_door } else { :open_door }
+    :exit => :open_exit
+  }
+}
+
+// Returns the start and the length of the room's longest stretch of outer wall, to the north or the
+// south. A name that's written there hides nothing, and can't be taken for another room's.
+fn name_plate(floor: Floor, room: Room) -> (Cell, Size)? {
+  var walls = List<Cell>()
+  for cell in room.cells {
+    for direction in [Direction.north, Direction.south] {
+      var wall = floor.beside(cell, direction)
+      while floor.tile(wall) is :desk | :cabinet { wall = floor.beside(wall, direction) }
+      if floor.tile(wall) is :wall and floor.tile(floor.beside(wall, direction)) is :outside {
+        walls.push(wall)
+      }
+    }
+  }
+
+  stretches = walls.filter(wall => not walls.has(wall - 1)).map(start => {
+    var length: Size = 1
+    while walls.has(start + length) { length += 1 }
+    (start, length)
+  })
+
+  longest = try stretches.max_by(((_, length)) => length)
+  if longest.1 >= 3 { longest } else { none }
+}
