@@ -1,0 +1,106 @@
+// What the sweep promises, in terms of the ways that a person could have walked.
+part of sweep
+
+// Standing still counts as a step.
+pub spec fn can_step(floor: Floor, from: Int, to: Int) -> Bool {
+  is_standable(floor, from) and (from == to or are_adjacent(floor, from, to))
+}
+
+// A trail has a cell for each second since the alarm.
+pub spec fn can_be_walked(floor: Floor, trail: [Cell]) -> Bool {
+  every time in 0..trail.size {
+    is_standable(floor, trail[time])
+      and (time == 0 or can_step(floor, trail[time - 1], trail[time]))
+  }
+}
+
+// Whether she'd have missed someone on this trail from `start` on. That's either the alarm, or the
+// second after she last saw one of the occupants there.
+pub spec fn goes_unnoticed(evidence: Evidence, trail: [Cell], start: Int) -> Bool {
+  trail.size == evidence.checked.size
+    and 0 <= start <= trail.size
+    and (start == 0 or was_last_seen(evidence.last_seen, start - 1, trail[start - 1]))
+    and every time in start..trail.size { not is_checked(evidence.checked, time, trail[time]) }
+}
+
+// However someone has walked, they aren't on a clear cell now.
+pub proof fn nobody_is_on_a_clear_cell(sweep: Sweep, trail: [Cell], start: Int) {
+  require trail.size > 0 and can_be_walked(sweep.floor, trail)
+  require goes_unnoticed(sweep.evidence, trail, start)
+
+  claim sweep.status(trail[trail.size - 1]) is not :clear
+
+  if start < trail.size { trail_is_covered(sweep, trail, start, trail.size - 1) }
+}
+
+proof fn trail_is_covered(sweep: Sweep, trail: [Cell], start: Int, time: Int) {
+  require can_be_walked(sweep.floor, trail) and goes_unnoticed(sweep.evidence, trail, start)
+  require start <= time < trail.size
+  decreases time
+
+  claim sweep.hiding[time][trail[time]]
+
+  if time > start { trail_is_covered(sweep, trail, start, time - 1) }
+}
+
+pub spec fn is_checked(checked: [List<Bool>], time: Int, cell: Int) -> Bool {
+  0 <= time < checked.size and 0 <= cell < checked[time].size and checked[time][cell]
+}
+
+pub spec fn was_last_seen(last_seen: [Sighting?], time: Int, cell: Int) -> Bool {
+  any sighting in last_seen {
+    sighting is some(last) and last.time == time and last.cell == cell
+  }
+}
+
+// `after` is `before`, with each of these doorways checked for as long as its door has been shut.
+pub spec fn adds_doors(before: [List<Bool>], after: [List<Bool>], doors: [(Cell, Second)]) -> Bool {
+  after.size == before.size and every time in 0..after.size {
+    after[time].size == before[time].size and every cell in 0..after[time].size {
+      after[time][cell] == (before[time][cell] or was_shut(doors, cell, time))
+    }
+  }
+}
+
+pub spec fn was_shut(doors: [(Cell, Second)], cell: Int, time: Int) -> Bool {
+  any door in doors { door.0 == cell and door.1 <= time }
+}
+
+pub spec fn adds_people(
+  before: [Sighting?],
+  after: [Sighting?],
+  people: [Cell?],
+  now: Int,
+) -> Bool {
+  after.size == before.size and after.size == people.size and every person in 0..people.size {
+    match people[person] {
+      some(cell) => after[person] is some(last) and last.time == now and last.cell == cell
+      none => after[person] == before[person]
+    }
+  }
+}
+
+spec fn is_up_to_date(floor: Floor, evidence: Evidence, hiding: [List<Bool>], time: Int) -> Bool {
+  0 <= time < hiding.size <= evidence.checked.size
+    and hiding[time].size == floor.tiles.size
+    and evidence.checked[time].size == floor.tiles.size
+    and every cell in 0..floor.tiles.size {
+      hiding[time][cell]
+        == (is_standable(floor, cell)
+          and not evidence.checked[time][cell]
+          and (time == 0
+            or can_be_entered(floor, hiding[time - 1], evidence.last_seen, time - 1, cell)))
+    }
+}
+
+spec fn can_be_entered(
+  floor: Floor,
+  hiding: [Bool],
+  last_seen: [Sighting?],
+  time: Int,
+  cell: Int,
+) -> Bool {
+  any origin in 0..hiding.size {
+    (hiding[origin] or was_last_seen(last_seen, time, origin)) and can_step(floor, origin, cell)
+  }
+}

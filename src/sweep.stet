@@ -1,0 +1,188 @@
+// What the warden can be sure of, worked out from her looks alone.
+//
+// For each second we keep the cells where someone could be out of her sight. At the alarm that's
+// all that she can't see. It spreads from there, and from wherever she last saw each occupant, at a
+// cell each second, which is as fast as anyone walks.
+import ./floor { Cell, Floor, are_adjacent, is_standable }
+import ./plan { Second }
+
+part proofs/sweep
+
+pub type Status = unseen | doubtful | clear
+
+// What she sees in one second.
+pub data Look {
+  in_view: List<Bool>,
+  // Where each occupant is, if she can see them.
+  people: List<Cell?>,
+  // The doors that she sees shut, and when she shut them. Nobody else shuts a door, so nobody has
+  // been in one of these doorways since then.
+  shut_doors: List<(Cell, Second)>,
+}
+
+pub data Sighting { time: Second, cell: Cell }
+
+pub data Evidence {
+  // For each second, the cells where she'd have known of anyone. A later look may add to these.
+  checked: List<List<Bool>>,
+  // One for each occupant.
+  last_seen: List<Sighting?>,
+}
+
+pub type Sweep {
+  pub readonly floor: Floor,
+  pub readonly seen: List<Bool>,
+  pub readonly evidence: Evidence,
+  hiding: List<List<Bool>>,
+}
+  claim @seen.size == @floor.size() and @hiding.size == @evidence.checked.size
+  claim every time in 0..@hiding.size { is_up_to_date(@floor, @evidence, @hiding, time) }
+
+pub fn Sweep.new(take floor: Floor, occupants: Size) -> Sweep {
+  claim not result.seen.has(true)
+
+  evidence = Evidence { checked: [], last_seen: List.filled(occupants, none) }
+  Sweep { seen: List.filled(floor.size(), false), floor, evidence, hiding: [] }
+}
+
+// Adds the next second. That can tell her about earlier ones, which are then worked out again.
+pub fn Sweep.add(edit self, look: Look) {
+  require look.in_view.size == @floor.size() and look.people.size == @evidence.last_seen.size
+
+  claim @floor == old @floor
+  claim every cell in 0..@seen.size { @seen[cell] == ((old @seen)[cell] or look.in_view[cell]) }
+  claim adds_doors(old @evidence.checked + [look.in_view], @evidence.checked, look.shut_doors)
+  claim adds_people(
+    old @evidence.last_seen,
+    @evidence.last_seen,
+    look.people,
+    old @evidence.checked.size,
+  )
+
+  now = @evidence.checked.size
+  @seen = List.filled_by(@seen.size, cell => @seen[cell] or look.in_view[cell])
+  @evidence.checked.push(look.in_view)
+  @hiding.truncate(note_doors(edit @evidence.checked, look.shut_doors))
+  @hiding.truncate(note_people(edit @evidence.last_seen, look.people, now))
+  catch_up(@floor, @evidence, edit @hiding)
+}
+
+pub fn Sweep.status(self, cell: Cell) -> Status {
+  require 0 <= cell < @seen.size and @evidence.checked.size > 0
+
+  claim (result is :unseen) == not @seen[cell]
+
+  now = @evidence.checked.size - 1
+  if not @seen[cell] { return :unseen }
+  is_occupied = @evidence.last_seen.has(Sighting { time: now, cell })
+  if is_occupied or @hiding[now][cell] { :doubtful } else { :clear }
+}
+
+// Returns the first second whose hiding places this may change.
+fn note_doors(edit checked: List<List<Bool>>, shut_doors: [(Cell, Second)]) -> Second {
+  claim adds_doors(old checked, checked, shut_doors)
+  claim result <= checked.size and every time in 0..result { checked[time] == (old checked)[time] }
+
+  var first_changed: Second = checked.size
+  for done, (door, since) in shut_doors {
+    invariant adds_doors(old checked, checked, shut_doors[..done])
+    invariant first_changed <= checked.size
+      and every time in 0..first_changed { checked[time] == (old checked)[time] }
+
+    first_changed = min(first_changed, note_door(edit checked, door, since))
+  }
+
+  first_changed
+}
+
+fn note_door(edit checked: List<List<Bool>>, door: Cell, since: Second) -> Second {
+  claim adds_doors(old checked, checked, [(door, since)])
+  claim result <= checked.size and every time in 0..result { checked[time] == (old checked)[time] }
+
+  var first_changed: Second = checked.size
+  for time in since..checked.size {
+    if not checked[time][door] {
+      checked[time][door] = true
+      first_changed = min(first_changed, time)
+    }
+  }
+
+  first_changed
+}
+
+// Returns the first second whose hiding places this may change.
+fn note_people(edit last_seen: List<Sighting?>, people: [Cell?], now: Second) -> Second {
+  require people.size == last_seen.size
+
+  claim adds_people(old last_seen, last_seen, people, now)
+  claim result <= now and every person in 0..people.size {
+    if people[person] is not none and (old last_seen)[person] is some(earlier) {
+      result <= earlier.time + 1
+    }
+  }
+
+  var first_changed = now
+  for person, spot in people {
+    cell = spot else continue
+    if last_seen[person] is some(earlier) { first_changed = min(first_changed, earlier.time + 1) }
+    last_seen[person] = Sighting { time: now, cell }
+  }
+
+  first_changed
+}
+
+// Works out the hiding places for each second that has none yet.
+fn catch_up(floor: Floor, evidence: Evidence, edit hiding: List<List<Bool>>) {
+  proved require hiding.size <= evidence.checked.size
+  proved require every time in 0..hiding.size { is_up_to_date(floor, evidence, hiding, time) }
+
+  claim hiding.size == evidence.checked.size
+  claim every time in 0..hiding.size { is_up_to_date(floor, evidence, hiding, time) }
+
+  while hiding.size < evidence.checked.size {
+    invariant hiding.size <= evidence.checked.size
+    invariant every time in 0..hiding.size { is_up_to_date(floor, evidence, hiding, time) }
+
+    time = hiding.size
+    origins = if time == 0 {
+      List.filled(floor.size(), true)
+    } else {
+      with_last_sightings(hiding[time - 1], evidence.last_seen, time - 1)
+    }
+
+    hiding.push(spread(floor, origins, evidence.checked[time]))
+  }
+}
+
+fn with_last_sightings(take cells: List<Bool>, last_seen: [Sighting?], time: Second) -> List<Bool> {
+  claim result.size == (old cells).size
+  claim every cell in 0..result.size {
+    result[cell] == ((old cells)[cell] or was_last_seen(last_seen, time, cell))
+  }
+
+  for sighting in last_seen {
+    if sighting is some(last) and last.time == time { cells[last.cell] = true }
+  }
+
+  cells
+}
+
+// Someone who was last seen on an exit has gone, so nothing spreads from there.
+fn spread(floor: Floor, origins: [Bool], checked: [Bool]) -> List<Bool> {
+  require origins.size == floor.size() and checked.size == floor.size()
+
+  claim result.size == floor.size()
+  claim every cell in 0..result.size {
+    result[cell]
+      == (is_standable(floor, cell)
+        and not checked[cell]
+        and any origin in 0..origins.size { origins[origin] and can_step(floor, origin, cell) })
+  }
+
+  List.filled_by(floor.size(), cell => {
+    floor.can_stand(cell)
+      and not checked[cell]
+      and (origins[cell]
+        or floor.neighbors(cell).any(next => floor.can_stand(next) and origins[next]))
+  })
+}
