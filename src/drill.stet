@@ -1,7 +1,8 @@
 // One practice walk, a second at a time. Time passes only when the warden does something.
 import ./floor { Cell, Direction, Floor }
-import ./plan { Plan, Second }
+import ./plan { Plan, Room, Second }
 import ./sight
+import ./sweep { Look, Status, Sweep }
 
 pub type Action = step(Direction) | wait | shut_door
 
@@ -22,14 +23,26 @@ pub data Scene {
   shut_since: Map<Cell, Second>,
 }
 
-pub fn Scene.in_view(self, floor: Floor) -> List<Bool> {
-  sight.in_view(floor, @warden, cell => @shut_since.has(cell))
+// What the warden sees of this scene.
+pub fn Scene.look(self, floor: Floor) -> Look {
+  in_view = sight.in_view(floor, @warden, cell => @shut_since.has(cell))
+  var shut_doors = List<(Cell, Second)>()
+  for door, since in @shut_since {
+    if in_view[door] { shut_doors.push((door, since)) }
+  }
+
+  Look { in_view, people: [], shut_doors }
 }
 
 pub type Drill {
   pub readonly plan: Plan,
   // One for each second since the alarm.
   pub readonly scenes: List<Scene>,
+  pub readonly sweep: Sweep,
+  // For each second, the status that each cell had then.
+  pub readonly statuses: List<List<Status>> = [],
+  // The doors that were shut when she last saw them, or else on the plan.
+  pub readonly thought_shut: Set<Cell>,
   pub readonly ending: Ending? = none,
 } where scenes.size > 0
 
@@ -39,12 +52,28 @@ pub fn Drill.new(take plan: Plan) -> Drill {
     shut_since: Map.of(plan.shut_doors, door => (door, Second(0))),
   }
 
-  Drill { plan, scenes: [scene] }
+  var walk = Drill {
+    sweep: Sweep.new(plan.floor, 0),
+    thought_shut: Set.of(plan.shut_doors),
+    plan,
+    scenes: [scene],
+  }
+
+  walk.look_around()
+  walk
 }
 
 pub fn Drill.time(self) -> Second { @scenes.size - 1 }
 
 pub fn Drill.now(self) -> read Scene { @scenes[@time()] }
+
+pub fn Drill.was_clear(self, room: Room, time: Second) -> Bool {
+  room.cells.all(cell => @statuses[time][cell] is :clear)
+}
+
+pub fn Drill.clear_rooms(self, time: Second) -> Size {
+  @plan.rooms.count(room => @was_clear(room, time))
+}
 
 pub fn Drill.act(edit self, action: Action) {
   if @ending is not none { fail Refusal.over }
@@ -57,6 +86,15 @@ pub fn Drill.act(edit self, action: Action) {
 
   if @plan.exit_at(next.warden) is some(exit) { @ending = :left(exit) }
   @scenes.push(next)
+  @look_around()
+}
+
+fn Drill.look_around(edit self) {
+  look = @now().look(@plan.floor)
+  @sweep.add(look)
+  @statuses.push(List.filled_by(@plan.floor.size(), cell => @sweep.status(cell)))
+  @thought_shut.retain(door => not look.in_view[door])
+  for (door, _) in look.shut_doors { @thought_shut.add(door) }
 }
 
 // A step toward a shut door only opens it, so that she can look before she goes in.

@@ -1,4 +1,16 @@
-import ./helpers { after, suite_cell }
+import ./helpers { after, perform, suite_cell }
+import ./plan_file
+
+const three_rooms = """
+  map
+  #######
+  #.#.#.#
+  #+#+#/#
+  1@....#
+  #######
+  end
+  exit 1 Stairs
+  """
 
 test "a step takes a second, and one into a wall takes none" {
   var walk = after(">.")
@@ -20,4 +32,23 @@ test "a door is shut from beside it" {
 test "stepping onto an exit ends the drill" {
   expect after("<").ending == :left(0)
   expect after("<.") fails :over
+}
+
+test "a room is unseen until she looks in" {
+  expect after(">").sweep.status(suite_cell(2, 1)) is :unseen
+  expect after(">^").sweep.status(suite_cell(2, 1)) is :clear
+}
+
+test "the hall is doubtful while she's in one room and hasn't checked the other" {
+  expect after(">^^^>>..").sweep.status(suite_cell(6, 4)) is :doubtful
+}
+
+test "a look at a room's shut door clears it again, but not at an open one" {
+  // She checks the first room, and then shuts herself in the second. The third is unseen.
+  (shut, expected) = each(("s", Status.clear), ("", Status.doubtful))
+  var walk = Drill.new(plan_file.parse(three_rooms))
+  perform(edit walk, "^^v{shut}>>^^^s..........")
+  expect walk.sweep.status(8) is :doubtful
+  perform(edit walk, "vvv")
+  expect walk.sweep.status(8) == expected
 }

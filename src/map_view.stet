@@ -3,11 +3,15 @@
 import extra/tui { Frame, Style }
 import ./floor { Cell, Direction, Floor }
 import ./plan { Plan, Room }
+import ./sweep { Status }
 
 // The colors are from the 256-color palette.
 pub table Symbol | glyph: Str | ink: u8 | paper: u8 {
   warden         | "@ "       | 231     | 27
-  carpet         | "· "       | 250     | 236
+  unseen         | "░░"       | 240     | 233
+  in_view        | "· "       | 157     | 28
+  clear          | "· "       | 71      | 22
+  doubtful       | "? "       | 222     | 130
   wall           | "██"       | 60      | 60
   cabinet        | "▓▓"       | 137     | 94
   desk           | "=="       | 180     | 58
@@ -21,7 +25,7 @@ pub fn Symbol.style(self) -> Style {
 }
 
 // What to draw on the plan.
-pub data Picture { warden: Cell, shut_doors: Set<Cell> }
+pub data Picture { warden: Cell, shut_doors: Set<Cell>, in_view: List<Bool>, statuses: [Status] }
 
 // A floor that's too large for the frame scrolls to keep the warden in the middle.
 pub fn draw(edit frame: Frame, plan: Plan, picture: Picture) {
@@ -32,7 +36,10 @@ pub fn draw(edit frame: Frame, plan: Plan, picture: Picture) {
     for column in 0..frame.columns / 2 {
       cell = plan.floor.cell_at(left + column, top + row) else continue
       symbol = symbol_at(plan, picture, cell) else continue
-      frame.put(column * 2, row, symbol.glyph, symbol.style())
+
+      // An open doorway has to be checked like any other cell, so it takes the ground's colors.
+      colors = if symbol is :open_door { picture.ground(cell) } else { symbol }
+      frame.put(column * 2, row, symbol.glyph, colors.style())
     }
   }
 
@@ -55,9 +62,17 @@ fn symbol_at(plan: Plan, picture: Picture, cell: Cell) -> Symbol? {
     :wall => :wall
     :cabinet => :cabinet
     :desk => :desk
-    :carpet => :carpet
+    :carpet => picture.ground(cell)
     :door => if picture.shut_doors.has(cell) { :shut_door } else { :open_door }
     :exit => :open_exit
+  }
+}
+
+fn Picture.ground(self, cell: Cell) -> Symbol {
+  match @statuses[cell] {
+    :unseen => :unseen
+    :doubtful => :doubtful
+    :clear => if @in_view[cell] { :in_view } else { :clear }
   }
 }
 

@@ -32,3 +32,10 @@ test "a floor that doesn't fit follows the warden" {
   expect screen_after("", size: (12, 24)).contains("EX@ ")
   expect screen_after("llllllll", size: (12, 24)).contains("@ EX")
 }
+
+test "the map shows what's unseen, clear and doubtful" {
+  screen = screen_after("lkkkll")
+  expect screen.contains("██· · · @ ██░░░░░░░░██")
+  expect screen.contains("EX· · · · ? ? ? ? ? EX")
+  expect screen.contains("1 of 3 areas clear")
+}

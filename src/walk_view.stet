@@ -33,10 +33,17 @@ pub fn show(edit state: App) {
 fn heading(walk: Drill) {
   ui.row(gap: 2, () => {
     ui.label(walk.plan.place_name(walk.now().warden), style: Style { bold: true }, width: :fill)
+    ui.label("{walk.clear_rooms(walk.time())} of {walk.plan.rooms.size} areas clear")
     ui.label(clock(walk.time()))
   })
 }
 
 fn picture(walk: Drill) -> Picture {
-  Picture { warden: walk.now().warden, shut_doors: Set.of(walk.now().shut_since.keys()) }
+  look = walk.now().look(walk.plan.floor)
+  Picture {
+    warden: walk.now().warden,
+    shut_doors: walk.thought_shut,
+    in_view: look.in_view,
+    statuses: walk.statuses[walk.time()],
+  }
 }
