@@ -10,11 +10,15 @@ pub type Action = step(Direction) | wait | shut_door
 pub table Refusal | message: Str {
   over            | "The drill is over."
   obstacle        | "You can't walk there."
+  blocked_exit    | "That exit is blocked. Find another."
   no_open_door    | "There's no open door beside you."
 }
 
 // Exits are numbered as in the plan.
-pub type Ending = left(exit: Size)
+pub type Ending =
+  | left(exit: Size)
+  // Every exit is blocked, and she's still inside.
+  | trapped
 
 // How things really stood at one second.
 pub data Scene {
@@ -79,14 +83,19 @@ pub fn Drill.act(edit self, action: Action) {
   if @ending is not none { fail Refusal.over }
   var next = copy @now()
   match action {
-    :step(direction) => next.step(@plan, direction)
+    :step(direction) => next.step(@plan, direction, @time())
     :wait => {}
     :shut_door => next.shut_doors(@plan.floor, @time() + 1)
   }
 
-  if @plan.exit_at(next.warden) is some(exit) { @ending = :left(exit) }
+  @ending = ending_at(@plan, next.warden, @time() + 1)
   @scenes.push(next)
   @look_around()
+}
+
+fn ending_at(plan: Plan, warden: Cell, time: Second) -> Ending? {
+  if plan.exit_at(warden) is some(exit) { return :left(exit) }
+  if plan.exits.any(exit => exit.is_open(time)) { none } else { :trapped }
 }
 
 fn Drill.look_around(edit self) {
@@ -98,9 +107,14 @@ fn Drill.look_around(edit self) {
 }
 
 // A step toward a shut door only opens it, so that she can look before she goes in.
-fn Scene.step(edit self, plan: Plan, direction: Direction) {
+fn Scene.step(edit self, plan: Plan, direction: Direction, time: Second) {
   target = plan.floor.beside(@warden, direction)
-  if plan.exit_at(target) is none and not plan.floor.can_stand(target) { fail Refusal.obstacle }
+  if plan.exit_at(target) is some(exit) {
+    if not plan.exits[exit].is_open(time) { fail Refusal.blocked_exit }
+  } else if not plan.floor.can_stand(target) {
+    fail Refusal.obstacle
+  }
+
   if @shut_since.swap_remove(target) is none { @warden = target }
 }
 

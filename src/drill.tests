@@ -52,3 +52,15 @@ test "a look at a room's shut door clears it again, but not at an open one" {
   perform(edit walk, "vvv")
   expect walk.sweep.status(8) == expected
 }
+
+test "an exit can be used until the second that it's blocked" {
+  expect after("..<", "block 1 at 0:03").ending == :left(0)
+  expect after("...<", "block 1 at 0:03") fails :blocked_exit
+}
+
+test "the drill ends when the last exit is blocked" {
+  blocks = "block 1 at 0:03\nblock 2 at 0:00"
+  expect after("..", blocks).ending is none
+  expect after("...", blocks).ending == :trapped
+  expect after("..<", blocks).ending == :left(0)
+}

@@ -2,7 +2,8 @@
 // of its own, so the map can be read without color.
 import extra/tui { Frame, Style }
 import ./floor { Cell, Direction, Floor }
-import ./plan { Plan, Room }
+import ./plan { Exit, Plan, Room, Second }
+import ./radio
 import ./sweep { Status }
 
 // The colors are from the 256-color palette.
@@ -18,6 +19,8 @@ pub table Symbol | glyph: Str | ink: u8 | paper: u8 {
   shut_door      | "++"       | 16      | 179
   open_door      | "/ "       | 222     | 236
   open_exit      | "EX"       | 16      | 46
+  closing_exit   | "E!"       | 16      | 226
+  blocked_exit   | "XX"       | 231     | 160
 }
 
 pub fn Symbol.style(self) -> Style {
@@ -25,7 +28,13 @@ pub fn Symbol.style(self) -> Style {
 }
 
 // What to draw on the plan.
-pub data Picture { warden: Cell, shut_doors: Set<Cell>, in_view: List<Bool>, statuses: [Status] }
+pub data Picture {
+  time: Second,
+  warden: Cell,
+  shut_doors: Set<Cell>,
+  in_view: List<Bool>,
+  statuses: [Status],
+}
 
 // A floor that's too large for the frame scrolls to keep the warden in the middle.
 pub fn draw(edit frame: Frame, plan: Plan, picture: Picture) {
@@ -64,7 +73,16 @@ fn symbol_at(plan: Plan, picture: Picture, cell: Cell) -> Symbol? {
     :desk => :desk
     :carpet => picture.ground(cell)
     :door => if picture.shut_doors.has(cell) { :shut_door } else { :open_door }
-    :exit => :open_exit
+    :exit =>
+      exit_symbol(plan.exits[plan.exit_at(cell) else panic("every exit is listed")], picture.time)
+  }
+}
+
+pub fn exit_symbol(exit: Exit, time: Second) -> Symbol {
+  match radio.news_of(exit, time) {
+    :open => :open_exit
+    :closing(_) => :closing_exit
+    :blocked => :blocked_exit
   }
 }
 

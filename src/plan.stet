@@ -11,9 +11,14 @@ pub fn clock(time: Second) -> Text { "{time / 60}:{(time % 60).zero_pad(2)}" }
 // Its cells are a stretch of carpet between doors, and the doors that it shares with larger rooms.
 pub data Room { name: Text, cells: List<Cell> }
 
-pub data Exit { name: Text, distances: Distances }
+pub data Exit { name: Text, distances: Distances, blocked_at: Second? = none }
 
 pub fn Exit.cell(self) -> Cell { @distances.goal }
+
+// Whether someone who is beside it at this time can step through it.
+pub fn Exit.is_open(self, time: Second) -> Bool {
+  if @blocked_at is some(blocked_at) { time < blocked_at } else { true }
+}
 
 pub data Plan {
   title: Text,
@@ -23,6 +28,8 @@ pub data Plan {
   // Every cell that someone can stand on is in one of these.
   rooms: List<Room>,
   exits: List<Exit>,
+  // When the warden should be off the floor.
+  time_allowed: Second? = none,
 }
 
 pub fn Plan.exit_at(self, cell: Cell) -> Size? { @exits.find_where(exit => exit.cell() == cell) }

@@ -1,6 +1,6 @@
 // Reads a plan from the text that a trainer writes. README.md describes the format.
 import ./floor { Cell, Floor, tile_for }
-import ./plan { Exit, Plan, Room, room_cells }
+import ./plan { Exit, Plan, Room, Second, room_cells }
 import ./routes { distances_to }
 
 // The line is none if the problem is something that's missing.
@@ -14,6 +14,17 @@ pub fn Problem.describe(self) -> Text {
 data Entry { line: Int, keyword: Str, rest: Str }
 
 fn Entry.problem(self, message: Str) -> Problem { Problem { line: @line, message } }
+
+fn Entry.time(self, word: Str) -> Second {
+  parse_clock(word) else fail @problem("expected a time such as 2:30")
+}
+
+fn parse_clock(word: Str) -> Second? {
+  (before, some(after)) = word.cut(':') else return none
+  minutes = try u32.of(try before.parse_digits(10))
+  seconds = try after.parse_digits(10)
+  if after.size == 2 and seconds < 60 { Second(Int(minutes) * 60 + Int(seconds)) } else { none }
+}
 
 data Sections { entries: List<Entry>, map_rows: List<Str>, first_map_line: Int }
 
@@ -31,7 +42,9 @@ pub fn parse(text: Str) -> Plan {
 
   reader.check_shape()
   reader.plan.rooms = room_cells(reader.plan.floor).map(cells => Room { name: "", cells })
-  for entry in sections.entries { reader.add(entry) }
+
+  // Other lines refer to the exits, so those go first.
+  for entry in sections.entries.sorted_by(each => each.keyword != "exit") { reader.add(entry) }
   reader.finish()
 }
 
@@ -142,6 +155,8 @@ fn Reader.check_shape(self) {
 fn Reader.add(edit self, entry: Entry) {
   match entry.keyword {
     "title" => @plan.title = entry.rest
+    "time" => @plan.time_allowed = entry.time(entry.rest)
+    "block" => @block_exit(entry)
     "room" => @name_room(entry)
     "exit" => @add_exit(entry)
     else => fail entry.problem("a line can't begin with `{entry.keyword}`")
@@ -162,6 +177,16 @@ fn Reader.name_room(edit self, entry: Entry) {
 fn Reader.add_exit(edit self, entry: Entry) {
   (cell, name) = @named_cell(entry, entry.rest)
   @plan.exits.push(Exit { name, distances: distances_to(@plan.floor, cell) })
+}
+
+fn Reader.block_exit(edit self, entry: Entry) {
+  [mark, "at", time] =
+    entry.rest.words().list() else fail entry.problem("expected `block MARK at TIME`")
+  cell = @marked_cell(entry, mark)
+  number = @plan.exit_at(cell) else fail entry.problem("{mark} isn't an exit")
+  edit exit = @plan.exits[number]
+  if exit.blocked_at is not none { fail entry.problem("that exit is blocked twice") }
+  exit.blocked_at = entry.time(time)
 }
 
 fn Reader.finish(take self) -> Plan {

@@ -72,3 +72,19 @@ test "a damaged plan is refused, or puts each cell in one room" (damage: List<(u
     expect plan.rooms.count(room => room.cells.has(cell)) == if tile.can_stand { 1 } else { 0 }
   }
 }
+
+test "a plan may allow a time, and block an exit" {
+  plan = parse("block 1 at 0:45\ntime 12:05\n" + annex)
+  expect plan.time_allowed == 725 and plan.exits[0].blocked_at == 45
+}
+
+test "a time has minutes and two digits of seconds" {
+  time = each("", "90", "1:5", "1:60", "-1:00", ":30", "1:30:00", "99999999999999999:00")
+  expect problem_with("time {time}") == "line 9: expected a time such as 2:30"
+}
+
+test "only an exit can be blocked, and only once" {
+  expect problem_with("block 1 0:10") == "line 9: expected `block MARK at TIME`"
+  expect problem_with("block k at 0:10") == "line 9: k isn't an exit"
+  expect problem_with("block 1 at 0:10\nblock 1 at 0:20") == "line 10: that exit is blocked twice"
+}

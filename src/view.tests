@@ -39,3 +39,11 @@ test "the map shows what's unseen, clear and doubtful" {
   expect screen.contains("EX· · · · ? ? ? ? ? EX")
   expect screen.contains("1 of 3 areas clear")
 }
+
+test "an exit looks open until the radio warns of it" {
+  expect screen_after("", "block 2 at 0:46") == screen_after("")
+  screen = screen_after(" ", "block 2 at 0:46\nblock 1 at 0:01")
+  expect screen.contains("XX@ · · · · · · · · E!")
+  expect screen.contains("XX West stairs blocked  E! East stairs to 0:46")
+  expect screen.contains("0:01 Radio: East stairs will be blocked at 0:46.")
+}

@@ -1,10 +1,13 @@
 // The screen during the walk, which shows only what the warden could know.
 import extra/term_ui as ui
-import extra/tui { Key, Style }
+import extra/tui { Key, Run, Style }
 import ./app { App }
 import ./drill { Action, Drill }
 import ./map_view { Picture }
 import ./plan { clock }
+import ./radio
+
+const message_rows = 3
 
 const bindings: List<(Key, Action)> = [
   (:up, :step(:north)),
@@ -26,7 +29,8 @@ pub fn show(edit state: App) {
 
   heading(state.walk)
   ui.canvas((edit frame) => map_view.draw(edit frame, state.walk.plan, picture(state.walk)))
-  ui.label(state.refusal?.message else "", style: Style { color: :yellow })
+  exit_list(state.walk)
+  messages(state)
   ui.label("arrows walk  s shut door  space wait  q quit", style: Style { dim: true })
 }
 
@@ -34,13 +38,57 @@ fn heading(walk: Drill) {
   ui.row(gap: 2, () => {
     ui.label(walk.plan.place_name(walk.now().warden), style: Style { bold: true }, width: :fill)
     ui.label("{walk.clear_rooms(walk.time())} of {walk.plan.rooms.size} areas clear")
-    ui.label(clock(walk.time()))
+    if walk.plan.time_allowed is some(allowed) {
+      style = Style { bold: true, color: if walk.time() >= allowed { :red } else { :usual } }
+      ui.label("{clock(walk.time())} of {clock(allowed)}", style: style)
+    } else {
+      ui.label(clock(walk.time()))
+    }
+  })
+}
+
+fn exit_list(walk: Drill) {
+  var runs = List<Run>()
+  for exit in walk.plan.exits {
+    symbol = map_view.exit_symbol(exit, walk.time())
+    news: Text = match radio.news_of(exit, walk.time()) {
+      :open => ""
+      :closing(blocked_at) => " to {clock(blocked_at)}"
+      :blocked => " blocked"
+    }
+
+    runs.push(Run { text: symbol.glyph, style: symbol.style() })
+    runs.push(Run { text: " {exit.name}{news}  " })
+  }
+
+  ui.styled_text(runs)
+}
+
+// Shows the latest messages, and dims those from earlier seconds.
+fn messages(state: App) {
+  var lines = List<Run>()
+  for time in 0..=state.walk.time() {
+    for call in radio.calls(state.walk.plan, time) {
+      lines.push(Run {
+        text: "{clock(time)} {call}",
+        style: Style { dim: time < state.walk.time() },
+      })
+    }
+  }
+
+  if state.refusal is some(refusal) {
+    lines.push(Run { text: refusal.message, style: Style { color: :yellow } })
+  }
+
+  ui.column(height: :fixed(message_rows), () => {
+    for line in lines.last_items(message_rows) { ui.label(line.text, style: line.style) }
   })
 }
 
 fn picture(walk: Drill) -> Picture {
   look = walk.now().look(walk.plan.floor)
   Picture {
+    time: walk.time(),
     warden: walk.now().warden,
     shut_doors: walk.thought_shut,
     in_view: look.in_view,

@@ -1,0 +1,41 @@
+// What the warden is told about the exits. Occupants have no radios.
+import ./plan { Exit, Plan, Second, clock }
+
+// How long before an exit is blocked she hears of it.
+const warning_time = 45
+
+pub type ExitNews = open | closing(Second) | blocked
+
+pub fn news_of(exit: Exit, time: Second) -> ExitNews {
+  claim (result is :blocked) == not exit.is_open(time)
+
+  blocked_at = exit.blocked_at else return :open
+  if time >= blocked_at {
+    :blocked
+  } else if blocked_at - time <= warning_time {
+    :closing(blocked_at)
+  } else {
+    :open
+  }
+}
+
+// Returns what's said in this second.
+pub fn calls(plan: Plan, time: Second) -> List<Text> {
+  var said = List<Text>()
+  for exit in plan.exits {
+    news = news_of(exit, time)
+    if time > 0 and news == news_of(exit, time - 1) { continue }
+    match news {
+      :open => {}
+      :closing(blocked_at) =>
+        said.push("Radio: {exit.name} will be blocked at {clock(blocked_at)}.")
+      :blocked => said.push("Radio: {exit.name} now blocked.")
+    }
+  }
+
+  if time == plan.time_allowed {
+    said.push("Radio: time is up. Leave now, whatever is unchecked.")
+  }
+
+  said
+}
