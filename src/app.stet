@@ -8,7 +8,7 @@ pub data App {
   refusal: Refusal? = none,
 }
 
-pub fn App.new(take plan: Plan) -> App { App { walk: Drill.new(plan) } }
+pub fn App.new(take plan: Plan, seed: u32) -> App { App { walk: Drill.new(plan, seed) } }
 
 pub fn App.act(edit self, action: Action) {
   @refusal = none

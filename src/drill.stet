@@ -1,5 +1,7 @@
 // One practice walk, a second at a time. Time passes only when the warden does something.
+import random { Rng }
 import ./floor { Cell, Direction, Floor }
+import ./occupant { Occupant }
 import ./plan { Plan, Room, Second }
 import ./sight
 import ./sweep { Look, Status, Sweep }
@@ -12,6 +14,7 @@ pub table Refusal | message: Str {
   obstacle        | "You can't walk there."
   blocked_exit    | "That exit is blocked. Find another."
   no_open_door    | "There's no open door beside you."
+  doorway_in_use  | "Someone is in the doorway."
 }
 
 // Exits are numbered as in the plan.
@@ -22,12 +25,15 @@ pub type Ending =
 
 // How things really stood at one second.
 pub data Scene {
+  time: Second,
   warden: Cell,
+  // In the order of the plan's people.
+  people: List<Occupant>,
   // The doors that are shut, and since when.
   shut_since: Map<Cell, Second>,
 }
 
-// What the warden sees of this scene.
+// What the warden sees of this scene. Someone who leaves can be seen on the exit for one second.
 pub fn Scene.look(self, floor: Floor) -> Look {
   in_view = sight.in_view(floor, @warden, cell => @shut_since.has(cell))
   var shut_doors = List<(Cell, Second)>()
@@ -35,7 +41,13 @@ pub fn Scene.look(self, floor: Floor) -> Look {
     if in_view[door] { shut_doors.push((door, since)) }
   }
 
-  Look { in_view, people: [], shut_doors }
+  people = List<Cell?>.filled_by(@people.size, number => {
+    person = @people[number]
+    is_gone = person.activity is :out(_, time) and time < @time
+    if in_view[person.cell] and not is_gone { person.cell } else { none }
+  })
+
+  Look { in_view, people, shut_doors }
 }
 
 pub type Drill {
@@ -48,19 +60,25 @@ pub type Drill {
   // The doors that were shut when she last saw them, or else on the plan.
   pub readonly thought_shut: Set<Cell>,
   pub readonly ending: Ending? = none,
+  rng: Rng,
 } where scenes.size > 0
 
-pub fn Drill.new(take plan: Plan) -> Drill {
+// The seed decides when people set off and where they wander.
+pub fn Drill.new(take plan: Plan, seed: u32) -> Drill {
+  var rng = random.new(seed)
   scene = Scene {
+    time: 0,
+    people: plan.people.map(person => Occupant.new(person, edit rng)),
     warden: plan.start,
     shut_since: Map.of(plan.shut_doors, door => (door, Second(0))),
   }
 
   var walk = Drill {
-    sweep: Sweep.new(plan.floor, 0),
+    sweep: Sweep.new(plan.floor, plan.people.size),
     thought_shut: Set.of(plan.shut_doors),
     plan,
     scenes: [scene],
+    rng,
   }
 
   walk.look_around()
@@ -83,12 +101,13 @@ pub fn Drill.act(edit self, action: Action) {
   if @ending is not none { fail Refusal.over }
   var next = copy @now()
   match action {
-    :step(direction) => next.step(@plan, direction, @time())
+    :step(direction) => next.step(@plan, direction)
     :wait => {}
-    :shut_door => next.shut_doors(@plan.floor, @time() + 1)
+    :shut_door => next.shut_doors(@plan.floor)
   }
 
-  @ending = ending_at(@plan, next.warden, @time() + 1)
+  next.advance(@plan, edit @rng)
+  @ending = ending_at(@plan, next.warden, next.time)
   @scenes.push(next)
   @look_around()
 }
@@ -107,10 +126,10 @@ fn Drill.look_around(edit self) {
 }
 
 // A step toward a shut door only opens it, so that she can look before she goes in.
-fn Scene.step(edit self, plan: Plan, direction: Direction, time: Second) {
+fn Scene.step(edit self, plan: Plan, direction: Direction) {
   target = plan.floor.beside(@warden, direction)
   if plan.exit_at(target) is some(exit) {
-    if not plan.exits[exit].is_open(time) { fail Refusal.blocked_exit }
+    if not plan.exits[exit].is_open(@time) { fail Refusal.blocked_exit }
   } else if not plan.floor.can_stand(target) {
     fail Refusal.obstacle
   }
@@ -118,9 +137,17 @@ fn Scene.step(edit self, plan: Plan, direction: Direction, time: Second) {
   if @shut_since.swap_remove(target) is none { @warden = target }
 }
 
-fn Scene.shut_doors(edit self, floor: Floor, time: Second) {
+fn Scene.shut_doors(edit self, floor: Floor) {
   doors =
     floor.neighbors(@warden).filter(cell => floor.tile(cell) is :door and not @shut_since.has(cell))
   if doors.is_empty() { fail Refusal.no_open_door }
-  for door in doors { @shut_since[door] = time }
+  if @people.any(person => doors.has(person.cell)) { fail Refusal.doorway_in_use }
+  for door in doors { @shut_since[door] = @time + 1 }
+}
+
+// People open doors as they go through, and never shut them.
+fn Scene.advance(edit self, plan: Plan, edit rng: Rng) {
+  for edit person in @people { person.advance(plan, @time, edit rng) }
+  @shut_since.retain((door, _) => not @people.any(person => person.cell == door))
+  @time += 1
 }

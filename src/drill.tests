@@ -46,7 +46,7 @@ test "the hall is doubtful while she's in one room and hasn't checked the other"
 test "a look at a room's shut door clears it again, but not at an open one" {
   // She checks the first room, and then shuts herself in the second. The third is unseen.
   (shut, expected) = each(("s", Status.clear), ("", Status.doubtful))
-  var walk = Drill.new(plan_file.parse(three_rooms))
+  var walk = Drill.new(plan_file.parse(three_rooms), 1)
   perform(edit walk, "^^v{shut}>>^^^s..........")
   expect walk.sweep.status(8) is :doubtful
   perform(edit walk, "vvv")
@@ -63,4 +63,10 @@ test "the drill ends when the last exit is blocked" {
   expect after("..", blocks).ending is none
   expect after("...", blocks).ending == :trapped
   expect after("..<", blocks).ending == :left(0)
+}
+
+test "a door can't be shut on someone" {
+  var walk = after(">", "person k leaves Ann")
+  while walk.now().people[0].cell != suite_cell(2, 3) { walk.act(:wait) }
+  expect walk.act(:shut_door) fails :doorway_in_use
 }

@@ -36,7 +36,7 @@ pub fn perform(edit walk: Drill, keys: Str) {
 }
 
 pub fn after(keys: Str, lines: Str = "") -> Drill {
-  var walk = Drill.new(plan_file.parse(suite_with(lines)))
+  var walk = Drill.new(plan_file.parse(suite_with(lines)), 1)
   perform(edit walk, keys)
   walk
 }

@@ -12,7 +12,10 @@ import ./plan_file
 import ./view
 
 // Practice checking that an office floor is empty during a fire drill.
-data Options { plan: cli.File }
+data Options {
+  plan: cli.File,
+  seed: u32?,  // repeat the drill that had this seed
+}
 
 Options is cli.Cli { plan as "PLAN" }
 
@@ -41,7 +44,8 @@ fn main() -> u8 {
     return io.report(1, "warden: {system.unquoted_line(problem.describe())}")
   }
 
-  var state = App.new(plan)
+  seed = options.seed else u32(Random.below(1_000_000))
+  var state = App.new(plan, seed)
   ending = run_on_screen(edit state) catch e {
     return io.report(1, "warden: can't use the terminal: {e}")
   }

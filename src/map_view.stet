@@ -9,6 +9,7 @@ import ./sweep { Status }
 // The colors are from the 256-color palette.
 pub table Symbol | glyph: Str | ink: u8 | paper: u8 {
   warden         | "@ "       | 231     | 27
+  person         | "Jo"       | 16      | 219
   unseen         | "░░"       | 240     | 233
   in_view        | "· "       | 157     | 28
   clear          | "· "       | 71      | 22
@@ -31,6 +32,8 @@ pub fn Symbol.style(self) -> Style {
 pub data Picture {
   time: Second,
   warden: Cell,
+  // Where to draw each of the plan's people, if anywhere.
+  people: List<Cell?>,
   shut_doors: Set<Cell>,
   in_view: List<Bool>,
   statuses: [Status],
@@ -52,12 +55,35 @@ pub fn draw(edit frame: Frame, plan: Plan, picture: Picture) {
     }
   }
 
+  for number, spot in picture.people {
+    if spot is some(cell) and cell != picture.warden {
+      (column, row) = plan.floor.position(cell)
+      frame.put(
+        (column - left) * 2,
+        row - top,
+        badge(plan.people[number].name),
+        Symbol.person.style(),
+      )
+    }
+  }
+
   for room in plan.rooms {
     (start, length) = name_plate(plan.floor, room) else continue
     (column, row) = plan.floor.position(start)
     style = Style { ..Symbol.wall.style(), color: :numbered(231) }
     frame.put((column - left) * 2, row - top, tui.truncate(room.name, length * 2), style)
   }
+}
+
+// As much of a name as fits in a cell.
+fn badge(name: Str) -> Text {
+  var letters = ""
+  for letter in name.chars {
+    if tui.display_width("{letters}{letter}") > 2 { break }
+    letters.push_char(letter)
+  }
+
+  letters
 }
 
 fn first_shown(length: Int, room: Int, focus: Int) -> Int {

@@ -20,6 +20,15 @@ pub fn Exit.is_open(self, time: Second) -> Bool {
   if @blocked_at is some(blocked_at) { time < blocked_at } else { true }
 }
 
+pub fn Exit.steps_from(self, cell: Cell) -> Size {
+  @distances.from(cell) else panic("a plan has a way to every exit")
+}
+
+// What a person does when the alarm rings.
+pub type Habit = leaves | waits | wanders
+
+pub data Person { name: Text, start: Cell, habit: Habit, coat: Cell? = none }
+
 pub data Plan {
   title: Text,
   floor: Floor,
@@ -28,6 +37,7 @@ pub data Plan {
   // Every cell that someone can stand on is in one of these.
   rooms: List<Room>,
   exits: List<Exit>,
+  people: List<Person> = [],
   // When the warden should be off the floor.
   time_allowed: Second? = none,
 }

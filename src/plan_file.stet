@@ -1,6 +1,7 @@
 // Reads a plan from the text that a trainer writes. README.md describes the format.
+import unicode
 import ./floor { Cell, Floor, tile_for }
-import ./plan { Exit, Plan, Room, Second, room_cells }
+import ./plan { Exit, Habit, Person, Plan, Room, Second, room_cells }
 import ./routes { distances_to }
 
 // The line is none if the problem is something that's missing.
@@ -43,8 +44,11 @@ pub fn parse(text: Str) -> Plan {
   reader.check_shape()
   reader.plan.rooms = room_cells(reader.plan.floor).map(cells => Room { name: "", cells })
 
-  // Other lines refer to the exits, so those go first.
-  for entry in sections.entries.sorted_by(each => each.keyword != "exit") { reader.add(entry) }
+  // These two kinds of line refer to others, so they go last.
+  for entry in sections.entries.sorted_by(each => each.keyword is "block" | "coat") {
+    reader.add(entry)
+  }
+
   reader.finish()
 }
 
@@ -156,9 +160,11 @@ fn Reader.add(edit self, entry: Entry) {
   match entry.keyword {
     "title" => @plan.title = entry.rest
     "time" => @plan.time_allowed = entry.time(entry.rest)
-    "block" => @block_exit(entry)
     "room" => @name_room(entry)
     "exit" => @add_exit(entry)
+    "person" => @add_person(entry)
+    "block" => @block_exit(entry)
+    "coat" => @add_coat(entry)
     else => fail entry.problem("a line can't begin with `{entry.keyword}`")
   }
 }
@@ -187,6 +193,36 @@ fn Reader.block_exit(edit self, entry: Entry) {
   edit exit = @plan.exits[number]
   if exit.blocked_at is not none { fail entry.problem("that exit is blocked twice") }
   exit.blocked_at = entry.time(time)
+}
+
+fn Reader.add_person(edit self, entry: Entry) {
+  (mark, rest) = first_word(entry.rest)
+  (word, name) = first_word(rest)
+  start = @marked_cell(entry, mark)
+  habit =
+    Habit.from_name(word) else fail entry.problem("expected leaves, waits or wanders after {mark}")
+  if name.is_empty() { fail entry.problem("expected a name after {word}") }
+  if not @plan.floor.can_stand(start) { fail entry.problem("that mark is an exit") }
+  if @plan.people.any(person => person.start == start) {
+    fail entry.problem("someone is already at {mark}")
+  }
+
+  if @plan.people.any(person => unicode.name_key(person.name) == unicode.name_key(name)) {
+    fail entry.problem("the roll call couldn't tell two people called {name} apart")
+  }
+
+  @plan.people.push(Person { name, start, habit })
+}
+
+fn Reader.add_coat(edit self, entry: Entry) {
+  [owner, "at", place] =
+    entry.rest.words().list() else fail entry.problem("expected `coat MARK at MARK`")
+  (start, coat) = (@marked_cell(entry, owner), @marked_cell(entry, place))
+  if not @plan.floor.can_stand(coat) { fail entry.problem("a coat can't be on an exit") }
+  edit person = @plan.people.first_where(each => each.start == start)
+    else fail entry.problem("{owner} isn't a person")
+  if person.coat is not none { fail entry.problem("{person.name} already has a coat") }
+  person.coat = coat
 }
 
 fn Reader.finish(take self) -> Plan {

@@ -88,3 +88,25 @@ test "only an exit can be blocked, and only once" {
   expect problem_with("block k at 0:10") == "line 9: k isn't an exit"
   expect problem_with("block 1 at 0:10\nblock 1 at 0:20") == "line 10: that exit is blocked twice"
 }
+
+test "a person has a mark, a habit, a name and perhaps a coat" {
+  plan = parse(annex + "\ncoat k at @\nperson k wanders Zoë van Dam")
+  expect plan.people == [Person { name: "Zoë van Dam", start: 14, habit: :wanders, coat: 10 }]
+}
+
+test "each person needs a name of their own" {
+  expect problem_with("person k waits") == "line 9: expected a name after waits"
+  expect problem_with("person k waits Ann\nperson @ waits ANN")
+    == "line 10: the roll call couldn't tell two people called ANN apart"
+}
+
+test "a slip in a person or a coat is reported where it is" {
+  expect problem_with("person k Ann") == "line 9: expected leaves, waits or wanders after k"
+  expect problem_with("person 1 waits Ann") == "line 9: that mark is an exit"
+  expect problem_with("person k waits A\nperson k waits B") == "line 10: someone is already at k"
+  expect problem_with("coat k") == "line 9: expected `coat MARK at MARK`"
+  expect problem_with("coat k at 1") == "line 9: a coat can't be on an exit"
+  expect problem_with("coat k at k") == "line 9: k isn't a person"
+  expect problem_with("person k waits A\ncoat k at k\ncoat k at @")
+    == "line 11: A already has a coat"
+}

@@ -8,7 +8,7 @@ fn render(edit session: ui.Session, edit state: App) -> Text {
 
 // Returns the text on the screen after these keys are typed.
 fn screen_after(keys: Str, lines: Str = "", size: (Int, Int) = (80, 24)) -> Text {
-  var state = App.new(plan_file.parse(suite_with(lines))), session = ui.Session.new(size)
+  var state = App.new(plan_file.parse(suite_with(lines)), 1), session = ui.Session.new(size)
   session.send_keys(keys)
   render(edit session, edit state)
 }
@@ -46,4 +46,20 @@ test "an exit looks open until the radio warns of it" {
   expect screen.contains("XX@ · · · · · · · · E!")
   expect screen.contains("XX West stairs blocked  E! East stairs to 0:46")
   expect screen.contains("0:01 Radio: East stairs will be blocked at 0:46.")
+}
+
+test "a person is drawn and named only while in sight" {
+  expect screen_after("l", "person k waits Ann Lee") == screen_after("l")
+  screen = screen_after("lkk", "person k waits Ann Lee")
+  expect screen.contains("██An· ") and screen.contains("In sight: Ann Lee (not leaving)")
+}
+
+test "a wide name stays inside its cell" {
+  expect screen_after("lkk", "person k waits 王芳").contains("██王· ")
+}
+
+test "a door that's opened out of her sight still looks shut" {
+  keys = "lkkks" + " ".repeat(60)
+  expect screen_after(keys, "person s leaves Ann") == screen_after(keys)
+  expect screen_after(keys + "jjj", "person s leaves Ann").contains("████/ ████████/ ██████")
 }

@@ -4,6 +4,7 @@ import extra/tui { Key, Run, Style }
 import ./app { App }
 import ./drill { Action, Drill }
 import ./map_view { Picture }
+import ./occupant { Activity }
 import ./plan { clock }
 import ./radio
 
@@ -28,8 +29,10 @@ pub fn show(edit state: App) {
   }
 
   heading(state.walk)
-  ui.canvas((edit frame) => map_view.draw(edit frame, state.walk.plan, picture(state.walk)))
+  known = picture(state.walk)
+  ui.canvas((edit frame) => map_view.draw(edit frame, state.walk.plan, known))
   exit_list(state.walk)
+  people_in_sight(state.walk, known)
   messages(state)
   ui.label("arrows walk  s shut door  space wait  q quit", style: Style { dim: true })
 }
@@ -64,6 +67,27 @@ fn exit_list(walk: Drill) {
   ui.styled_text(runs)
 }
 
+fn people_in_sight(walk: Drill, known: Picture) {
+  var names = List<Text>()
+  for number, person in walk.now().people {
+    if known.people[number] is not none {
+      names.push("{walk.plan.people[number].name} ({appearance(person.activity)})")
+    }
+  }
+
+  ui.text(if names.is_empty() { "Nobody is in sight." } else { "In sight: {names.join(", ")}" })
+}
+
+table appearance(activity: Activity) -> Str {
+  :staying      => "not leaving"
+  :packing(_)   => "packing up"
+  :wandering(_) => "wandering"
+  :leaving(_)   => "leaving"
+  :fetching(_)  => "going back for a coat"
+  :stranded     => "stranded"
+  :out(_, _)    => "out"
+}
+
 // Shows the latest messages, and dims those from earlier seconds.
 fn messages(state: App) {
   var lines = List<Run>()
@@ -90,6 +114,7 @@ fn picture(walk: Drill) -> Picture {
   Picture {
     time: walk.time(),
     warden: walk.now().warden,
+    people: look.people,
     shut_doors: walk.thought_shut,
     in_view: look.in_view,
     statuses: walk.statuses[walk.time()],

@@ -1,0 +1,86 @@
+// How the people on the floor behave. They can squeeze past each other, so they may share a cell.
+import random { Rng }
+import ./floor { Cell }
+import ./plan { Person, Plan, Second }
+import ./routes { distances_to }
+
+// The most that someone who leaves unprompted spends on packing up.
+const longest_delay = 30
+
+// Exits are numbered as in the plan.
+pub type Activity =
+  | staying
+  | packing(until: Second)
+  | wandering(goal: Cell)
+  | leaving(exit: Size)
+  | fetching(coat: Cell)
+  // They know of no exit that they could still use.
+  | stranded
+  | out(exit: Size, time: Second)
+
+pub data Occupant {
+  cell: Cell,
+  activity: Activity,
+  // Where there's a coat that they'll remember when they get to an exit.
+  forgotten_coat: Cell?,
+  useless_exits: List<Size> = [],
+}
+
+pub fn Occupant.new(person: Person, edit rng: Rng) -> Occupant {
+  activity: Activity = match person.habit {
+    :waits => :staying
+    :leaves => :packing(Second(rng.between(0, longest_delay)))
+    :wanders => :wandering(person.start)
+  }
+
+  Occupant { cell: person.start, activity, forgotten_coat: person.coat }
+}
+
+pub fn Occupant.is_inside(self) -> Bool { @activity is not :out(_, _) }
+
+// Lives through the second that begins at this time.
+pub fn Occupant.advance(edit self, plan: Plan, time: Second, edit rng: Rng) {
+  match @activity {
+    :staying | :stranded | :out(_, _) => {}
+    :packing(until) => if time >= until { @activity = @way_out(plan) }
+    :wandering(goal) if goal == @cell => @activity = :wandering(somewhere(plan, edit rng))
+    :wandering(goal) => if rng.below(2) == 0 { @walk_toward(plan, goal) }
+    :fetching(coat) if coat == @cell => @activity = :staying
+    :fetching(coat) => @walk_toward(plan, coat)
+    :leaving(exit) => @walk_out(plan, exit, time)
+  }
+}
+
+fn somewhere(plan: Plan, edit rng: Rng) -> Cell {
+  room = plan.rooms[rng.below(plan.rooms.size)]
+  room.cells[rng.below(room.cells.size)]
+}
+
+fn Occupant.walk_toward(edit self, plan: Plan, goal: Cell) {
+  @cell = distances_to(plan.floor, goal).next_step(plan.floor, @cell)
+    else panic("a plan has a way to every cell")
+}
+
+// They only find that an exit is blocked, or miss their coat, when they're right beside it.
+fn Occupant.walk_out(edit self, plan: Plan, number: Size, time: Second) {
+  exit = plan.exits[number]
+  next = exit.distances.next_step(plan.floor, @cell) else panic("a plan has a way to every exit")
+  if next != exit.cell() {
+    @cell = next
+  } else if not exit.is_open(time) {
+    @useless_exits.push_unique(number)
+    @activity = @way_out(plan)
+  } else if @forgotten_coat.take() is some(coat) {
+    @activity = :fetching(coat)
+  } else {
+    @cell = next
+    @activity = :out(number, time + 1)
+  }
+}
+
+fn Occupant.way_out(self, plan: Plan) -> Activity {
+  choices =
+    List<Size>.filled_by(plan.exits.size, exit => exit).filter(exit => not @useless_exits.has(exit))
+  nearest = choices.min_by(exit => plan.exits[exit].steps_from(@cell)) else return :stranded
+  :leaving(nearest)
+}
