@@ -6,7 +6,10 @@ import ./plan { Plan, Room, Second }
 import ./sight
 import ./sweep { Look, Status, Sweep }
 
-pub type Action = step(Direction) | wait | shut_door
+// How many cells her voice carries over the alarm.
+pub const earshot = 5
+
+pub type Action = step(Direction) | wait | shut_door | direct
 
 // An action that's refused takes no time.
 pub table Refusal | message: Str {
@@ -15,6 +18,7 @@ pub table Refusal | message: Str {
   blocked_exit    | "That exit is blocked. Find another."
   no_open_door    | "There's no open door beside you."
   doorway_in_use  | "Someone is in the doorway."
+  nobody_near     | "Nobody that you can see is near enough to hear you."
 }
 
 // Exits are numbered as in the plan.
@@ -22,6 +26,8 @@ pub type Ending =
   | left(exit: Size)
   // Every exit is blocked, and she's still inside.
   | trapped
+
+pub type Event = directed(person: Size, exit: Size?) | found_open(door: Cell)
 
 // How things really stood at one second.
 pub data Scene {
@@ -59,6 +65,7 @@ pub type Drill {
   pub readonly statuses: List<List<Status>> = [],
   // The doors that were shut when she last saw them, or else on the plan.
   pub readonly thought_shut: Set<Cell>,
+  pub readonly events: List<(Second, Event)> = [],
   pub readonly ending: Ending? = none,
   rng: Rng,
 } where scenes.size > 0
@@ -104,6 +111,7 @@ pub fn Drill.act(edit self, action: Action) {
     :step(direction) => next.step(@plan, direction)
     :wait => {}
     :shut_door => next.shut_doors(@plan.floor)
+    :direct => for event in next.direct_people(@plan) { @events.push((next.time + 1, event)) }
   }
 
   next.advance(@plan, edit @rng)
@@ -121,6 +129,13 @@ fn Drill.look_around(edit self) {
   look = @now().look(@plan.floor)
   @sweep.add(look)
   @statuses.push(List.filled_by(@plan.floor.size(), cell => @sweep.status(cell)))
+  for door in @thought_shut {
+    is_beside_her = @plan.floor.neighbors(@now().warden).has(door)
+    if look.in_view[door] and not @now().shut_since.has(door) and not is_beside_her {
+      @events.push((@time(), :found_open(door)))
+    }
+  }
+
   @thought_shut.retain(door => not look.in_view[door])
   for (door, _) in look.shut_doors { @thought_shut.add(door) }
 }
@@ -143,6 +158,29 @@ fn Scene.shut_doors(edit self, floor: Floor) {
   if doors.is_empty() { fail Refusal.no_open_door }
   if @people.any(person => doors.has(person.cell)) { fail Refusal.doorway_in_use }
   for door in doors { @shut_since[door] = @time + 1 }
+}
+
+fn Scene.direct_people(edit self, plan: Plan) -> List<Event> {
+  var events = List<Event>()
+  for number, spot in @look(plan.floor).people {
+    edit person = @people[number]
+    if spot is none
+        or not person.is_inside()
+        or not is_in_earshot(plan.floor, @warden, person.cell) {
+      continue
+    }
+
+    person.direct(plan, @time)
+    events.push(:directed(number, if person.activity is :leaving(exit) { exit } else { none }))
+  }
+
+  if events.is_empty() { fail Refusal.nobody_near }
+  events
+}
+
+pub fn is_in_earshot(floor: Floor, speaker: Cell, listener: Cell) -> Bool {
+  (from, to) = (floor.position(speaker), floor.position(listener))
+  (to.0 - from.0).pow(2) + (to.1 - from.1).pow(2) <= earshot * earshot
 }
 
 // People open doors as they go through, and never shut them.

@@ -70,3 +70,9 @@ test "a door can't be shut on someone" {
   while walk.now().people[0].cell != suite_cell(2, 3) { walk.act(:wait) }
   expect walk.act(:shut_door) fails :doorway_in_use
 }
+
+test "she can direct only those she can see, within five cells" {
+  expect after(">d", "person k waits Ann") fails :nobody_near
+  expect after(">>>>>d", "person @ waits Ann").events == [(6, :directed(0, 0))]
+  expect after(">>>>>>d", "person @ waits Ann") fails :nobody_near
+}

@@ -28,6 +28,7 @@ table action_for(key: Char) -> Action {
   'v'  => :step(:south)
   '<'  => :step(:west)
   's'  => :shut_door
+  'd'  => :direct
   else => :wait
 }
 

@@ -2,6 +2,7 @@
 import random { Rng }
 import ./floor { Cell }
 import ./plan { Person, Plan, Second }
+import ./radio
 import ./routes { distances_to }
 
 // The most that someone who leaves unprompted spends on packing up.
@@ -49,6 +50,16 @@ pub fn Occupant.advance(edit self, plan: Plan, time: Second, edit rng: Rng) {
     :fetching(coat) => @walk_toward(plan, coat)
     :leaving(exit) => @walk_out(plan, exit, time)
   }
+}
+
+// The warden passes on what the radio has told her. She can talk someone out of going back for a
+// coat, but not out of one that they haven't missed yet.
+pub fn Occupant.direct(edit self, plan: Plan, time: Second) {
+  for number, exit in plan.exits {
+    if radio.rules_out(exit, time, exit.steps_from(@cell)) { @useless_exits.push_unique(number) }
+  }
+
+  @activity = @way_out(plan)
 }
 
 fn somewhere(plan: Plan, edit rng: Rng) -> Cell {

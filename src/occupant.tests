@@ -1,4 +1,4 @@
-import ./helpers { after, suite_cell }
+import ./helpers { after, perform, suite_cell }
 
 // Returns the plan's first person, after the warden has waited for so many seconds.
 fn after_waiting(seconds: Size, lines: Str) -> Occupant {
@@ -30,4 +30,28 @@ test "someone turns back at the exit for a coat, and stays there" {
   walk = after(".".repeat(90), "person k leaves Ann\ncoat k at s")
   expect walk.scenes.any(scene => scene.people[0].cell == suite_cell(1, 4))
   expect walk.now().people[0].cell == suite_cell(6, 1) and walk.now().people[0].activity is :staying
+}
+
+test "anyone who is directed leaves" {
+  habit = each("waits", "wanders", "leaves")
+  expect after("d", "person @ {habit} Ann").now().people[0].activity == :out(0, 1)
+}
+
+test "she sends people to the nearest exit that she doesn't know to be useless" {
+  // Ann is directed at 0:07, and is seven steps from the east stairs.
+  (blocked_at, exit) = each(("0:00", 0), ("0:13", 0), ("0:14", 1))
+  walk = after(">>>>>>^d" + ".".repeat(12), "person s waits Ann\nblock 2 at {blocked_at}")
+  expect walk.now().people[0].activity is :out(used, _) and used == exit
+}
+
+test "someone who can reach no exit in time is stranded" {
+  walk = after(">^d", "person k waits Ann\nblock 1 at 0:04\nblock 2 at 0:09")
+  expect walk.now().people[0].activity is :stranded and walk.events == [(3, :directed(0, none))]
+}
+
+test "someone who has turned back gives up the coat if she directs them again" {
+  var walk = after(">^d.....", "person k waits Ann\ncoat k at s")
+  expect walk.now().people[0].activity is :fetching(_)
+  perform(edit walk, "d...")
+  expect walk.now().people[0].activity is :out(0, _)
 }

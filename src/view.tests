@@ -63,3 +63,10 @@ test "a door that's opened out of her sight still looks shut" {
   expect screen_after(keys, "person s leaves Ann") == screen_after(keys)
   expect screen_after(keys + "jjj", "person s leaves Ann").contains("████/ ████████/ ██████")
 }
+
+test "she's told whom she has directed, and of a door that someone has opened" {
+  expect screen_after("lkd", "person k waits Ann").contains("0:03 You send Ann to West stairs.")
+  screen = screen_after("lkkks" + " ".repeat(60) + "jjj", "person s leaves Ann")
+  expect screen.contains("Someone has opened a door of Store.")
+  expect not screen.contains("door of Kitchen")
+}

@@ -4,6 +4,7 @@ import extra/tui { Key, Run, Style }
 import ./app { App }
 import ./drill { Action, Drill }
 import ./map_view { Picture }
+import ./messages
 import ./occupant { Activity }
 import ./plan { clock }
 import ./radio
@@ -20,6 +21,7 @@ const bindings: List<(Key, Action)> = [
   (:char('j'), :step(:south)),
   (:char('h'), :step(:west)),
   (:char('s'), :shut_door),
+  (:char('d'), :direct),
   (:char(' '), :wait),
 ]
 
@@ -33,8 +35,8 @@ pub fn show(edit state: App) {
   ui.canvas((edit frame) => map_view.draw(edit frame, state.walk.plan, known))
   exit_list(state.walk)
   people_in_sight(state.walk, known)
-  messages(state)
-  ui.label("arrows walk  s shut door  space wait  q quit", style: Style { dim: true })
+  message_list(state)
+  ui.label("arrows walk  d direct  s shut door  space wait  q quit", style: Style { dim: true })
 }
 
 fn heading(walk: Drill) {
@@ -89,12 +91,12 @@ table appearance(activity: Activity) -> Str {
 }
 
 // Shows the latest messages, and dims those from earlier seconds.
-fn messages(state: App) {
+fn message_list(state: App) {
   var lines = List<Run>()
   for time in 0..=state.walk.time() {
-    for call in radio.calls(state.walk.plan, time) {
+    for message in messages.at(state.walk, time) {
       lines.push(Run {
-        text: "{clock(time)} {call}",
+        text: "{clock(time)} {message}",
         style: Style { dim: time < state.walk.time() },
       })
     }

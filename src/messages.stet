@@ -1,0 +1,18 @@
+// What the warden hears and notices, in words.
+import ./drill { Drill, Event }
+import ./plan { Plan, Second }
+import ./radio
+
+pub fn at(walk: Drill, time: Second) -> List<Text> {
+  noticed = walk.events.filter(((when, _)) => when == time)
+  noticed.map(((_, event)) => describe(walk.plan, event)) + radio.calls(walk.plan, time)
+}
+
+fn describe(plan: Plan, event: Event) -> Text {
+  match event {
+    :directed(person, some(exit)) =>
+      "You send {plan.people[person].name} to {plan.exits[exit].name}."
+    :directed(person, none) => "There's no exit that {plan.people[person].name} can reach in time."
+    :found_open(door) => "Someone has opened a door of {plan.place_name(door)}."
+  }
+}
