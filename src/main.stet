@@ -1,4 +1,4 @@
-// warden PLAN
+// warden [PLAN] [--seed N] [--print-plan]
 //
 // A practice walk for volunteer fire wardens.
 import cli
@@ -8,13 +8,15 @@ import system
 import terminal
 import extra/term_ui as ui
 import ./app { App }
+import ./generator
 import ./plan_file
 import ./view
 
 // Practice checking that an office floor is empty during a fire drill.
 data Options {
-  plan: cli.File,
-  seed: u32?,  // repeat the drill that had this seed
+  plan: cli.File?,   // a trainer's plan; without one, a floor is generated
+  seed: u32?,        // repeat the drill that had this seed
+  print_plan: Bool,  // check and print the plan, instead of walking it
 }
 
 Options is cli.Cli { plan as "PLAN" }
@@ -37,14 +39,23 @@ fn run_on_screen(edit state: App) -> ui.Ending {
   ending
 }
 
+fn plan_text(file: cli.File?, seed: u32) -> Text {
+  if file is some(given) { io.read_text(given.path()) } else { generator.plan_text(seed) }
+}
+
 fn main() -> u8 {
   options = cli.read<Options>("warden") catch e { return cli.report(e) }
-  text = io.read_text(options.plan.path()) catch e { return io.report(1, "warden: {e}") }
+  seed = options.seed else u32(Random.below(1_000_000))
+  text = plan_text(options.plan, seed) catch e { return io.report(1, "warden: {e}") }
   plan = plan_file.parse(text) catch problem {
     return io.report(1, "warden: {system.unquoted_line(problem.describe())}")
   }
 
-  seed = options.seed else u32(Random.below(1_000_000))
+  if options.print_plan {
+    io.write_stdout(text) catch e { return io.report(1, "warden: output was lost: {e}") }
+    return 0
+  }
+
   var state = App.new(plan, seed)
   ending = run_on_screen(edit state) catch e {
     return io.report(1, "warden: can't use the terminal: {e}")

@@ -53,3 +53,16 @@ test "a slip in the plan is reported with its line" {
   Fs.files["suite.plan"] = suite_with("room z Attic").into_bytes()
   expect main() == 1 and Log.lines == ["warden: line 14: z isn't a mark on the map"]
 }
+
+test "with no plan, a floor is generated" {
+  run_as_written()
+  Env.arguments = []
+  Stdin.after(1s, "q")
+  expect main() == 0 and Stdout.out.contains("Corridor")
+}
+
+test "a generated plan can be printed with no terminal" {
+  Terminal.attached = false
+  Env.arguments = ["--seed", "7", "--print-plan"]
+  expect main() == 0 and Stdout.out == generator.plan_text(7).bytes
+}
