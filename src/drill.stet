@@ -96,6 +96,10 @@ pub fn Drill.time(self) -> Second { @scenes.size - 1 }
 
 pub fn Drill.now(self) -> read Scene { @scenes[@time()] }
 
+pub fn Drill.last_second_inside(self) -> Second {
+  if @ending is some(:left(_)) { @time() - 1 } else { @time() }
+}
+
 pub fn Drill.was_clear(self, room: Room, time: Second) -> Bool {
   room.cells.all(cell => @statuses[time][cell] is :clear)
 }

@@ -20,6 +20,11 @@ pub fn Exit.is_open(self, time: Second) -> Bool {
   if @blocked_at is some(blocked_at) { time < blocked_at } else { true }
 }
 
+// Whether someone who sets off at this time, from so many steps away, gets through it.
+pub fn Exit.lets_through(self, time: Second, steps: Size) -> Bool {
+  if @blocked_at is some(blocked_at) { time + steps <= blocked_at } else { true }
+}
+
 pub fn Exit.steps_from(self, cell: Cell) -> Size {
   @distances.from(cell) else panic("a plan has a way to every exit")
 }

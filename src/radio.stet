@@ -21,11 +21,7 @@ pub fn news_of(exit: Exit, time: Second) -> ExitNews {
 
 // Whether she knows by now that someone who is so many steps from this exit won't get through it.
 pub fn rules_out(exit: Exit, time: Second, steps: Size) -> Bool {
-  match news_of(exit, time) {
-    :open => false
-    :closing(blocked_at) => time + steps > blocked_at
-    :blocked => true
-  }
+  news_of(exit, time) is not :open and not exit.lets_through(time, steps)
 }
 
 // Returns what's said in this second.
