@@ -2,6 +2,7 @@
 import ./drill { Drill, Event }
 import ./plan { Plan, Second }
 import ./radio
+import ./occupant { Activity }
 
 pub fn at(walk: Drill, time: Second) -> List<Text> {
   noticed = walk.events.filter(((when, _)) => when == time)
@@ -15,4 +16,14 @@ fn describe(plan: Plan, event: Event) -> Text {
     :directed(person, none) => "There's no exit that {plan.people[person].name} can reach in time."
     :found_open(door) => "Someone has opened a door of {plan.place_name(door)}."
   }
+}
+
+pub table appearance(activity: Activity) -> Str {
+  :staying      => "not leaving"
+  :packing(_)   => "packing up"
+  :wandering(_) => "wandering"
+  :leaving(_)   => "leaving"
+  :fetching(_)  => "going back for a coat"
+  :stranded     => "stranded"
+  :out(_, _)    => "out"
 }

@@ -4,8 +4,7 @@ import extra/tui { Key, Run, Style }
 import ./app { App }
 import ./drill { Action, Drill }
 import ./map_view { Picture }
-import ./messages
-import ./occupant { Activity }
+import ./messages { appearance }
 import ./plan { clock }
 import ./radio
 
@@ -78,16 +77,6 @@ fn people_in_sight(walk: Drill, known: Picture) {
   }
 
   ui.text(if names.is_empty() { "Nobody is in sight." } else { "In sight: {names.join(", ")}" })
-}
-
-table appearance(activity: Activity) -> Str {
-  :staying      => "not leaving"
-  :packing(_)   => "packing up"
-  :wandering(_) => "wandering"
-  :leaving(_)   => "leaving"
-  :fetching(_)  => "going back for a coat"
-  :stranded     => "stranded"
-  :out(_, _)    => "out"
 }
 
 // Shows the latest messages, and dims those from earlier seconds.

@@ -1,0 +1,55 @@
+// What the learner is told after her walk.
+import ./drill { Drill }
+import ./escape
+import ./floor { Cell }
+import ./messages { appearance }
+import ./plan { Second, clock }
+import ./roll_call { Answer, call_roll }
+import ./sweep { Status }
+
+part review/leaving, review/people
+
+pub table Topic | title: Str {
+  leaving       | "Your way out"
+  roll_call     | "Roll call"
+}
+
+pub data Finding {
+  topic: Topic,
+  text: Text,
+  is_fault: Bool = true,
+  // The second to show on the map, and the cells to point out.
+  time: Second,
+  cells: List<Cell> = [],
+}
+
+pub data Review {
+  findings: List<Finding>,
+  // For each second, whether she was without an open exit.
+  flagged: List<Bool>,
+}
+
+pub fn Review.of(walk: Drill) -> Review {
+  flagged = escape.flagged_steps(walk)
+  findings = leaving_findings(walk, flagged) + roll_call_findings(walk)
+  Review { findings, flagged }
+}
+
+pub fn Review.verdict(self) -> Text {
+  faults = @findings.count(finding => finding.is_fault)
+  if faults == 0 { "a clean sweep" } else { "{faults.with_noun("thing", "things")} to work on" }
+}
+
+pub fn Review.report(self) -> Text {
+  var report = ""
+  for group in @findings.chunks_by(finding => finding.topic) {
+    report.add("\n{group[0].topic.title}\n")
+    for finding in group { report.add("  {finding.sign()} {finding.text}\n") }
+  }
+
+  report
+}
+
+pub fn Finding.sign(self) -> Str {
+  if @is_fault { "!" } else { "✓" }
+}

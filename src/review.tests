@@ -1,0 +1,63 @@
+import ./helpers { after, suite_cell }
+
+// She checks both rooms and shuts their doors. All is clear at 0:14, in the store's doorway.
+const full_sweep = ">^^^vvs>>>>>^^vs"
+
+fn said(walk: Drill, topic: Topic) -> List<Text> {
+  Review.of(walk).findings
+    .filter(finding => finding.topic == topic)
+    .map(finding => "{finding.sign()} {finding.text}")
+}
+
+test "the review says how the walk ended" {
+  expect said(after("<"), :leaving) == ["✓ You left by West stairs at 0:01."]
+  expect said(after(">^^^"), :leaving) == ["! You stopped the drill at 0:04, in Kitchen."]
+}
+
+test "it names the step that cut her off, and shows the way that she should have gone" {
+  walk = after(">>><<<", "block 1 at 0:06\nblock 2 at 0:00")
+  expect said(walk, :leaving) == [
+    "! At 0:06 every exit was blocked, and you were still in Hall.",
+    "! At 0:02 you should have left by West stairs. That was your last chance to get out at all.",
+    "! Your step at 0:03 left you without an open exit that you could reach. So did the 3 steps after it.",
+  ]
+  expect Review.of(walk).findings[1].cells == [3, 2, 1, 0].map(column => suite_cell(column, 4))
+}
+
+test "stopping the drill doesn't hide a step that cut her off" {
+  expect said(after(">>>", "block 1 at 0:06\nblock 2 at 0:00"), :leaving)
+    .has("! Your step at 0:03 left you without an open exit that you could reach.")
+}
+
+test "it says when she had to set off to be out in time" {
+  expect said(after(">..<<", "time 0:05"), :leaving).size == 1
+  expect said(after(">...<<", "time 0:05"), :leaving)[1]
+    == "! At 0:03 you should have left by West stairs. That was your last chance to be out by 0:05."
+}
+
+test "it says if she stayed on a floor that was clear" {
+  expect said(after(full_sweep + ".".repeat(19) + ">>>"), :leaving).size == 1
+  expect said(after(full_sweep + ".".repeat(20) + ">>>"), :leaving)[1]
+    == "! At 0:14 you should have left by East stairs. The whole floor was clear."
+}
+
+test "it blames the plan for what nobody could have done" {
+  expect said(after(".", "block 1 at 0:00\nblock 2 at 0:00\ntime 0:00"), :leaving)[1..] == [
+    "! Nobody could have left within the 0:00 that this plan allows.",
+    "! This plan left you without an open exit from the start.",
+  ]
+}
+
+test "the roll call names everyone, whether or not she saw them" {
+  people = "person @ waits Ann\nperson k waits Bo\nperson s waits Cy"
+  expect said(after("d>^s<<", people), :roll_call) == [
+    "✓ Ann left by West stairs at 0:01.",
+    "! Bo was still in Kitchen, not leaving. You last saw them at 0:03.",
+    "! Cy was still in Store, not leaving. You never saw them.",
+  ]
+}
+
+test "someone who is only on the way out isn't safe" {
+  expect said(after(">^d<<", "person k waits Bo"), :roll_call)
+    == ["! Bo was still in Kitchen, leaving. You last saw them at 0:05."]
+}

@@ -1,0 +1,81 @@
+// How her own walk ended, and the moments when she should have left.
+part of review
+
+// How long she may stay on a clear floor, as to shut its last doors.
+const time_to_finish = 20
+
+fn leaving_findings(walk: Drill, flagged: [Bool]) -> List<Finding> {
+  var findings: List<Finding> = [outcome(walk)]
+  if lingering(walk) is some(finding) { findings.push(finding) }
+  if overtime(walk) is some(finding) { findings.push(finding) }
+  if flagged.find(true) is some(first) { findings += cut_off(walk, first) }
+  findings
+}
+
+fn outcome(walk: Drill) -> Finding {
+  time = walk.time()
+  place = walk.plan.place_name(walk.now().warden)
+  text: Text = match walk.ending {
+    some(:left(_)) => "You left by {place} at {clock(time)}."
+    some(:trapped) => "At {clock(time)} every exit was blocked, and you were still in {place}."
+    none => "You stopped the drill at {clock(time)}, in {place}."
+  }
+
+  Finding { topic: :leaving, text, is_fault: walk.ending is not some(:left(_)), time }
+}
+
+fn lingering(walk: Drill) -> Finding? {
+  time = try walk.statuses.find_where(statuses => is_all_clear(walk, statuses))
+  if time > walk.last_second_inside() { return none }
+  way = try escape.way_out(walk, time)
+  if walk.time() <= time + way.steps + time_to_finish { return none }
+  should_have_left(walk, time, "The whole floor was clear")
+}
+
+fn is_all_clear(walk: Drill, statuses: [Status]) -> Bool {
+  walk.plan.rooms.all(room => room.cells.all(cell => statuses[cell] is :clear))
+}
+
+fn overtime(walk: Drill) -> Finding? {
+  allowed = try walk.plan.time_allowed
+  if walk.last_second_inside() < allowed { return none }
+  time = escape.last_chance(walk, allowed) else {
+    text = "Nobody could have left within the {clock(allowed)} that this plan allows."
+    return Finding { topic: :leaving, text, time: 0 }
+  }
+
+  should_have_left(walk, time, "That was your last chance to be out by {clock(allowed)}")
+}
+
+// Once no exit can be reached in time, none ever can, so every later step is flagged too.
+fn cut_off(walk: Drill, first: Second) -> List<Finding> {
+  cells = walk.scenes[first..].map(scene => scene.warden)
+  if first == 0 {
+    text = "This plan left you without an open exit from the start."
+    return [Finding { topic: :leaving, text, time: first, cells }]
+  }
+
+  later = walk.time() - first
+  var text = "Your step at {clock(first)} left you without an open exit that you could reach."
+  if later > 0 {
+    text.add(" So did the {later.with_noun("step", "steps")} after it.")
+  }
+
+  [
+    should_have_left(walk, first - 1, "That was your last chance to get out at all"),
+    Finding { topic: :leaving, text, time: first, cells },
+  ]
+}
+
+// The finding points out the route that she should have taken.
+fn should_have_left(walk: Drill, time: Second, reason: Str) -> Finding {
+  way = escape.way_out(walk, time) else panic("she had a way out then")
+  exit = walk.plan.exits[way.exit]
+  var cells: List<Cell> = [walk.scenes[time].warden]
+  while exit.distances.next_step(walk.plan.floor, cells[cells.size - 1]) is some(next) {
+    cells.push(next)
+  }
+
+  text = "At {clock(time)} you should have left by {exit.name}. {reason}."
+  Finding { topic: :leaving, text, time, cells }
+}

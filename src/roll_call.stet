@@ -1,0 +1,32 @@
+// Accounts for every occupant, by name, as things stood when the walk ended.
+import ./drill { Drill }
+import ./floor { Cell }
+import ./plan { Second }
+
+pub type Whereabouts = safe(exit: Size, time: Second) | inside(Cell)
+
+pub data Answer { name: Text, whereabouts: Whereabouts }
+
+pub fn call_roll(walk: Drill) -> List<Answer> {
+  claim result.size == walk.plan.people.size
+  claim every number, answer in result { answer.name == walk.plan.people[number].name }
+  claim every number, answer in result {
+    match answer.whereabouts {
+      :safe(exit, time) => walk.now().people[number].activity == :out(exit, time)
+      :inside(cell) => walk.now().people[number].activity is not :out(_, _)
+        and walk.now().people[number].cell == cell
+    }
+  }
+
+  List.filled_by(walk.plan.people.size, number => {
+    occupant = walk.now().people[number]
+    Answer {
+      name: walk.plan.people[number].name,
+      whereabouts: if occupant.activity is :out(exit, time) {
+        :safe(exit, time)
+      } else {
+        :inside(occupant.cell)
+      },
+    }
+  })
+}
