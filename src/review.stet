@@ -3,14 +3,16 @@ import ./drill { Drill }
 import ./escape
 import ./floor { Cell }
 import ./messages { appearance }
-import ./plan { Second, clock }
+import ./plan { Room, Second, clock }
 import ./roll_call { Answer, call_roll }
-import ./sweep { Status }
 
-part review/leaving, review/people
+part review/leaving, review/people, review/rooms
 
 pub table Topic | title: Str {
   leaving       | "Your way out"
+  unseen        | "Unseen corners"
+  reentry       | "Rooms that could have been reentered"
+  doors         | "Doors"
   roll_call     | "Roll call"
 }
 
@@ -31,7 +33,11 @@ pub data Review {
 
 pub fn Review.of(walk: Drill) -> Review {
   flagged = escape.flagged_steps(walk)
-  findings = leaving_findings(walk, flagged) + roll_call_findings(walk)
+  findings = leaving_findings(walk, flagged)
+    + unseen_findings(walk)
+    + reentry_findings(walk)
+    + door_findings(walk)
+    + roll_call_findings(walk)
   Review { findings, flagged }
 }
 

@@ -61,3 +61,40 @@ test "someone who is only on the way out isn't safe" {
   expect said(after(">^d<<", "person k waits Bo"), :roll_call)
     == ["! Bo was still in Kitchen, leaving. You last saw them at 0:05."]
 }
+
+test "a full sweep has no faults" {
+  expect Review.of(after(full_sweep + ">>>")).verdict() == "a clean sweep"
+  expect Review.of(after("<")).verdict() == "2 things to work on"
+}
+
+test "a room that she never opened isn't called reentered" {
+  walk = after("<", "person k waits Bo")
+  expect said(walk, :unseen)
+    == ["! You never looked into Kitchen. Bo was there.", "! You never looked into Store."]
+  expect said(walk, :reentry) == ["✓ Nobody could have got back into a room that you had checked."]
+}
+
+test "a glance from the hall leaves corners unseen" {
+  walk = after(">^s<<")
+  expect said(walk, :unseen)[0] == "! You never saw 2 cells of Kitchen."
+  expect Review.of(walk).findings[1].cells == [suite_cell(4, 1), suite_cell(4, 2)]
+}
+
+test "the review says when a room was last clear, and who went in after that" {
+  // She clears the kitchen, and shuts herself into it while Ann goes to the hall for a coat.
+  walk = after(">^^^s" + ".".repeat(60), "person s leaves Ann\ncoat s at @")
+  entered = walk.scenes.find_where(scene => scene.people[0].cell == suite_cell(7, 4))
+    else panic("she didn't")
+  expect said(walk, :reentry) == [
+    "! Hall was clear at 0:03, but could have been reentered. Ann did go in, at {clock(entered)}.",
+  ]
+}
+
+test "a room that had someone in it all along was never clear" {
+  expect said(after(">^^vs<.....<", "person k waits Bo"), :reentry)
+    == ["! Kitchen was never all clear. Someone could have reached 8 of the cells that you'd seen."]
+}
+
+test "the review lists the doors that were left open" {
+  expect said(after(">^>>>>>^>>>"), :doors) == ["! 2 doors were left open: Kitchen, Store."]
+}

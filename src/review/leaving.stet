@@ -25,15 +25,11 @@ fn outcome(walk: Drill) -> Finding {
 }
 
 fn lingering(walk: Drill) -> Finding? {
-  time = try walk.statuses.find_where(statuses => is_all_clear(walk, statuses))
+  time = try walk.scenes.find_where(scene => walk.clear_rooms(scene.time) == walk.plan.rooms.size)
   if time > walk.last_second_inside() { return none }
   way = try escape.way_out(walk, time)
   if walk.time() <= time + way.steps + time_to_finish { return none }
   should_have_left(walk, time, "The whole floor was clear")
-}
-
-fn is_all_clear(walk: Drill, statuses: [Status]) -> Bool {
-  walk.plan.rooms.all(room => room.cells.all(cell => statuses[cell] is :clear))
 }
 
 fn overtime(walk: Drill) -> Finding? {
