@@ -1,16 +1,46 @@
 // The state of the interface.
 import ./drill { Action, Drill, Refusal }
-import ./plan { Plan }
+import ./plan { Plan, Second }
+import ./review { Finding, Review }
+
+pub type Dialog = stop
+
+// A review, and her place in it.
+pub data Debrief { review: Review, selected: Size = 0, time: Second, shows_map: Bool = false }
+
+pub fn Debrief.finding(self) -> read Finding { @review.findings[@selected] }
+
+// Chooses a finding, and goes to its second.
+pub fn Debrief.select(edit self, index: Int) {
+  @selected = index.clamp(0, @review.findings.size - 1)
+  @time = @finding().time
+}
+
+pub fn Debrief.replay(edit self, seconds: Int) {
+  @time = (@time + seconds).clamp(0, @review.flagged.size - 1)
+}
 
 pub data App {
   walk: Drill,
+  seed: u32,
   // Why the last key did nothing.
   refusal: Refusal? = none,
+  dialog: Dialog? = none,
+  // This is none until the walk is over.
+  debrief: Debrief? = none,
 }
 
-pub fn App.new(take plan: Plan, seed: u32) -> App { App { walk: Drill.new(plan, seed) } }
+pub fn App.new(take plan: Plan, seed: u32) -> App { App { walk: Drill.new(plan, seed), seed } }
 
 pub fn App.act(edit self, action: Action) {
   @refusal = none
   @walk.act(action) catch refusal { @refusal = refusal }
+  if @walk.ending is not none { @start_review() }
 }
+
+pub fn App.start_review(edit self) {
+  @dialog = none
+  @debrief = Debrief { review: Review.of(@walk), time: @walk.time() }
+}
+
+pub fn App.walk_again(edit self) { self = App.new(@walk.plan, @seed) }

@@ -39,7 +39,7 @@ pub data Scene {
   shut_since: Map<Cell, Second>,
 }
 
-// What the warden sees of this scene. Someone who leaves can be seen on the exit for one second.
+// What the warden sees of this scene.
 pub fn Scene.look(self, floor: Floor) -> Look {
   in_view = sight.in_view(floor, @warden, cell => @shut_since.has(cell))
   var shut_doors = List<(Cell, Second)>()
@@ -47,11 +47,8 @@ pub fn Scene.look(self, floor: Floor) -> Look {
     if in_view[door] { shut_doors.push((door, since)) }
   }
 
-  people = List<Cell?>.filled_by(@people.size, number => {
-    person = @people[number]
-    is_gone = person.activity is :out(_, time) and time < @time
-    if in_view[person.cell] and not is_gone { person.cell } else { none }
-  })
+  people: List<Cell?> =
+    @people.map(person => if in_view[person.cell] { person.spot(@time) } else { none })
 
   Look { in_view, people, shut_doors }
 }

@@ -61,6 +61,12 @@ fn main() -> u8 {
     return io.report(1, "warden: can't use the terminal: {e}")
   }
 
+  // This stays on the terminal, to go over with the trainer.
+  if state.debrief is some(debrief) {
+    Console.print("{state.walk.plan.title} (--seed {seed}): {debrief.review.verdict()}")
+    Console.print(debrief.review.report().trim_end())
+  }
+
   match ending {
     :quit => 0
     :interrupted => 130  // as a shell reports Ctrl-C

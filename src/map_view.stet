@@ -14,6 +14,7 @@ pub table Symbol | glyph: Str | ink: u8 | paper: u8 {
   in_view        | "· "       | 157     | 28
   clear          | "· "       | 71      | 22
   doubtful       | "? "       | 222     | 130
+  marked         | "**"       | 16      | 51
   wall           | "██"       | 60      | 60
   cabinet        | "▓▓"       | 137     | 94
   desk           | "=="       | 180     | 58
@@ -32,16 +33,18 @@ pub fn Symbol.style(self) -> Style {
 pub data Picture {
   time: Second,
   warden: Cell,
+  focus: Cell,
   // Where to draw each of the plan's people, if anywhere.
   people: List<Cell?>,
   shut_doors: Set<Cell>,
   in_view: List<Bool>,
   statuses: [Status],
+  marked: Set<Cell> = Set(),
 }
 
-// A floor that's too large for the frame scrolls to keep the warden in the middle.
+// A floor that's too large for the frame scrolls to keep the focus in the middle.
 pub fn draw(edit frame: Frame, plan: Plan, picture: Picture) {
-  (focus_column, focus_row) = plan.floor.position(picture.warden)
+  (focus_column, focus_row) = plan.floor.position(picture.focus)
   left = first_shown(plan.floor.width, frame.columns / 2, focus_column)
   top = first_shown(plan.floor.height(), frame.rows, focus_row)
   for row in 0..frame.rows {
@@ -113,6 +116,7 @@ pub fn exit_symbol(exit: Exit, time: Second) -> Symbol {
 }
 
 fn Picture.ground(self, cell: Cell) -> Symbol {
+  if @marked.has(cell) { return :marked }
   match @statuses[cell] {
     :unseen => :unseen
     :doubtful => :doubtful

@@ -39,6 +39,11 @@ pub fn Occupant.new(person: Person, edit rng: Rng) -> Occupant {
 
 pub fn Occupant.is_inside(self) -> Bool { @activity is not :out(_, _) }
 
+// Where they can be seen. Someone who leaves shows on the exit for one second.
+pub fn Occupant.spot(self, now: Second) -> Cell? {
+  if @activity is :out(_, time) and time < now { none } else { @cell }
+}
+
 // Lives through the second that begins at this time.
 pub fn Occupant.advance(edit self, plan: Plan, time: Second, edit rng: Rng) {
   match @activity {

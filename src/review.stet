@@ -11,7 +11,7 @@ part review/leaving, review/people, review/rooms
 pub table Topic | title: Str {
   leaving       | "Your way out"
   unseen        | "Unseen corners"
-  reentry       | "Rooms that could have been reentered"
+  reentry       | "Reentry"
   doors         | "Doors"
   roll_call     | "Roll call"
 }

@@ -70,3 +70,39 @@ test "she's told whom she has directed, and of a door that someone has opened" {
   expect screen.contains("Someone has opened a door of Store.")
   expect not screen.contains("door of Kitchen")
 }
+
+test "the review begins when she leaves, is trapped or stops" {
+  expect screen_after("h").contains("You left by West stairs at 0:01.")
+  expect screen_after(" ", "block 1 at 0:01\nblock 2 at 0:01").contains("every exit was blocked")
+  expect screen_after("lqy").contains("You stopped the drill at 0:01, in Hall.")
+}
+
+test "no time passes while she's asked whether to stop" {
+  expect screen_after("ql n") == screen_after("")
+}
+
+test "a finding's cells are marked on the map, with the people that she missed" {
+  expect screen_after("h\x1b[B\r", "person k waits Bo").contains("██Bo******██░░░░▓▓░░██")
+  expect screen_after("h\r\x1b[B\x1b[B").contains("██░░░░░░░░██****▓▓**██")
+}
+
+test "the replay flags each second that she had no exit" {
+  back = each(0..=8)
+  screen = screen_after("lllhhh\r" + "\x1b[D".repeat(back), "block 1 at 0:06\nblock 2 at 0:00")
+  expect screen.contains("Replay 0:0{max(6 - back, 0)} of 0:06")
+  expect screen.contains("NO OPEN EXIT") == (back <= 3)
+}
+
+test "r starts the same drill again" { expect screen_after("lkhhr") == screen_after("") }
+
+test "any keys can be pressed on a screen of any size" (choices: List<u8>, columns: u8, rows: u8) {
+  var state = App.new(plan_file.parse(suite_with("person k wanders Ann\nblock 2 at 0:09")), 1)
+  var session = ui.Session.new((Int(columns), Int(rows) % 40))
+  _ = render(edit session, edit state)
+  for choice in choices {
+    events = session.active_events()
+    session.send_event(events[choice % events.size])
+    _ = render(edit session, edit state)
+    expect state.walk.ending is none or state.debrief is not none
+  }
+}

@@ -35,7 +35,7 @@ pub fn show(edit state: App) {
   exit_list(state.walk)
   people_in_sight(state.walk, known)
   message_list(state)
-  ui.label("arrows walk  d direct  s shut door  space wait  q quit", style: Style { dim: true })
+  ui.label("arrows walk  d direct  s shut door  space wait  q stop", style: Style { dim: true })
 }
 
 fn heading(walk: Drill) {
@@ -105,6 +105,7 @@ fn picture(walk: Drill) -> Picture {
   Picture {
     time: walk.time(),
     warden: walk.now().warden,
+    focus: walk.now().warden,
     people: look.people,
     shut_doors: walk.thought_shut,
     in_view: look.in_view,

@@ -33,6 +33,8 @@ fn main() {
   wait_for(terminal, edit screen, "██@ · ")
   terminal.add("\x1b[C".bytes)
   wait_for(terminal, edit screen, "██· @ ")
+  terminal.add("ll".bytes)
+  wait_for(terminal, edit screen, "a clean sweep")
   terminal.add("q".bytes)
 
   // Read to the end, since it can't end while the terminal's buffer is full.
