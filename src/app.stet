@@ -3,7 +3,7 @@ import ./drill { Action, Drill, Refusal }
 import ./plan { Plan, Second }
 import ./review { Finding, Review }
 
-pub type Dialog = stop
+pub type Dialog = briefing | stop
 
 // A review, and her place in it.
 pub data Debrief { review: Review, selected: Size = 0, time: Second, shows_map: Bool = false }
@@ -25,7 +25,7 @@ pub data App {
   seed: u32,
   // Why the last key did nothing.
   refusal: Refusal? = none,
-  dialog: Dialog? = none,
+  dialog: Dialog? = :briefing,
   // This is none until the walk is over.
   debrief: Debrief? = none,
 }
@@ -43,4 +43,4 @@ pub fn App.start_review(edit self) {
   @debrief = Debrief { review: Review.of(@walk), time: @walk.time() }
 }
 
-pub fn App.walk_again(edit self) { self = App.new(@walk.plan, @seed) }
+pub fn App.walk_again(edit self) { self = App { ..App.new(@walk.plan, @seed), dialog: none } }

@@ -21,7 +21,7 @@ with Env = FakeEnv { vars: Map(), arguments: ["suite.plan"] },
 test "q quits, and the terminal is put back" {
   // If the q were lost, the program would rightly keep running.
   run_as_written()
-  Stdin.after(2s, "qq")
+  Stdin.after(2s, "q")
   expect main() == 0 and Terminal.mode is :normal
   expect Stdout.out.contains("@")
 }
@@ -57,7 +57,7 @@ test "a slip in the plan is reported with its line" {
 test "with no plan, a floor is generated" {
   run_as_written()
   Env.arguments = []
-  Stdin.after(1s, "qq")
+  Stdin.after(1s, "q")
   expect main() == 0 and Stdout.out.contains("Corridor")
 }
 
@@ -70,7 +70,7 @@ test "a generated plan can be printed with no terminal" {
 test "the review is printed when she quits" {
   run_as_written()
   Env.arguments = ["suite.plan", "--seed", "5"]
-  Stdin.after(1s, "hq")
+  Stdin.after(1s, "\rhq")
   expect main() == 0
   expect Stdout.out.contains(
     "Fire drill (--seed 5): 2 things to work on\n\nYour way out\n  ✓ You left"

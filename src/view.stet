@@ -1,6 +1,7 @@
 // Chooses the screen, and any dialog over it.
 import extra/term_ui as ui
 import ./app { App }
+import ./briefing
 import ./review_view
 import ./walk_view
 
@@ -14,7 +15,27 @@ pub fn show(edit state: App) {
 
   walk_view.show(edit state)
   if ui.is_pressed(:char('q')) { state.dialog = :stop }
-  if state.dialog is some(:stop) { stop_dialog(edit state) }
+  if ui.is_pressed(:char('?')) { state.dialog = :briefing }
+  match state.dialog {
+    some(:briefing) => briefing_dialog(edit state)
+    some(:stop) => stop_dialog(edit state)
+    none => {}
+  }
+}
+
+fn briefing_dialog(edit state: App) {
+  ui.dialog(
+    "briefing",
+    "The Warden's Last Look: {state.walk.plan.title}",
+    width: :fixed(80),
+    gap: 1,
+    () => {
+      briefing.show()
+      if ui.is_pressed(:enter, help: "walk") or ui.is_pressed(:escape) { state.dialog = none }
+      if ui.is_pressed(:char('q'), help: "quit") { ui.quit() }
+      ui.key_help()
+    },
+  )
 }
 
 fn stop_dialog(edit state: App) {

@@ -6,10 +6,10 @@ fn render(edit session: ui.Session, edit state: App) -> Text {
   session.render((edit provider) => with ui.View = edit provider { show(edit state) }).text()
 }
 
-// Returns the text on the screen after these keys are typed.
+// Returns the text on the screen after she closes the briefing and types these keys.
 fn screen_after(keys: Str, lines: Str = "", size: (Int, Int) = (80, 24)) -> Text {
   var state = App.new(plan_file.parse(suite_with(lines)), 1), session = ui.Session.new(size)
-  session.send_keys(keys)
+  session.send_keys("\r{keys}")
   render(edit session, edit state)
 }
 
@@ -105,4 +105,12 @@ test "any keys can be pressed on a screen of any size" (choices: List<u8>, colum
     _ = render(edit session, edit state)
     expect state.walk.ending is none or state.debrief is not none
   }
+}
+
+test "the briefing fits on the screen, and holds the drill until it's closed" {
+  screen = screen_after("?")
+  expect ["Last Look: Fire drill", "Check that", "blocked exit", "quit"].all(
+    part => screen.contains(part)
+  )
+  expect screen_after("?l \r") == screen_after("")
 }

@@ -35,7 +35,9 @@ pub fn show(edit state: App) {
   exit_list(state.walk)
   people_in_sight(state.walk, known)
   message_list(state)
-  ui.label("arrows walk  d direct  s shut door  space wait  q stop", style: Style { dim: true })
+  ui.label("arrows walk  d direct  s shut door  space wait  ? help  q stop", style: Style {
+    dim: true,
+  })
 }
 
 fn heading(walk: Drill) {

@@ -30,6 +30,8 @@ fn main() {
   :started(child) = exec.start("{program} hall.plan", options) else panic("it didn't start")
   terminal = Exec.stream(child, :input) else panic("it has no terminal")
   var screen = tui.Pane.new(80, 24, 0)
+  wait_for(terminal, edit screen, "Last Look")
+  terminal.add("\r".bytes)
   wait_for(terminal, edit screen, "██@ · ")
   terminal.add("\x1b[C".bytes)
   wait_for(terminal, edit screen, "██· @ ")

@@ -1,0 +1,50 @@
+// What she reads before the alarm, and again whenever she presses ?.
+import extra/term_ui as ui
+import extra/tui { Run }
+import ./drill { earshot }
+import ./map_view { Symbol }
+
+const duties = """
+  Check that this floor is empty, and then leave before your time is up or the last exit is blocked. Each thing that you do takes one second.
+
+  A cell is clear once you've seen it, and doubtful again if someone could have reached it unseen. People open doors but never shut them. So shut each door behind you: if it's still shut at your last look, nobody went in.
+  """
+
+const keys = """
+  arrows or h j k l   walk, or open the door in your way
+  d                   direct everyone you can see within {earshot} cells to an exit
+  s                   shut the door beside you
+  space               wait and watch
+  """
+
+const legend: List<(Symbol, Text)> = [
+  (:warden, "you"),
+  (:person, "an occupant"),
+  (:desk, "desk"),
+  (:cabinet, "tall cabinet"),
+  (:unseen, "unseen"),
+  (:doubtful, "doubtful"),
+  (:clear, "clear"),
+  (:in_view, "clear, in view"),
+  (:shut_door, "shut door"),
+  (:open_door, "open door"),
+  (:open_exit, "exit"),
+  (:blocked_exit, "blocked exit"),
+]
+
+pub fn show() {
+  ui.text(duties)
+  ui.text(keys)
+  ui.column(() => {
+    for row in legend.chunks(4) {
+      ui.row(() => for (symbol, meaning) in row { explain(symbol, meaning) })
+    }
+  })
+}
+
+fn explain(symbol: Symbol, meaning: Str) {
+  ui.styled_text(
+    [Run { text: symbol.glyph, style: symbol.style() }, Run { text: " {meaning}" }],
+    width: :fill,
+  )
+}
