@@ -1,5 +1,5 @@
 // What the learner is told after her walk.
-import ./drill { Drill }
+import ./drill { Drill, Scene }
 import ./escape
 import ./floor { Cell }
 import ./messages { appearance }

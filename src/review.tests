@@ -1,6 +1,6 @@
 import ./helpers { after, suite_cell }
 
-// She checks both rooms and shuts their doors. All is clear at 0:14, in the store's doorway.
+// She checks both rooms and shuts their doors. That's done at 0:16, three steps from an exit.
 const full_sweep = ">^^^vvs>>>>>^^vs"
 
 fn said(walk: Drill, topic: Topic) -> List<Text> {
@@ -36,9 +36,9 @@ test "it says when she had to set off to be out in time" {
 }
 
 test "it says if she stayed on a floor that was clear" {
-  expect said(after(full_sweep + ".".repeat(19) + ">>>"), :leaving).size == 1
-  expect said(after(full_sweep + ".".repeat(20) + ">>>"), :leaving)[1]
-    == "! At 0:14 you should have left by East stairs. The whole floor was clear."
+  expect said(after(full_sweep + ".".repeat(20) + ">>>"), :leaving).size == 1
+  expect said(after(full_sweep + ".".repeat(21) + ">>>"), :leaving)[1]
+    == "! At 0:16 you should have left by East stairs. The whole floor was clear, and its doors were shut."
 }
 
 test "it blames the plan for what nobody could have done" {
@@ -97,4 +97,8 @@ test "a room that had someone in it all along was never clear" {
 
 test "the review lists the doors that were left open" {
   expect said(after(">^>>>>>^>>>"), :doors) == ["! 2 doors were left open: Kitchen, Store."]
+}
+
+test "going back to shut a door isn't lingering" {
+  expect said(after(full_sweep.trim_suffix("s") + ".".repeat(30) + "s>>>"), :leaving).size == 1
 }

@@ -1,7 +1,7 @@
 // How her own walk ended, and the moments when she should have left.
 part of review
 
-// How long she may stay on a clear floor, as to shut its last doors.
+// How much longer than the shortest way she may take to leave, once her job is done.
 const time_to_finish = 20
 
 fn leaving_findings(walk: Drill, flagged: [Bool]) -> List<Finding> {
@@ -25,11 +25,16 @@ fn outcome(walk: Drill) -> Finding {
 }
 
 fn lingering(walk: Drill) -> Finding? {
-  time = try walk.scenes.find_where(scene => walk.clear_rooms(scene.time) == walk.plan.rooms.size)
+  time = try walk.scenes.find_where(scene => is_done(walk, scene))
   if time > walk.last_second_inside() { return none }
   way = try escape.way_out(walk, time)
   if walk.time() <= time + way.steps + time_to_finish { return none }
-  should_have_left(walk, time, "The whole floor was clear")
+  should_have_left(walk, time, "The whole floor was clear, and its doors were shut")
+}
+
+fn is_done(walk: Drill, scene: Scene) -> Bool {
+  walk.plan.rooms.all(room => walk.was_clear(room, scene.time))
+    and scene.shut_since.size == walk.plan.floor.tiles.count(tile => tile is :door)
 }
 
 fn overtime(walk: Drill) -> Finding? {
