@@ -1,13 +1,15 @@
 // Invents an office floor: a corridor with a row of rooms on each side, and three exits. It writes
 // the same text as a trainer would, so a generated plan can be saved and edited.
 import random { Rng }
-import ./plan { Habit, Second, clock }
+import ./plan { Habit, clock }
 
 // At this size, the whole floor shows on a terminal of 80 by 24.
 const width = 39
 const height = 17
 const narrowest_room = 5
-const seconds_per_room = 30
+
+// A careful walk takes three or four minutes.
+const time_allowed = 300
 
 type Furniture = desks | big_table | shelves | cubicles
 
@@ -58,7 +60,7 @@ pub fn plan_text(seed: u32) -> Text {
   sketch.furnish_rooms(offices)
   sketch.add_exits(corridor, lobby)
   sketch.add_people(offices)
-  sketch.add_schedule((north.size + south.size) * seconds_per_room)
+  sketch.add_schedule()
 
   rows = sketch.map.chunks(width).map(row => row.utf8_lossy())
   "title Floor {seed}\n\nmap\n{rows.join("\n")}\nend\n\n{sketch.lines.join("\n")}\n"
@@ -170,14 +172,14 @@ fn Sketch.free_cell(edit self, plots: [Plot]) -> Int {
   }
 }
 
-// One exit is blocked early, one late, and the last soon after her time is up.
-fn Sketch.add_schedule(edit self, allowed: Second) {
+// One exit is blocked early, one later, and the last soon after her time is up.
+fn Sketch.add_schedule(edit self) {
   var exits = [1, 2, 3]
   @rng.shuffle(edit exits)
   @lines += [
-    "time {clock(allowed)}",
+    "time {clock(time_allowed)}",
     "block {exits[0]} at {clock(@rng.between(2, 9) * 10)}",
-    "block {exits[1]} at {clock(allowed - @rng.between(3, 9) * 10)}",
-    "block {exits[2]} at {clock(allowed + 20)}",
+    "block {exits[1]} at {clock(@rng.between(14, 22) * 10)}",
+    "block {exits[2]} at {clock(time_allowed + 20)}",
   ]
 }

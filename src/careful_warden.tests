@@ -1,0 +1,107 @@
+// A warden who plays a generated floor by the briefing. She acts only on what her screen would
+// show.
+import ./drill { Drill, is_in_earshot }
+import ./floor { Cell, Direction, Floor }
+import ./plan { Room }
+import ./radio
+import ./routes { distances_to }
+
+// `paths` is the floor with the doors between rooms walled up, since she keeps to the corridor.
+type Warden { walk: Drill, paths: Floor, corridor: Room }
+
+pub fn play(take walk: Drill) -> Drill {
+  corridor =
+    copy (walk.plan.rooms.first_where(room => room.name == "Corridor") else panic("no corridor"))
+  var paths = copy walk.plan.floor
+  for cell, tile in walk.plan.floor.tiles {
+    if tile is :door and not paths.neighbors(cell).any(side => corridor.cells.has(side)) {
+      paths.tiles[cell] = :wall
+    }
+  }
+
+  var warden = Warden { walk, paths, corridor }
+  warden.check_the_floor()
+  while warden.is_inside() { warden.head_out() }
+  warden.walk
+}
+
+fn Warden.is_inside(self) -> Bool { @walk.ending is none }
+
+fn Warden.here(self) -> Cell { @walk.now().warden }
+
+fn Warden.is_clear(self, cell: Cell) -> Bool { @walk.sweep.status(cell) is :clear }
+
+fn Warden.is_open_door(self, cell: Cell) -> Bool {
+  @walk.plan.floor.tile(cell) is :door and not @walk.thought_shut.has(cell)
+}
+
+fn Warden.nearest(self, cells: [Cell]) -> Cell? {
+  distances = distances_to(@paths, @here())
+  cells
+    .filter(cell => @paths.can_stand(cell))
+    .min_by(cell => distances.from(cell) else panic("no way there"))
+}
+
+// Rooms that share a door cast doubt on each other, so she tries them all before any again. The
+// corridor comes last, since it's doubtful for as long as any room is.
+fn Warden.check_the_floor(edit self) {
+  while @is_inside() {
+    var rooms = @walk.plan.rooms.filter(
+      room => room.cells.any(cell => not @is_clear(cell) or @is_open_door(cell))
+    )
+    if rooms.is_empty() { return }
+    if rooms.size > 1 { rooms.retain(room => room != @corridor) }
+    while @is_inside() and @nearest(rooms.flat_map(room => room.cells)) is some(cell) {
+      @check_room(rooms.first_where(room => room.cells.has(cell)) else panic("it's in a room"))
+      rooms.retain(room => not room.cells.has(cell))
+    }
+  }
+}
+
+fn Warden.check_room(edit self, room: Room) {
+  while @is_inside() {
+    goal = @nearest(room.cells.filter(cell => not @is_clear(cell))) else break
+    while @is_inside() and not @is_clear(goal) { @step_toward(goal) }
+  }
+
+  doors = room.cells.flat_map(cell => @paths.neighbors(cell).filter(next => @is_open_door(next)))
+  for door in doors.sorted_by(door => @paths.can_stand(door)) {
+    while @is_inside() and @is_open_door(door) { @go_and_shut(door) }
+  }
+}
+
+fn Warden.go_and_shut(edit self, door: Cell) {
+  sides = @paths.neighbors(door)
+  spot = sides.first_where(side => @corridor.cells.has(side))
+    else @nearest(sides)
+    else panic("a door has sides")
+  if @here() != spot { return @step_toward(spot) }
+  @walk.act(:shut_door) catch :doorway_in_use { @step_toward(spot) }
+}
+
+fn Warden.head_out(edit self) {
+  from = @here()
+  exits =
+    @walk.plan.exits.filter(exit => not radio.rules_out(exit, @walk.time(), exit.steps_from(from)))
+  exit = exits.min_by(each => each.steps_from(from)) else return @walk.act(:wait)
+  @step_toward(exit.cell())
+  if @is_inside() and @is_open_door(from) and @here() != from { @walk.act(:shut_door) }
+}
+
+// She stops to direct anyone who isn't leaving.
+fn Warden.step_toward(edit self, goal: Cell) {
+  if @sees_straggler() { return @walk.act(:direct) }
+  next = distances_to(@paths, goal).next_step(@paths, @here()) else return @walk.act(:wait)
+  direction = Direction.all.first_where(each => @paths.beside(@here(), each) == next)
+    else panic("not beside her")
+  @walk.act(:step(direction))
+}
+
+fn Warden.sees_straggler(self) -> Bool {
+  for number, spot in @walk.now().look(@walk.plan.floor).people {
+    is_straggling = @walk.now().people[number].activity is not :leaving(_) | :out(_, _) | :stranded
+    if spot is some(cell) and is_straggling and is_in_earshot(@paths, @here(), cell) { return true }
+  }
+
+  false
+}
