@@ -23,7 +23,7 @@ pub fn show(walk: Drill, edit debrief: Debrief) {
 fn findings_page(edit debrief: Debrief) {
   findings = debrief.review.findings
   selected = ui.list("findings", findings.size, debrief.selected, index => {
-    ui.row(gap: 1, () => {
+    ui.row(gap: 1, padding: (1, 0), () => {
       is_first = index == 0 or findings[index - 1].topic != findings[index].topic
       ui.label(
         if is_first { findings[index].topic.title } else { "" },

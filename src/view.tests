@@ -114,3 +114,8 @@ test "the briefing fits on the screen, and holds the drill until it's closed" {
   )
   expect screen_after("?l \r") == screen_after("")
 }
+
+test "the map stays put when the names in sight need a second row" {
+  short = screen_after("l", "person @ waits Ann", size: (80, 13)).lines()[..7].join("\n")
+  expect screen_after("l", "person @ waits {"Ann ".repeat(25)}", size: (80, 13)).starts_with(short)
+}

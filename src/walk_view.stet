@@ -8,7 +8,9 @@ import ./messages { appearance }
 import ./plan { clock }
 import ./radio
 
-const message_rows = 3
+// These rows are kept even when they're empty, so that the map doesn't jump.
+const people_rows = 2
+const message_rows = 2
 
 const bindings: List<(Key, Action)> = [
   (:up, :step(:north)),
@@ -33,7 +35,7 @@ pub fn show(edit state: App) {
   known = picture(state.walk)
   ui.canvas((edit frame) => map_view.draw(edit frame, state.walk.plan, known))
   exit_list(state.walk)
-  people_in_sight(state.walk, known)
+  ui.column(height: :fixed(people_rows), () => people_in_sight(state.walk, known))
   message_list(state)
   ui.label("arrows walk  d direct  s shut door  space wait  ? help  q stop", style: Style {
     dim: true,
