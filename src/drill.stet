@@ -1,6 +1,6 @@
 // One practice walk, a second at a time. Time passes only when the warden does something.
 import random { Rng }
-import ./floor { Cell, Direction, Floor }
+import ./floor { Cell, Direction, Floor, are_adjacent, is_standable }
 import ./occupant { Occupant }
 import ./plan { Plan, Room, Second }
 import ./sight
@@ -143,6 +143,11 @@ fn Drill.look_around(edit self) {
 
 // A step toward a shut door only opens it, so that she can look before she goes in.
 fn Scene.step(edit self, plan: Plan, direction: Direction) {
+  claim @warden == old @warden or are_adjacent(plan.floor, old @warden, @warden)
+  claim @warden == old @warden
+    or is_standable(plan.floor, @warden)
+    or any exit in plan.exits { exit.cell() == @warden and exit.is_open(@time) }
+
   target = plan.floor.beside(@warden, direction)
   if plan.exit_at(target) is some(exit) {
     if not plan.exits[exit].is_open(@time) { fail Refusal.blocked_exit }

@@ -1,6 +1,6 @@
 // How the people on the floor behave. They can squeeze past each other, so they may share a cell.
 import random { Rng }
-import ./floor { Cell }
+import ./floor { Cell, are_adjacent }
 import ./plan { Person, Plan, Second }
 import ./radio
 import ./routes { distances_to }
@@ -46,6 +46,15 @@ pub fn Occupant.spot(self, now: Second) -> Cell? {
 
 // Lives through the second that begins at this time.
 pub fn Occupant.advance(edit self, plan: Plan, time: Second, edit rng: Rng) {
+  // Nobody outruns the doubt that the sweep spreads.
+  claim @cell == old @cell or are_adjacent(plan.floor, old @cell, @cell)
+
+  // Someone who is out stays out, and got out by an exit that was open.
+  claim if not (old self).is_inside() { self == old self }
+  claim if (old self).is_inside() and @activity is :out(exit, _) {
+    exit < plan.exits.size and plan.exits[exit].is_open(time) and @cell == plan.exits[exit].cell()
+  }
+
   match @activity {
     :staying | :stranded | :out(_, _) => {}
     :packing(until) => if time >= until { @activity = @way_out(plan) }
@@ -60,6 +69,10 @@ pub fn Occupant.advance(edit self, plan: Plan, time: Second, edit rng: Rng) {
 // The warden passes on what the radio has told her. She can talk someone out of going back for a
 // coat, but not out of one that they haven't missed yet.
 pub fn Occupant.direct(edit self, plan: Plan, time: Second) {
+  require @is_inside()
+
+  claim @is_inside() and @cell == old @cell
+
   for number, exit in plan.exits {
     if radio.rules_out(exit, time, exit.steps_from(@cell)) { @useless_exits.push_unique(number) }
   }

@@ -17,6 +17,8 @@ pub fn Exit.cell(self) -> Cell { @distances.goal }
 
 // Whether someone who is beside it at this time can step through it.
 pub fn Exit.is_open(self, time: Second) -> Bool {
+  claim result == @lets_through(time, 1)
+
   if @blocked_at is some(blocked_at) { time < blocked_at } else { true }
 }
 

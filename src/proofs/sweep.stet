@@ -43,6 +43,43 @@ proof fn trail_is_covered(sweep: Sweep, trail: [Cell], start: Int, time: Int) {
   if time > start { trail_is_covered(sweep, trail, start, time - 1) }
 }
 
+// The sweep never cries wolf: if a cell is doubtful, she can see someone on it, or someone could
+// have got there unnoticed.
+pub proof fn doubt_has_a_cause(sweep: Sweep, cell: Cell) {
+  require 0 <= cell < sweep.seen.size and sweep.evidence.checked.size > 0
+
+  spec now = sweep.evidence.checked.size - 1
+  claim (sweep.status(cell) is :doubtful)
+    == (sweep.seen[cell]
+      and (was_last_seen(sweep.evidence.last_seen, now, cell)
+        or could_hide_at(sweep.floor, sweep.evidence, now, cell)))
+
+  hiding_is_exact(sweep, now)
+}
+
+pub spec fn could_hide_at(floor: Floor, evidence: Evidence, time: Int, cell: Int) -> Bool {
+  decreases time
+
+  if not is_standable(floor, cell) or is_checked(evidence.checked, time, cell) { return false }
+  if time <= 0 { return true }
+  any origin in 0..floor.tiles.size {
+    can_step(floor, origin, cell)
+      and (was_last_seen(evidence.last_seen, time - 1, origin)
+        or could_hide_at(floor, evidence, time - 1, origin))
+  }
+}
+
+proof fn hiding_is_exact(sweep: Sweep, time: Int) {
+  require 0 <= time < sweep.hiding.size
+  decreases time
+
+  claim every cell in 0..sweep.floor.tiles.size {
+    sweep.hiding[time][cell] == could_hide_at(sweep.floor, sweep.evidence, time, cell)
+  }
+
+  if time > 0 { hiding_is_exact(sweep, time - 1) }
+}
+
 pub spec fn is_checked(checked: [List<Bool>], time: Int, cell: Int) -> Bool {
   0 <= time < checked.size and 0 <= cell < checked[time].size and checked[time][cell]
 }
