@@ -1,0 +1,33 @@
+// Walks a floor that's far larger than any warden's: 100 rooms, 100 people and 13,000 cells.
+import ./screen
+
+const rooms_per_side = 50
+const room_depth = 20
+
+fn mark(number: Int) -> Char { Char.of(u32(0x4e00 + number)) else panic("not a character") }
+
+fn row_of_rooms(first_person: Int) -> Text {
+  people = List.filled_by(rooms_per_side, room => "#{mark(first_person + room)}....").join("")
+  "{people}#\n" + ("#.....".repeat(rooms_per_side) + "#\n").repeat(room_depth - 1)
+}
+
+fn large_plan() -> Text {
+  wall = "######".repeat(rooms_per_side) + "#\n"
+  doors = "###+##".repeat(rooms_per_side) + "#\n"
+  corridor = "1@{".".repeat(rooms_per_side * 6 - 2)}#\n"
+  rows = [wall, row_of_rooms(0), doors, corridor, doors, row_of_rooms(rooms_per_side), wall]
+  var plan = "map\n{rows.join("")}end\n"
+  for number in 0..rooms_per_side * 2 {
+    plan.add("person {mark(number)} {["leaves", "waits", "wanders"][number % 3]} Clerk {number}\n")
+  }
+
+  plan + "exit 1 Stairs\n"
+}
+
+fn main() {
+  steps: List<(Text, Text)> = [
+    ("\r" + "l".repeat(298), "4:58"),
+    ("h".repeat(299), "You left by Stairs at 9:57."),
+  ]
+  screen.play(large_plan(), steps)
+}
