@@ -8,6 +8,8 @@ import ./plan { Plan }
 import ./plan_file
 import ./review { Review }
 
+const sample_plan: [u8] = embed "../plans/east-wing.plan"
+
 fn generated(seed: u32) -> Plan { plan_file.parse(generator.plan_text(seed)) }
 
 test "a careful warden can clear any generated floor, and nearly always in time" {
@@ -141,4 +143,9 @@ fn check_trail(walk: Drill, trail: [Cell]) {
     expect floor.can_stand(from) and [1, floor.width].has((to - from).abs())
     expect floor.tile(to) is :carpet | :door | :exit and not is_blocked(walk.plan, to, time - 1)
   }
+}
+
+test "a careful warden makes a clean sweep of the sample plan" {
+  walk = careful_warden.play(Drill.new(plan_file.parse(sample_plan.utf8_lossy()), 1))
+  expect Review.of(walk).verdict() == "a clean sweep"
 }
