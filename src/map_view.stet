@@ -16,8 +16,8 @@ pub table Symbol | glyph: Str | ink: u8 | paper: u8 {
   doubtful       | "? "       | 222     | 130
   marked         | "**"       | 16      | 51
   wall           | "██"       | 60      | 60
-  cabinet        | "▓▓"       | 137     | 94
-  desk           | "=="       | 180     | 58
+  cabinet        | "▓▓"       | 103     | 60
+  desk           | "=="       | 252     | 239
   shut_door      | "++"       | 16      | 179
   open_door      | "/ "       | 222     | 236
   open_exit      | "EX"       | 16      | 46
