@@ -13,3 +13,20 @@
 4. The roll call names every occupant once, and calls nobody safe who is still inside.
 5. Nobody walks through a wall, or leaves by a blocked exit.
 6. While I walk, the screen shows me only what I could know.
+
+## Other rules
+- The warden sees all around her, at any distance. Walls, cabinets and shut doors block her view, and desks and people don't.
+- A step toward a shut door only opens it. An action that's refused takes no time, and a door can't be shut on someone.
+- People may share a cell. Seeing someone again lifts the doubt that they cast by going out of sight.
+- The radio warns her 45 seconds before an exit is blocked. Occupants only learn of it at the exit, or from her.
+- An exit that's blocked at 1:00 can be used by a step that ends at 1:00. It never reopens.
+- Someone who `leaves` sets off within about 30 seconds. Someone who `wanders` goes from room to room at half speed.
+- Directing sends people to the nearest exit that neither she nor they know to be useless. If there's none, they stay put.
+- Someone with a coat turns back once, even if they've been directed, and stays with the coat until they're directed again.
+- The drill ends when she leaves, when every exit is blocked, or when she stops it. Running out of time doesn't end it.
+- The roll call is taken at that second. She should be the last out, so anyone who is still on the way counts as inside.
+- She "should have left" at her last chance to be out in time if she was late, at her last chance to get out at all if she missed it, and when the floor was clear with its doors shut if she then wasted over 20 seconds. The review judges these, and the flagged steps, with hindsight of when exits closed.
+- Any action counts as a step, including a wait.
+- A door between two rooms counts as part of the smaller one.
+- A plan is refused if its outer wall has a gap, the warden can't walk to every cell and exit, a mark is unexplained or used twice on the map, or two people share a name.
+- The program exits with 0 after a quit, however the drill went, 1 for a bad plan or no terminal, 2 for a bad option, and 130 after Ctrl-C.
