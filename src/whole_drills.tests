@@ -31,8 +31,26 @@ test "the rules hold for a careful warden" {
   }
 }
 
-test "the rules hold for a careless warden, when exits close early" (seed: u32) {
-  var rng = random.new(seed), plan = generated(seed)
+test "the rules hold for a careless warden" (seed: u32) {
+  check_rules(walk_carelessly(generated(seed), seed))
+}
+
+// This gives exits in the middle of a room, doors in a row, pillars and other oddities.
+test "the rules hold on a jumbled floor" (seed: u32) {
+  var rng = random.new(seed), symbols = copy "@12ABC++//%%==##..............".bytes
+  legend = "exit 1 Up\nexit 2 Down\nperson A leaves Al\nperson B wanders Bo\nperson C waits Cy"
+  loop {
+    rng.shuffle(edit symbols)
+    rows = symbols.chunks(6).map(row => "#{row.utf8_lossy()}#\n").join("")
+    text = "map\n########\n{rows}########\nend\n{legend}\ncoat A at C\ntime 0:05"
+    plan = plan_file.parse(text) catch _ { continue }
+    return check_rules(walk_carelessly(plan, seed))
+  }
+}
+
+// She walks at random, while the exits close early.
+fn walk_carelessly(take plan: Plan, seed: u32) -> Drill {
+  var rng = random.new(seed)
   for edit exit in plan.exits {
     exit.blocked_at = if rng.chance(0.9) { Size(rng.below(90)) } else { none }
   }
@@ -49,7 +67,7 @@ test "the rules hold for a careless warden, when exits close early" (seed: u32) 
     walk.act(action) catch _ {}
   }
 
-  check_rules(walk)
+  walk
 }
 
 fn check_rules(walk: Drill) {
