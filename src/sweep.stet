@@ -39,7 +39,8 @@ pub type Sweep {
   claim every time in 0..@hiding.size { is_up_to_date(@floor, @evidence, @hiding, time) }
 
 pub fn Sweep.new(take floor: Floor, occupants: Size) -> Sweep {
-  claim not result.seen.has(true)
+  claim result.floor == floor and not result.seen.has(true)
+  claim result.evidence.checked.is_empty() and result.evidence.last_seen.all(last => last is none)
 
   evidence = Evidence { checked: [], last_seen: List.filled(occupants, none) }
   Sweep { seen: List.filled(floor.size(), false), floor, evidence, hiding: [] }
