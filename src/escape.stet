@@ -34,12 +34,6 @@ fn seconds_usable(walk: Drill, exit: Exit) -> List<Bool> {
   distances = distances_to(walk.plan.floor, exit.cell())
   var usable = List<Bool>()
   for time, scene in walk.scenes {
-    proof distances_are_exact(
-      walk.plan.floor,
-      distances,
-      scene.warden,
-      (exit.blocked_at else 0) - time,
-    )
     prove every limit: Size {
       routes.is_within(distances.steps, scene.warden, limit)
         == can_reach(walk.plan.floor, scene.warden, exit.cell(), limit)

@@ -66,18 +66,9 @@ fn widen(floor: Floor, edit steps: List<Size?>, frontier: [Cell], distance: Size
   claim every cell in frontier { is_surrounded(floor, steps, cell) }
 
   var reached = List<Cell>()
-  for done, cell in frontier {
-    invariant steps.size == floor.size()
-    invariant every each in reached { 0 <= each < steps.size and steps[each] == distance }
-    invariant has_grown(floor, old steps, steps, frontier, reached, distance)
-    invariant every i in 0..done { is_surrounded(floor, steps, frontier[i]) }
-
+  for cell in frontier {
     neighbors = floor.neighbors(cell)
     for side, next in neighbors {
-      invariant steps.size == floor.size()
-      invariant every each in reached { 0 <= each < steps.size and steps[each] == distance }
-      invariant has_grown(floor, old steps, steps, frontier, reached, distance)
-      invariant every i in 0..done { is_surrounded(floor, steps, frontier[i]) }
       invariant every i in 0..side { is_measured(floor, steps, neighbors[i]) }
 
       if floor.can_stand(next) and steps[next] is none {

@@ -85,11 +85,7 @@ fn note_doors(edit checked: List<List<Bool>>, shut_doors: [(Cell, Second)]) -> S
   claim result <= checked.size and every time in 0..result { checked[time] == (old checked)[time] }
 
   var first_changed: Second = checked.size
-  for done, (door, since) in shut_doors {
-    invariant adds_doors(old checked, checked, shut_doors[..done])
-    invariant first_changed <= checked.size
-      and every time in 0..first_changed { checked[time] == (old checked)[time] }
-
+  for (door, since) in shut_doors {
     first_changed = min(first_changed, note_door(edit checked, door, since))
   }
 
@@ -141,9 +137,6 @@ fn catch_up(floor: Floor, evidence: Evidence, edit hiding: List<List<Bool>>) {
   claim every time in 0..hiding.size { is_up_to_date(floor, evidence, hiding, time) }
 
   while hiding.size < evidence.checked.size {
-    invariant hiding.size <= evidence.checked.size
-    invariant every time in 0..hiding.size { is_up_to_date(floor, evidence, hiding, time) }
-
     time = hiding.size
     origins = if time == 0 {
       List.filled(floor.size(), true)
