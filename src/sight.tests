@@ -1,4 +1,5 @@
 import random
+import ./plain_sight { can_see }
 
 // Returns the drawing with a ? for each cell that can't be seen from the @.
 fn seen_from_mark(rows: [Str]) -> List<Text> {
@@ -30,6 +31,10 @@ test "all the doors along a corridor can be seen from its end" {
   expect seen_from_mark(corridor.map(row => row[..])) == corridor
 }
 
+test "a door that's wholly behind a cabinet isn't seen" {
+  expect seen_from_mark([".....#", "@.%..+", ".....#"]) == [".....#", "@.%???", ".....#"]
+}
+
 // The plain version: follow the straight line between two centers. It's stopped by a wall that it
 // goes through, or by grazing walls on both of its sides.
 fn has_line_of_sight(floor: Floor, from: Cell, to: Cell) -> Bool {
@@ -56,5 +61,38 @@ test "the carpet is seen exactly where a straight line reaches it" (seed: u32) {
   visible = in_view(floor, eye, _ => false)
   for cell, tile in floor.tiles {
     if tile is :carpet { expect visible[cell] == has_line_of_sight(floor, eye, cell) }
+  }
+}
+
+fn expect_plain_view(floor: Floor, eye: Cell, shut_doors: [Cell]) {
+  expect in_view(floor, eye, cell => shut_doors.has(cell))
+    == List.filled_by(floor.size(), cell => can_see(floor, eye, cell, door => shut_doors.has(door)))
+}
+
+test "every kind of tile is seen exactly where a straight line reaches it" (seed: u32) {
+  var rng = random.new(seed)
+  (width, height) = (rng.between(1, 24), rng.between(1, 16))
+  clutter = rng.float() * 0.6
+  tiles = List<Tile>.filled_by(width * height, _ => if rng.chance(clutter) {
+    Tile.all[rng.below(Tile.all.size)]
+  } else {
+    :carpet
+  })
+
+  cells = List<Cell>.filled_by(tiles.size, cell => cell)
+  shut_doors = cells.filter(cell => tiles[cell] is :door and rng.chance(0.5))
+  for _ in 0..4 {
+    expect_plain_view(Floor { width, tiles }, rng.below(tiles.size), shut_doors)
+  }
+}
+
+test "a door is seen exactly where a line reaches it, however the doors before it stand" {
+  // She's in one corner of a floor that has nothing but doors.
+  floor = Floor { width: 4, tiles: List.filled(12, :door) }
+  cells = List<Cell>.filled_by(12, cell => cell)
+  for eye in [0, 3, 8, 11] {
+    for pattern in 0..1 << 12 {
+      expect_plain_view(floor, eye, cells.filter(cell => ((pattern >> cell) & 1) == 1))
+    }
   }
 }
