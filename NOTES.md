@@ -15,7 +15,7 @@
 6. While I walk, the screen shows me only what I could know.
 
 ## Other rules
-- The warden sees all around her, at any distance. Walls, cabinets and shut doors block her view, and desks and people don't.
+- The warden sees all around her, at any distance. Walls, cabinets and shut doors block her view, even where two touch only at a corner. Desks and people don't.
 - A step toward a shut door only opens it. An action that's refused takes no time, and a door can't be shut on someone.
 - People may share a cell. Seeing someone again lifts the doubt that they cast by going out of sight.
 - The radio warns her 45 seconds before an exit is blocked. Occupants only learn of it at the exit, or from her.

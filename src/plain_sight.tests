@@ -30,12 +30,22 @@ pub fn can_see(floor: Floor, eye: Cell, cell: Cell, is_shut: fn(Cell) -> Bool) -
 }
 
 fn is_free(floor: Floor, line: Line, is_shut: fn(Cell) -> Bool) -> Bool {
-  for step in 1..line.length {
-    aside = (line.sideways * F64(step) / F64(line.length)).round().to_int()
-      else panic("not a number")
-    cell = line.eye + step * line.along + aside * line.across
-    if floor.tiles[cell] is :wall | :cabinet | :exit | :outside or is_shut(cell) { return false }
+  var from = line.eye
+  for step in 1..=line.length {
+    aside =
+      (line.sideways * F64(step) / F64(line.length)).round().to_int() else panic("not a number")
+    to = line.eye + step * line.along + aside * line.across
+    if step < line.length and is_in_the_way(floor, to, is_shut) { return false }
+
+    // It can't slip between two things that touch at a corner.
+    flanks = [from + line.along, to - line.along]
+    if flanks[0] != to and flanks.all(cell => is_in_the_way(floor, cell, is_shut)) { return false }
+    from = to
   }
 
   true
+}
+
+fn is_in_the_way(floor: Floor, cell: Cell, is_shut: fn(Cell) -> Bool) -> Bool {
+  floor.tiles[cell] is :wall | :cabinet | :exit | :outside or is_shut(cell)
 }

@@ -27,10 +27,10 @@ pub fn in_view(floor: Floor, eye: Cell, is_shut: fn(Cell) -> Bool) -> List<Bool>
       // The left edge of the gap that the scan is in.
       var gap: Slope? = none
       for offset in beam.first_offset()..=beam.last_offset() {
-        cell = cell_ahead(floor, eye, facing, beam.depth, offset)
+        cell = exposed_cell(floor, eye, facing, beam.depth, offset, is_shut)
         if cell is some(lit) and beam.reveals(floor.tile(lit), offset) { visible[lit] = true }
 
-        if cell is some(lit) and not floor.tile(lit).blocks_sight and not is_shut(lit) {
+        if lets_light_through(floor, cell, is_shut) {
           if gap is none {
             gap = if offset == beam.first_offset() { beam.left } else { beam.left_edge_of(offset) }
           }
@@ -46,6 +46,30 @@ pub fn in_view(floor: Floor, eye: Cell, is_shut: fn(Cell) -> Bool) -> List<Bool>
   }
 
   visible
+}
+
+fn lets_light_through(floor: Floor, spot: Cell?, is_shut: fn(Cell) -> Bool) -> Bool {
+  spot is some(cell) and not floor.tile(cell).blocks_sight and not is_shut(cell)
+}
+
+// Returns none for a cell that's covered on both of its near sides. Otherwise she'd see between two
+// walls that touch at a corner, and so through a slanting wall.
+fn exposed_cell(
+  floor: Floor,
+  eye: Cell,
+  facing: Direction,
+  depth: Int,
+  offset: Int,
+  is_shut: fn(Cell) -> Bool,
+) -> Cell? {
+  is_exposed = offset == 0
+    or lets_light_through(floor, cell_ahead(floor, eye, facing, depth - 1, offset), is_shut)
+    or lets_light_through(
+      floor,
+      cell_ahead(floor, eye, facing, depth, offset - offset.sign()),
+      is_shut,
+    )
+  if is_exposed { cell_ahead(floor, eye, facing, depth, offset) } else { none }
 }
 
 fn cell_ahead(floor: Floor, eye: Cell, facing: Direction, depth: Int, offset: Int) -> Cell? {

@@ -1,3 +1,4 @@
+import graph
 import random
 import ./plain_sight { can_see }
 
@@ -35,22 +36,8 @@ test "a door that's wholly behind a cabinet isn't seen" {
   expect seen_from_mark([".....#", "@.%..+", ".....#"]) == [".....#", "@.%???", ".....#"]
 }
 
-// The plain version: follow the straight line between two centers. It's stopped by a wall that it
-// goes through, or by grazing walls on both of its sides.
-fn has_line_of_sight(floor: Floor, from: Cell, to: Cell) -> Bool {
-  (x, y) = (from % floor.width, from / floor.width)
-  (dx, dy) = (to % floor.width - x, to / floor.width - y)
-  length = max(dx.abs(), dy.abs())
-  [-0.001, 0.001].any(nudge => {
-    for step in 1..length {
-      part = F64(step) / F64(length)
-      column = (F64(x) + F64(dx) * part + nudge).round().to_int() else panic("not a number")
-      row = (F64(y) + F64(dy) * part + nudge).round().to_int() else panic("not a number")
-      if floor.tiles[row * floor.width + column] is :wall { return false }
-    }
-
-    true
-  })
+test "a slanting wall has no cracks to see through" {
+  expect seen_from_mark(["@.#.", ".#..", "#..."]) == ["@.#?", ".#??", "#???"]
 }
 
 test "the carpet is seen exactly where a straight line reaches it" (seed: u32) {
@@ -60,7 +47,9 @@ test "the carpet is seen exactly where a straight line reaches it" (seed: u32) {
   eye = rng.below(120)
   visible = in_view(floor, eye, _ => false)
   for cell, tile in floor.tiles {
-    if tile is :carpet { expect visible[cell] == has_line_of_sight(floor, eye, cell) }
+    if tile is :carpet {
+      expect visible[cell] == can_see(floor, eye, cell, _ => false)
+    }
   }
 }
 
@@ -69,8 +58,8 @@ fn expect_plain_view(floor: Floor, eye: Cell, shut_doors: [Cell]) {
     == List.filled_by(floor.size(), cell => can_see(floor, eye, cell, door => shut_doors.has(door)))
 }
 
-test "every kind of tile is seen exactly where a straight line reaches it" (seed: u32) {
-  var rng = random.new(seed)
+// Returns a floor that has any tile anywhere, and which of its doors are shut.
+fn cluttered_floor(edit rng: random.Rng) -> (Floor, List<Cell>) {
   (width, height) = (rng.between(1, 24), rng.between(1, 16))
   clutter = rng.float() * 0.6
   tiles = List<Tile>.filled_by(width * height, _ => if rng.chance(clutter) {
@@ -81,8 +70,31 @@ test "every kind of tile is seen exactly where a straight line reaches it" (seed
 
   cells = List<Cell>.filled_by(tiles.size, cell => cell)
   shut_doors = cells.filter(cell => tiles[cell] is :door and rng.chance(0.5))
+  (Floor { width, tiles }, shut_doors)
+}
+
+test "every kind of tile is seen exactly where a straight line reaches it" (seed: u32) {
+  var rng = random.new(seed)
+  (floor, shut_doors) = cluttered_floor(edit rng)
   for _ in 0..4 {
-    expect_plain_view(Floor { width, tiles }, rng.below(tiles.size), shut_doors)
+    expect_plain_view(floor, rng.below(floor.size()), shut_doors)
+  }
+}
+
+test "nothing is seen in a space that's sealed off from her" (seed: u32) {
+  var rng = random.new(seed)
+  (floor, shut_doors) = cluttered_floor(edit rng)
+  eye = rng.below(floor.size())
+  unsealed = graph.reachable([eye], cell => {
+    is_open = floor.tiles[cell] is :carpet | :desk | :door and not shut_doors.has(cell)
+    (x, y) = floor.position(cell)
+    [(x - 1, y), (x + 1, y), (x, y - 1), (x, y + 1)]
+      .filter_map(((column, row)) => floor.cell_at(column, row))
+      .filter(_ => is_open or cell == eye)
+  })
+
+  for cell, is_in_view in in_view(floor, eye, cell => shut_doors.has(cell)) {
+    if is_in_view { expect unsealed.has(cell) }
   }
 }
 
