@@ -1,5 +1,6 @@
 // The plain version of sight, which follows straight lines from the center of her cell. It shares
 // no code with sight.stet, and has its own list of what's in the way.
+import ./drill { Scene }
 import ./floor { Cell, Floor }
 
 // A line that goes `length` cells along a row or a column, and ends `sideways` cells off it.
@@ -48,4 +49,12 @@ fn is_free(floor: Floor, line: Line, is_shut: fn(Cell) -> Bool) -> Bool {
 
 fn is_in_the_way(floor: Floor, cell: Cell, is_shut: fn(Cell) -> Bool) -> Bool {
   floor.tiles[cell] is :wall | :cabinet | :exit | :outside or is_shut(cell)
+}
+
+// Which of the cells that a person could be on she sees in this scene.
+pub fn places_in_view(floor: Floor, scene: Scene) -> List<Bool> {
+  List.filled_by(floor.size(), cell => {
+    floor.tiles[cell] is :carpet | :door | :exit
+      and can_see(floor, scene.warden, cell, door => scene.shut_since.has(door))
+  })
 }

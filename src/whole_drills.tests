@@ -1,16 +1,15 @@
 // The rules in NOTES.md, checked on whole drills on generated floors.
-import random
 import ./careful_warden
-import ./drill { Action, Drill }
-import ./floor { Cell, Direction }
-import ./generator
+import ./drill { Drill }
+import ./floor { Cell }
+import ./plain_doubt
+import ./plain_sight
 import ./plan { Plan }
 import ./plan_file
 import ./review { Review }
+import ./sample_drills { generated, jumbled, potter, walk_carelessly, warren }
 
 const sample_plan: [u8] = embed "../plans/east-wing.plan"
-
-fn generated(seed: u32) -> Plan { plan_file.parse(generator.plan_text(seed)) }
 
 test "a careful warden can clear any generated floor, and nearly always in time" {
   var late = List<u32>()
@@ -35,44 +34,18 @@ test "the rules hold for a careless warden" (seed: u32) {
   check_rules(walk_carelessly(generated(seed), seed))
 }
 
-// This gives exits in the middle of a room, doors in a row, pillars and other oddities.
 test "the rules hold on a jumbled floor" (seed: u32) {
-  var rng = random.new(seed), symbols = copy "@12ABC++//%%==##..............".bytes
-  legend = "exit 1 Up\nexit 2 Down\nperson A leaves Al\nperson B wanders Bo\nperson C waits Cy"
-  loop {
-    rng.shuffle(edit symbols)
-    rows = symbols.chunks(6).map(row => "#{row.utf8_lossy()}#\n").join("")
-    text = "map\n########\n{rows}########\nend\n{legend}\ncoat A at C\ntime 0:05"
-    plan = plan_file.parse(text) catch _ { continue }
-    return check_rules(walk_carelessly(plan, seed))
-  }
+  check_rules(walk_carelessly(jumbled(seed), seed))
 }
 
-// She walks at random, while the exits close early.
-fn walk_carelessly(take plan: Plan, seed: u32) -> Drill {
-  var rng = random.new(seed)
-  for edit exit in plan.exits {
-    exit.blocked_at = if rng.chance(0.9) { Size(rng.below(90)) } else { none }
-  }
-
-  var walk = Drill.new(plan, seed), heading = Direction.east
-  while walk.ending is none and walk.time() < 80 {
-    if rng.chance(0.3) { heading = Direction.all[rng.below(4)] }
-    action: Action = match rng.below(8) {
-      0 => :direct
-      1 => :shut_door
-      else => :step(heading)
-    }
-
-    walk.act(action) catch _ {}
-  }
-
-  walk
+test "the rules hold for a warden who potters about a warren" (seed: u32) {
+  check_rules(potter(warren(seed), seed))
 }
 
 fn check_rules(walk: Drill) {
   review = Review.of(walk)
   check_clear_cells(walk)
+  check_statuses(walk)
   check_flags(walk, review)
   check_cells_reviewed(walk, review)
   check_roll(walk, review)
@@ -92,6 +65,32 @@ fn check_clear_cells(walk: Drill) {
     expect walk.statuses[time].map(status => status is not :unseen) == seen
     for person in scene.people {
       if person.is_inside() { expect walk.statuses[time][person.cell] is not :clear }
+    }
+  }
+}
+
+// The plain version is slow, so on a large floor it's asked about only some of the seconds.
+fn check_statuses(walk: Drill) {
+  floor = walk.plan.floor
+  views = walk.scenes.map(scene => plain_sight.places_in_view(floor, scene))
+  for time, scene in walk.scenes {
+    look = scene.look(floor)
+    expect views[time] == List.filled_by(
+      floor.size(),
+      cell => look.in_view[cell] and floor.tiles[cell] is :carpet | :door | :exit,
+    )
+
+    if floor.size() > 100 and (walk.time() - time) % 50 != 0 { continue }
+    expected = plain_doubt.statuses(floor, walk.scenes[..=time], views)
+    for cell, status in expected {
+      if floor.can_stand(cell) {
+        expect (time, cell, walk.statuses[time][cell]) == (time, cell, status)
+      }
+    }
+
+    for room in walk.plan.rooms {
+      expect walk.was_clear(room, time)
+        == not room.cells.any(cell => expected[cell] is :unseen | :doubtful)
     }
   }
 }

@@ -1,0 +1,111 @@
+// Floors and walks for the tests that check whole drills.
+import random { Rng }
+import ./drill { Action, Drill }
+import ./floor { Direction }
+import ./generator
+import ./plan { Plan }
+import ./plan_file
+
+const legend = """
+  exit 1 Up
+  exit 2 Down
+  person A leaves Al
+  person B wanders Bo
+  person C waits Cy
+  coat A at C
+  time 0:05
+  """
+
+pub fn generated(seed: u32) -> Plan { plan_file.parse(generator.plan_text(seed)) }
+
+// This gives exits in the middle of a room, doors in a row, pillars and other oddities.
+pub fn jumbled(seed: u32) -> Plan {
+  var rng = random.new(seed), symbols = copy "@12ABC++//%%==##..............".bytes
+  loop {
+    rng.shuffle(edit symbols)
+    rows = symbols.chunks(6).map(row => "#{row.utf8_lossy()}#\n").join("")
+    return plan_file.parse("map\n########\n{rows}########\nend\n{legend}") catch _ { continue }
+  }
+}
+
+// Each ? may be a wall or a door, and each * has a mark or is bare.
+const warren_drawing = """
+  ##########
+  1**?**?**#
+  #**#**#**#
+  #?###?##?#
+  #**?**?**2
+  #**#**#**#
+  ##########
+  """
+
+// Six tiny rooms, so that a random walk clears them and meets a door at nearly every turn.
+pub fn warren(seed: u32) -> Plan {
+  var rng = random.new(seed)
+  loop {
+    var contents = copy "@ABC%=..................".bytes, map = ""
+    rng.shuffle(edit contents)
+    for symbol in warren_drawing.bytes {
+      map.push_char(Char(match symbol {
+        '?' => "+++/#".bytes[rng.below(5)]
+        '*' => contents.pop() else panic("each * has a symbol")
+        else => symbol
+      }))
+    }
+
+    return plan_file.parse("map\n{map}\nend\n{legend}") catch _ { continue }
+  }
+}
+
+// She walks at random, while the exits close early.
+pub fn walk_carelessly(take plan: Plan, seed: u32) -> Drill {
+  var rng = random.new(seed)
+  for edit exit in plan.exits {
+    exit.blocked_at = if rng.chance(0.9) { Size(rng.below(90)) } else { none }
+  }
+
+  var walk = Drill.new(plan, seed), heading = Direction.east
+  while walk.ending is none and walk.time() < 80 {
+    if rng.chance(0.3) { heading = Direction.all[rng.below(4)] }
+    action: Action = match rng.below(8) {
+      0 => :direct
+      1 => :shut_door
+      else => :step(heading)
+    }
+
+    walk.act(action) catch _ {}
+  }
+
+  walk
+}
+
+// She walks at random and shuts many doors, but takes no exit until late in the drill.
+pub fn potter(take plan: Plan, seed: u32) -> Drill {
+  var rng = random.new(seed)
+  plan.time_allowed = Size(rng.below(60))
+  for edit exit in plan.exits {
+    exit.blocked_at = if rng.chance(0.8) { Size(rng.below(70)) } else { none }
+  }
+
+  var walk = Drill.new(plan, seed)
+  earliest_exit = rng.below(60)
+  while walk.ending is none and walk.time() < 70 {
+    action = any_action(edit rng)
+    is_leaving = action is :step(direction)
+      and walk.plan.floor.tile(walk.plan.floor.beside(walk.now().warden, direction)) is :exit
+    if not is_leaving or walk.time() >= earliest_exit {
+      walk.act(action) catch _ {}
+    }
+  }
+
+  walk
+}
+
+pub fn any_action(edit rng: Rng) -> Action {
+  match rng.below(16) {
+    0 => :wait
+    1 => :direct
+    2 | 3 => :shut_door
+    else => :step(Direction.all[rng.below(4)])
+  }
+}
