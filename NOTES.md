@@ -4,7 +4,7 @@
 - **Does a shut door keep people out?** We say no. Occupants open doors, but never shut them. So a door that the warden finds still shut shows that nobody came through it, and any doubt that depended on that door is lifted without her going back in.
 - **Can someone come back in from the stairs?** We say no. A person who wants a coat turns back just short of the exit. Otherwise no floor with two exits could ever be clear.
 - **Who is the "someone" who could have reached a cell?** Anyone at all. The warden isn't told how many people are in, so any cell that she hasn't seen may hold a person.
-- **When is she "without an open exit"?** We flag both readings: when every exit is blocked, and earlier, when none that's still open can be reached before it's blocked.
+- **When is she "without an open exit"?** We flag both readings: when every exit is blocked, and earlier, when none that's still open can be reached before it's blocked. Each door that's shut in her way costs her a second. We don't count on anyone opening it for her, but if someone did and she had a way out again, the steps before that aren't flagged.
 
 ## Rules that must always hold
 1. A cell counts as clear only after I've seen it.

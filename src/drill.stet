@@ -39,6 +39,8 @@ pub data Scene {
   shut_since: Map<Cell, Second>,
 }
 
+pub fn Scene.shut_doors(self) -> Set<Cell> { Set.of(@shut_since.keys()) }
+
 // What the warden sees of this scene.
 pub fn Scene.look(self, floor: Floor) -> Look {
   in_view = sight.in_view(floor, @warden, cell => @shut_since.has(cell))
@@ -111,7 +113,7 @@ pub fn Drill.act(edit self, action: Action) {
   match action {
     :step(direction) => next.step(@plan, direction)
     :wait => {}
-    :shut_door => next.shut_doors(@plan.floor)
+    :shut_door => next.shut_doors_beside_her(@plan.floor)
     :direct => for event in next.direct_people(@plan) { @events.push((next.time + 1, event)) }
   }
 
@@ -158,7 +160,7 @@ fn Scene.step(edit self, plan: Plan, direction: Direction) {
   if @shut_since.swap_remove(target) is none { @warden = target }
 }
 
-fn Scene.shut_doors(edit self, floor: Floor) {
+fn Scene.shut_doors_beside_her(edit self, floor: Floor) {
   doors =
     floor.neighbors(@warden).filter(cell => floor.tile(cell) is :door and not @shut_since.has(cell))
   if doors.is_empty() { fail Refusal.no_open_door }

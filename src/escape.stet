@@ -1,70 +1,105 @@
 // Whether the warden could still have got out, judged with hindsight of when each exit was blocked.
+// She has to open each door that was shut when she set off, which takes her a step.
 import ./drill { Drill }
-import ./plan { Exit, Plan, Second }
-import ./routes { can_reach, distances_are_exact, distances_to }
+import ./floor { Cell }
+import ./plan { Exit, Second }
+import ./routes { Distances, can_reach, distances_are_exact, distances_to }
 
-// Whether some walk from this cell gets through this exit before it's blocked.
-pub spec fn can_use(plan: Plan, exit: Exit, cell: Int, time: Int) -> Bool {
-  match exit.blocked_at {
-    some(blocked_at) => can_reach(plan.floor, cell, exit.distances.goal, blocked_at - time)
-    none => any steps: Size { can_reach(plan.floor, cell, exit.distances.goal, steps) }
+// Whether a walk that she begins at this time gets through this exit, before it's blocked, in at
+// most so many steps.
+pub spec fn can_use(walk: Drill, exit: Exit, time: Second, steps: Int) -> Bool {
+  time < walk.scenes.size
+    and (if exit.blocked_at is some(blocked_at) { time + steps <= blocked_at })
+    and can_reach(
+      walk.plan.floor,
+      walk.scenes[time].shut_doors(),
+      walk.scenes[time].warden,
+      exit.distances.goal,
+      steps,
+    )
+}
+
+pub spec fn can_leave(walk: Drill, time: Second) -> Bool {
+  any exit in walk.plan.exits {
+    any steps: Size { can_use(walk, exit, time, steps) }
   }
 }
 
 // Returns a flag for each second, which is set if the step that led to it left her with no exit.
+// Someone else may open a door just in time for her, so a way out later on counts as one now.
 pub fn flagged_steps(walk: Drill) -> List<Bool> {
   claim result.size == walk.scenes.size
   claim every time in 0..result.size {
-    result[time] == not any exit in walk.plan.exits {
-      can_use(walk.plan, exit, walk.scenes[time].warden, time)
-    }
+    result[time] == not any later in time..result.size { can_leave(walk, later) }
   }
 
-  usable = walk.plan.exits.map(exit => seconds_usable(walk, exit))
-  List.filled_by(walk.scenes.size, time => not usable.any(seconds => seconds[time]))
-}
+  var first_flagged = walk.scenes.size
+  while first_flagged > 0 and way_out(walk, first_flagged - 1) is none {
+    invariant every later in first_flagged..walk.scenes.size { not can_leave(walk, later) }
 
-fn seconds_usable(walk: Drill, exit: Exit) -> List<Bool> {
-  claim result.size == walk.scenes.size
-  claim every time in 0..result.size {
-    result[time] == can_use(walk.plan, exit, walk.scenes[time].warden, time)
+    first_flagged -= 1
   }
 
-  // These are measured afresh, so that the claims don't rest on the distances that the plan keeps.
-  distances = distances_to(walk.plan.floor, exit.cell())
-  var usable = List<Bool>()
-  for time, scene in walk.scenes {
-    prove every limit: Size {
-      routes.is_within(distances.steps, scene.warden, limit)
-        == can_reach(walk.plan.floor, scene.warden, exit.cell(), limit)
-    } by {
-      distances_are_exact(walk.plan.floor, distances, scene.warden, limit)
-    }
-
-    usable.push(distances.from(scene.warden) is some(steps) and exit.lets_through(time, steps))
-  }
-
-  usable
+  List.filled_by(walk.scenes.size, time => time >= first_flagged)
 }
 
 pub data WayOut { exit: Size, steps: Size }
 
 // Returns the nearest exit that she could have got through, had she set off at this time.
 pub fn way_out(walk: Drill, time: Second) -> WayOut? {
-  require time <= walk.last_second_inside()
+  require time < walk.scenes.size
 
-  exits = walk.plan.exits
-  ways = List.filled_by(exits.size, exit => WayOut {
-    exit,
-    steps: exits[exit].steps_from(walk.scenes[time].warden),
-  })
+  claim (result is not none) == can_leave(walk, time)
 
-  ways.filter(way => exits[way.exit].lets_through(time, way.steps)).min_by(way => way.steps)
+  var nearest: WayOut? = none
+  for number, exit in walk.plan.exits {
+    steps = steps_to_use(walk, exit, time) else continue
+    if nearest is some(way) and way.steps <= steps { continue }
+    nearest = WayOut { exit: number, steps }
+  }
+
+  nearest
+}
+
+fn steps_to_use(walk: Drill, exit: Exit, time: Second) -> Size? {
+  require time < walk.scenes.size
+
+  claim if result is some(steps) { can_use(walk, exit, time, steps) }
+  claim every limit: Size {
+    if can_use(walk, exit, time, limit) { result is some(steps) and steps <= limit }
+  }
+
+  scene = walk.scenes[time]
+  distances = her_distances(walk, exit, time)
+  prove every limit: Size {
+    routes.is_within(distances.steps, scene.warden, limit)
+      == can_reach(walk.plan.floor, scene.shut_doors(), scene.warden, exit.cell(), limit)
+  } by {
+    distances_are_exact(walk.plan.floor, distances, scene.warden, limit)
+  }
+
+  steps = try distances.from(scene.warden)
+  if exit.lets_through(time, steps) { steps } else { none }
+}
+
+fn her_distances(walk: Drill, exit: Exit, time: Second) -> Distances {
+  distances_to(walk.plan.floor, exit.cell(), walk.scenes[time].shut_doors())
+}
+
+// Returns the cells of her quickest walk to this exit, from where she was at this time.
+pub fn route(walk: Drill, exit: Exit, time: Second) -> List<Cell> {
+  distances = her_distances(walk, exit, time)
+  var cells: List<Cell> = [walk.scenes[time].warden]
+  while distances.next_step(walk.plan.floor, cells[cells.size - 1]) is some(next) {
+    cells.push(next)
+  }
+
+  cells
 }
 
 // Returns the last time that she could have set off and been out by the deadline.
 pub fn last_chance(walk: Drill, deadline: Second) -> Second? {
-  for time in reverse 0..=walk.last_second_inside() {
+  for time in reverse 0..min(walk.last_second_inside(), deadline) + 1 {
     if way_out(walk, time) is some(way) and time + way.steps <= deadline { return time }
   }
 

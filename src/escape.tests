@@ -30,3 +30,11 @@ test "the last chance to be on time allows for an exit that's blocked meanwhile"
   expect last_chance(after(">>>>>>>>.....", "block 2 at 0:08"), 10) == 4
   expect last_chance(after(".<"), 0) is none
 }
+
+test "a step isn't flagged if someone then opens the door just in time for her" {
+  // She shuts herself in with Ann, and sends her out first.
+  lines = "person k waits Ann\nblock 1 at 0:12\nblock 2 at 0:00"
+  walk = after(">^^^sd><vv<<", lines)
+  expect walk.ending == :left(0) and flagged_times(walk).is_empty()
+  expect way_out(walk, 7) is none and way_out(walk, 8) == WayOut { exit: 0, steps: 4 }
+}

@@ -102,3 +102,22 @@ test "the review lists the doors that were left open" {
 test "going back to shut a door isn't lingering" {
   expect said(after(full_sweep.trim_suffix("s") + ".".repeat(30) + "s>>>"), :leaving).size == 1
 }
+
+// She shuts herself in the kitchen. At 0:05 she's four cells and a shut door from the west stairs.
+const shut_in = ">^^^s"
+
+test "a shut door in her way costs her a second" {
+  expect after("{shut_in}vvv<<", "block 1 at 0:10\nblock 2 at 0:00").ending == :left(0)
+  expect said(after("{shut_in}.vvv<", "block 1 at 0:10\nblock 2 at 0:00"), :leaving) == [
+    "! At 0:10 every exit was blocked, and you were still in Hall.",
+    "! At 0:05 you should have left by West stairs. That was your last chance to get out at all.",
+    "! Your step at 0:06 left you without an open exit that you could reach. So did the 4 steps after it.",
+  ]
+  expect said(after("{shut_in}.vvv<<", "time 0:10"), :leaving)[1]
+    == "! At 0:05 you should have left by West stairs. That was your last chance to be out by 0:10."
+}
+
+test "shutting a door can be the step that cuts her off" {
+  expect said(after(shut_in, "block 1 at 0:09\nblock 2 at 0:00"), :leaving)
+    .has("! Your step at 0:05 left you without an open exit that you could reach.")
+}

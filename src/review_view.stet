@@ -84,7 +84,7 @@ fn picture(walk: Drill, debrief: Debrief) -> Picture {
     warden: scene.warden,
     focus: marked.first() else scene.warden,
     people: scene.people.map(person => person.spot(scene.time)),
-    shut_doors: Set.of(scene.shut_since.keys()),
+    shut_doors: scene.shut_doors(),
     in_view: scene.look(walk.plan.floor).in_view,
     statuses: walk.statuses[scene.time],
     marked: Set.of(marked),

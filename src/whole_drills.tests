@@ -3,8 +3,8 @@ import ./careful_warden
 import ./drill { Drill }
 import ./floor { Cell }
 import ./plain_doubt
+import ./plain_escape { earliest_exit, is_blocked }
 import ./plain_sight
-import ./plan { Plan }
 import ./plan_file
 import ./review { Review }
 import ./sample_drills { generated, jumbled, potter, walk_carelessly, warren }
@@ -95,32 +95,12 @@ fn check_statuses(walk: Drill) {
   }
 }
 
-// The plain version: walk every way at once, a second at a time, until an exit lets her through.
-fn could_get_out(plan: Plan, start: Cell, start_time: Int) -> Bool {
-  if plan.floor.tiles[start] is :exit { return true }
-  var visited = Set.of([start]), cells: List<Cell> = [start], time = start_time
-  while not cells.is_empty() {
-    for cell in replace(edit cells, []) {
-      for next in [cell - 1, cell + 1, cell - plan.floor.width, cell + plan.floor.width] {
-        if plan.floor.tiles[next] is :exit and not is_blocked(plan, next, time) { return true }
-        if plan.floor.tiles[next] is :carpet | :door and visited.add(next) { cells.push(next) }
-      }
-    }
-
-    time += 1
-  }
-
-  false
-}
-
-fn is_blocked(plan: Plan, cell: Cell, time: Int) -> Bool {
-  plan.exits.any(exit => exit.cell() == cell and exit.blocked_at is some(since) and since <= time)
-}
-
 fn check_flags(walk: Drill, review: Review) {
-  expected = walk.scenes.map(scene => not could_get_out(walk.plan, scene.warden, scene.time))
+  had_a_way = walk.scenes.map(scene => earliest_exit(walk.plan, scene) is not none)
+  expected = walk.scenes.map(scene => not had_a_way[scene.time..].has(true))
   expect review.flagged == expected
   if walk.ending is some(:trapped) { expect expected.last() == true }
+  if walk.ending is some(:left(_)) { expect not expected.has(true) }
 
   finding = review.findings.first_where(each => each.text.contains("without an open exit"))
   expect finding?.time == expected.find(true)

@@ -48,7 +48,7 @@ fn overtime(walk: Drill) -> Finding? {
   should_have_left(walk, time, "That was your last chance to be out by {clock(allowed)}")
 }
 
-// Once no exit can be reached in time, none ever can, so every later step is flagged too.
+// Every step after the first that's flagged is flagged too.
 fn cut_off(walk: Drill, first: Second) -> List<Finding> {
   cells = walk.scenes[first..].map(scene => scene.warden)
   if first == 0 {
@@ -72,11 +72,6 @@ fn cut_off(walk: Drill, first: Second) -> List<Finding> {
 fn should_have_left(walk: Drill, time: Second, reason: Str) -> Finding {
   way = escape.way_out(walk, time) else panic("she had a way out then")
   exit = walk.plan.exits[way.exit]
-  var cells: List<Cell> = [walk.scenes[time].warden]
-  while exit.distances.next_step(walk.plan.floor, cells[cells.size - 1]) is some(next) {
-    cells.push(next)
-  }
-
   text = "At {clock(time)} you should have left by {exit.name}. {reason}."
-  Finding { topic: :leaving, text, time, cells }
+  Finding { topic: :leaving, text, time, cells: escape.route(walk, exit, time) }
 }

@@ -1,0 +1,42 @@
+// The plain version of getting out: press every arrow at once, a second at a time, until an exit
+// lets her through.
+import ./drill { Scene }
+import ./floor { Cell }
+import ./plan { Plan }
+
+// Where she is, and the door that she has just opened.
+data Stance { cell: Cell, opened: Cell? = none }
+
+// Returns the first second that she could be out, if she set off from this scene.
+pub fn earliest_exit(plan: Plan, scene: Scene) -> Int? {
+  if plan.floor.tiles[scene.warden] is :exit { return scene.time }
+  var stances: List<Stance> = [Stance { cell: scene.warden }], time: Int = scene.time
+  var visited = Set.of(stances)
+  while not stances.is_empty() {
+    for here in replace(edit stances, []) {
+      for offset in [-1, 1, -plan.floor.width, plan.floor.width] {
+        target = here.cell + offset
+        if plan.floor.tiles[target] is :exit and not is_blocked(plan, target, time) {
+          return time + 1
+        }
+
+        if plan.floor.tiles[target] is not :carpet | :door { continue }
+        next = if scene.shut_since.has(target) and here.opened != target {
+          Stance { cell: here.cell, opened: target }
+        } else {
+          Stance { cell: target }
+        }
+
+        if visited.add(next) { stances.push(next) }
+      }
+    }
+
+    time += 1
+  }
+
+  none
+}
+
+pub fn is_blocked(plan: Plan, cell: Cell, time: Int) -> Bool {
+  plan.exits.any(exit => exit.cell() == cell and exit.blocked_at is some(since) and since <= time)
+}
