@@ -10,6 +10,20 @@ import ./routes { distances_to }
 type Warden { walk: Drill, paths: Floor, corridor: Room }
 
 pub fn play(take walk: Drill) -> Drill {
+  var warden = Warden.new(walk)
+  warden.check_the_floor()
+  while warden.is_inside() { warden.head_out() }
+  warden.walk
+}
+
+// Stops where she'd have headed for an exit.
+pub fn check_the_floor(take walk: Drill) -> Drill {
+  var warden = Warden.new(walk)
+  warden.check_the_floor()
+  warden.walk
+}
+
+fn Warden.new(take walk: Drill) -> Warden {
   corridor =
     copy (walk.plan.rooms.first_where(room => room.name == "Corridor") else panic("no corridor"))
   var paths = copy walk.plan.floor
@@ -19,10 +33,7 @@ pub fn play(take walk: Drill) -> Drill {
     }
   }
 
-  var warden = Warden { walk, paths, corridor }
-  warden.check_the_floor()
-  while warden.is_inside() { warden.head_out() }
-  warden.walk
+  Warden { walk, paths, corridor }
 }
 
 fn Warden.is_inside(self) -> Bool { @walk.ending is none }

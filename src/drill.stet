@@ -39,7 +39,11 @@ pub data Scene {
   shut_since: Map<Cell, Second>,
 }
 
-pub fn Scene.shut_doors(self) -> Set<Cell> { Set.of(@shut_since.keys()) }
+pub fn Scene.shut_doors(self) -> Set<Cell> {
+  claim every cell: Cell { result.has(cell) == @shut_since.has(cell) }
+
+  Set.of(@shut_since.keys())
+}
 
 // What the warden sees of this scene.
 pub fn Scene.look(self, floor: Floor) -> Look {
@@ -100,7 +104,17 @@ pub fn Drill.last_second_inside(self) -> Second {
 }
 
 pub fn Drill.was_clear(self, room: Room, time: Second) -> Bool {
+  claim result == was_all_clear(self, room, time)
+
   room.cells.all(cell => @statuses[time][cell] is :clear)
+}
+
+pub spec fn was_all_clear(walk: Drill, room: Room, time: Int) -> Bool {
+  every cell in room.cells {
+    0 <= time < walk.statuses.size
+      and 0 <= cell < walk.statuses[time].size
+      and walk.statuses[time][cell] is :clear
+  }
 }
 
 pub fn Drill.clear_rooms(self, time: Second) -> Size {

@@ -25,6 +25,14 @@ pub spec fn can_leave(walk: Drill, time: Second) -> Bool {
   }
 }
 
+pub spec fn can_be_out_by(walk: Drill, time: Second, deadline: Int) -> Bool {
+  any exit in walk.plan.exits {
+    any steps: Size {
+      time + steps <= deadline and can_use(walk, exit, time, steps)
+    }
+  }
+}
+
 // Returns a flag for each second, which is set if the step that led to it left her with no exit.
 // Someone else may open a door just in time for her, so a way out later on counts as one now.
 pub fn flagged_steps(walk: Drill) -> List<Bool> {
@@ -50,6 +58,15 @@ pub fn way_out(walk: Drill, time: Second) -> WayOut? {
   require time < walk.scenes.size
 
   claim (result is not none) == can_leave(walk, time)
+  claim if result is some(way) {
+    way.exit < walk.plan.exits.size and can_use(walk, walk.plan.exits[way.exit], time, way.steps)
+  }
+
+  claim every exit in walk.plan.exits {
+    every steps: Size {
+      if can_use(walk, exit, time, steps) { result is some(way) and way.steps <= steps }
+    }
+  }
 
   var nearest: WayOut? = none
   for number, exit in walk.plan.exits {
@@ -99,6 +116,14 @@ pub fn route(walk: Drill, exit: Exit, time: Second) -> List<Cell> {
 
 // Returns the last time that she could have set off and been out by the deadline.
 pub fn last_chance(walk: Drill, deadline: Second) -> Second? {
+  claim if result is some(time) {
+    time <= walk.last_second_inside() and can_be_out_by(walk, time, deadline)
+  }
+
+  claim every later in 0..=walk.last_second_inside() {
+    if can_be_out_by(walk, later, deadline) { result is some(time) and later <= time }
+  }
+
   for time in reverse 0..min(walk.last_second_inside(), deadline) + 1 {
     if way_out(walk, time) is some(way) and time + way.steps <= deadline { return time }
   }

@@ -1,6 +1,6 @@
 // What the learner is told after her walk.
-import ./drill { Drill, Scene }
-import ./escape
+import ./drill { Drill, was_all_clear }
+import ./escape { can_be_out_by, can_leave }
 import ./floor { Cell }
 import ./messages { appearance }
 import ./plan { Room, Second, clock }
@@ -32,6 +32,8 @@ pub data Review {
 }
 
 pub fn Review.of(walk: Drill) -> Review {
+  claim result.flagged == escape.flagged_steps(walk)
+
   flagged = escape.flagged_steps(walk)
   findings = leaving_findings(walk, flagged)
     + unseen_findings(walk)

@@ -79,8 +79,9 @@ pub fn walk_carelessly(take plan: Plan, seed: u32) -> Drill {
   walk
 }
 
-// She walks at random and shuts many doors, but takes no exit until late in the drill.
-pub fn potter(take plan: Plan, seed: u32) -> Drill {
+// She walks at random and shuts many doors, but takes no exit until late in the drill. With fewer
+// seconds, it's the start of the same walk.
+pub fn potter(take plan: Plan, seed: u32, seconds: Size = 70) -> Drill {
   var rng = random.new(seed)
   plan.time_allowed = Size(rng.below(60))
   for edit exit in plan.exits {
@@ -89,7 +90,7 @@ pub fn potter(take plan: Plan, seed: u32) -> Drill {
 
   var walk = Drill.new(plan, seed)
   earliest_exit = rng.below(60)
-  while walk.ending is none and walk.time() < 70 {
+  while walk.ending is none and walk.time() < seconds {
     action = any_action(edit rng)
     is_leaving = action is :step(direction)
       and walk.plan.floor.tile(walk.plan.floor.beside(walk.now().warden, direction)) is :exit

@@ -1,12 +1,13 @@
 // The rules in NOTES.md, checked on whole drills on generated floors.
 import ./careful_warden
-import ./drill { Drill }
-import ./floor { Cell }
+import ./drill { Drill, Scene }
+import ./floor { Cell, Direction }
 import ./plain_doubt
 import ./plain_escape { earliest_exit, is_blocked }
 import ./plain_sight
+import ./plan { Second, clock }
 import ./plan_file
-import ./review { Review }
+import ./review { Finding, Review }
 import ./sample_drills { generated, jumbled, potter, walk_carelessly, warren }
 
 const sample_plan: [u8] = embed "../plans/east-wing.plan"
@@ -47,6 +48,7 @@ fn check_rules(walk: Drill) {
   check_clear_cells(walk)
   check_statuses(walk)
   check_flags(walk, review)
+  check_moments(walk, review)
   check_cells_reviewed(walk, review)
   check_roll(walk, review)
   check_trail(walk, walk.scenes.map(scene => scene.warden))
@@ -105,6 +107,89 @@ fn check_flags(walk: Drill, review: Review) {
   finding = review.findings.first_where(each => each.text.contains("without an open exit"))
   expect finding?.time == expected.find(true)
   expect (finding?.cells.size else 0) == expected.count(is_flagged => is_flagged)
+}
+
+// The plain version of when she should have left, and why.
+fn expected_moments(walk: Drill) -> List<(Int, Text)> {
+  inside = walk.scenes.filter(scene => walk.plan.floor.tiles[scene.warden] is not :exit)
+  exit_times = inside.map(scene => earliest_exit(walk.plan, scene))
+  var moments = List<(Int, Text)>()
+  if inside.find_where(scene => is_finished(walk, scene)) is some(time)
+      and exit_times[time] is some(out)
+      and walk.time() - out > 20 {
+    moments.push((time, "The whole floor was clear, and its doors were shut."))
+  }
+
+  if walk.plan.time_allowed is some(allowed)
+      and inside.any(scene => scene.time == allowed)
+      and exit_times.find_last_where(each => each is some(out) and out <= allowed) is some(time) {
+    moments.push((time, "That was your last chance to be out by {clock(allowed)}."))
+  }
+
+  if exit_times.last() is some(none)
+      and exit_times.find_last_where(each => each is not none) is some(time) {
+    moments.push((time, "That was your last chance to get out at all."))
+  }
+
+  moments
+}
+
+fn is_finished(walk: Drill, scene: Scene) -> Bool {
+  for cell, tile in walk.plan.floor.tiles {
+    if tile is :carpet | :door and walk.statuses[scene.time][cell] is not :clear { return false }
+    if tile is :door and not scene.shut_since.has(cell) { return false }
+  }
+
+  true
+}
+
+fn moments_in(review: Review) -> List<Finding> {
+  review.findings.filter(finding => finding.text.contains("you should have left"))
+}
+
+fn check_moments(walk: Drill, review: Review) {
+  (findings, expected) = (moments_in(review), expected_moments(walk))
+  expect findings.map(finding => Int(finding.time)) == expected.map(moment => moment.0)
+  for number, (time, reason) in expected {
+    finding = findings[number]
+    exit =
+      walk.plan.exits.first_where(each => each.cell() == finding.cells.last()) else panic("no exit")
+    expect finding.text == "At {clock(Second(time))} you should have left by {exit.name}. {reason}"
+    expect finding.is_fault and finding.cells[0] == walk.scenes[time].warden
+  }
+}
+
+// Walks on from here along a route, with the keys that she would press.
+fn follow(edit walk: Drill, route: [Cell]) {
+  for cell in route[1..] {
+    direction = Direction.all.first_where(
+      each => walk.plan.floor.beside(walk.now().warden, each) == cell
+    ) else panic("the route jumps")
+    while walk.now().warden != cell { walk.act(:step(direction)) }
+  }
+}
+
+test "had she left when and how the review says, she'd have been out in time" (seed: u32) {
+  plan = if each(true, false) { warren(seed) } else { jumbled(seed) }
+  for finding in moments_in(Review.of(potter(plan, seed))) {
+    var walk = potter(plan, seed, finding.time)
+    follow(edit walk, finding.cells)
+    expect walk.ending is some(:left(_)) and not Review.of(walk).flagged.has(true)
+    if finding.text.contains("to be out by") {
+      expect walk.time() <= (walk.plan.time_allowed else 0)
+    }
+  }
+}
+
+test "the rules hold for a careful warden who stays on" {
+  for seed in u32(0)..8 {
+    var walk = careful_warden.check_the_floor(Drill.new(generated(seed), seed))
+    for _ in 0..seed * 10 {
+      if walk.ending is none { walk.act(:wait) }
+    }
+
+    check_rules(walk)
+  }
 }
 
 // The review points out all the carpet that isn't clear, and nothing that is.

@@ -25,19 +25,65 @@ fn outcome(walk: Drill) -> Finding {
 }
 
 fn lingering(walk: Drill) -> Finding? {
-  time = try walk.scenes.find_where(scene => is_done(walk, scene))
-  if time > walk.last_second_inside() { return none }
+  // It names the first second that her job was done, if she could then have been out over 20
+  // seconds before the walk ended.
+  claim if result is some(finding) { finding.is_fault and lingered_from(walk, finding.time) }
+  claim every time in 0..walk.scenes.size {
+    if lingered_from(walk, time) { result is not none }
+  }
+
+  time = try first_done(walk)
   way = try escape.way_out(walk, time)
   if walk.time() <= time + way.steps + time_to_finish { return none }
   should_have_left(walk, time, "The whole floor was clear, and its doors were shut")
 }
 
-fn is_done(walk: Drill, scene: Scene) -> Bool {
-  walk.plan.rooms.all(room => walk.was_clear(room, scene.time))
-    and scene.shut_since.size == walk.plan.floor.tiles.count(tile => tile is :door)
+spec fn lingered_from(walk: Drill, time: Second) -> Bool {
+  time <= walk.last_second_inside()
+    and was_done(walk, time)
+    and (every earlier in 0..time { not was_done(walk, earlier) })
+    and can_be_out_by(walk, time, walk.time() - 21)
+}
+
+spec fn was_done(walk: Drill, time: Int) -> Bool {
+  0 <= time < walk.scenes.size
+    and (every room in walk.plan.rooms { was_all_clear(walk, room, time) })
+    and every cell, tile in walk.plan.floor.tiles {
+      if tile is :door { walk.scenes[time].shut_since.has(cell) }
+    }
+}
+
+fn first_done(walk: Drill) -> Second? {
+  for time in 0..walk.last_second_inside() + 1 {
+    if walk.plan.rooms.all(room => walk.was_clear(room, time)) and has_every_door_shut(walk, time) {
+      return time
+    }
+  }
+
+  none
+}
+
+fn has_every_door_shut(walk: Drill, time: Second) -> Bool {
+  for cell, tile in walk.plan.floor.tiles {
+    if tile is :door and not walk.scenes[time].shut_since.has(cell) { return false }
+  }
+
+  true
 }
 
 fn overtime(walk: Drill) -> Finding? {
+  claim (result is not none)
+    == (walk.plan.time_allowed is some(allowed) and allowed <= walk.last_second_inside())
+
+  // It names the last second from which she could have been out in time, if there was one.
+  claim if result is some(finding) and walk.plan.time_allowed is some(allowed) {
+    finding.is_fault and every time in 0..=walk.last_second_inside() {
+      if can_be_out_by(walk, time, allowed) {
+        time <= finding.time and can_be_out_by(walk, finding.time, allowed)
+      }
+    }
+  }
+
   allowed = try walk.plan.time_allowed
   if walk.last_second_inside() < allowed { return none }
   time = escape.last_chance(walk, allowed) else {
@@ -50,6 +96,11 @@ fn overtime(walk: Drill) -> Finding? {
 
 // Every step after the first that's flagged is flagged too.
 fn cut_off(walk: Drill, first: Second) -> List<Finding> {
+  claim result.last() is some(step) and step.is_fault and step.time == first
+  claim if first > 0 {
+    result[0].is_fault and result[0].time == first - 1 and can_leave(walk, first - 1)
+  }
+
   cells = walk.scenes[first..].map(scene => scene.warden)
   if first == 0 {
     text = "This plan left you without an open exit from the start."
