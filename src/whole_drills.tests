@@ -5,7 +5,7 @@ import ./floor { Cell, Direction }
 import ./plain_doubt
 import ./plain_escape { earliest_exit, is_blocked }
 import ./plain_sight
-import ./plan { Second, clock }
+import ./plan { Room, Second, clock }
 import ./plan_file
 import ./review { Finding, Review }
 import ./sample_drills { generated, jumbled, potter, walk_carelessly, warren }
@@ -50,6 +50,8 @@ fn check_rules(walk: Drill) {
   check_flags(walk, review)
   check_moments(walk, review)
   check_cells_reviewed(walk, review)
+  check_reentries(walk, review)
+  check_doors(walk, review)
   check_roll(walk, review)
   check_trail(walk, walk.scenes.map(scene => scene.warden))
   for number in 0..walk.plan.people.size {
@@ -203,6 +205,47 @@ fn check_cells_reviewed(walk: Drill, review: Review) {
   }
 }
 
+// The plain version: live through the drill, and keep a log for the room that starts afresh
+// whenever it's clear.
+fn expected_reentry(walk: Drill, room: Room) -> Text? {
+  var log: Text? = none, arrivals = Map<Int, Text>()
+  for time, scene in walk.scenes {
+    if room.cells.all(cell => walk.statuses[time][cell] is :clear) {
+      log = "{room.name} was clear at {clock(time)}, but could have been reentered."
+      arrivals.clear()
+    }
+
+    for number, person in walk.plan.people {
+      if room.cells.has(scene.people[number].cell) and not arrivals.has(number) {
+        arrivals[number] = " {person.name} did go in, at {clock(time)}."
+      }
+    }
+  }
+
+  statuses = walk.statuses[walk.time()]
+  doubtful = room.cells.count(cell => statuses[cell] is :doubtful)
+  was_looked_into =
+    room.cells.any(cell => walk.plan.floor.tiles[cell] is :carpet and statuses[cell] is not :unseen)
+  if doubtful == 0 or not was_looked_into { return none }
+  start = log
+    else return "{room.name} was never all clear. Someone could have reached {doubtful} of the cells that you'd seen."
+  start + arrivals.keys().sorted().map(number => arrivals[number]).join("")
+}
+
+fn check_reentries(walk: Drill, review: Review) {
+  faults = review.findings.filter(finding => finding.topic is :reentry and finding.is_fault)
+  expect faults.map(fault => fault.text).sorted()
+    == walk.plan.rooms.filter_map(room => expected_reentry(walk, room)).sorted()
+}
+
+fn check_doors(walk: Drill, review: Review) {
+  faults = review.findings.filter(finding => finding.topic is :doors and finding.is_fault)
+  pointed_out = faults.flat_map(fault => fault.cells)
+  for cell, tile in walk.plan.floor.tiles {
+    expect pointed_out.has(cell) == (tile is :door and not walk.now().shut_since.has(cell))
+  }
+}
+
 fn check_roll(walk: Drill, review: Review) {
   lines = review.findings.filter(finding => finding.topic is :roll_call)
   expect lines.size == walk.plan.people.size
@@ -212,6 +255,11 @@ fn check_roll(walk: Drill, review: Review) {
       "{person.name} {if is_out { "left by" } else { "was still in" }}"
     )
     expect lines[number].is_fault != is_out
+    if walk.scenes.first_where(scene => walk.plan.floor.tile(scene.people[number].cell) is :exit)
+        is some(scene) {
+      exit = walk.plan.place_name(scene.people[number].cell)
+      expect lines[number].text == "{person.name} left by {exit} at {clock(scene.time)}."
+    }
   }
 }
 
@@ -230,4 +278,14 @@ fn check_trail(walk: Drill, trail: [Cell]) {
 test "a careful warden makes a clean sweep of the sample plan" {
   walk = careful_warden.play(Drill.new(plan_file.parse(sample_plan.utf8_lossy()), 1))
   expect Review.of(walk).verdict() == "a clean sweep"
+}
+
+// Otherwise a change to the sample drills could leave the checks above with nothing to check.
+test "the sample drills bring out every kind of finding" {
+  reports =
+    List.filled_by(200, number => Review.of(potter(warren(u32(number)), u32(number))).report())
+  parts: List<Text> = [
+    "did go in", "never all clear", "to be out by", "to get out at all", "left open", "Al left by",
+  ]
+  for part in parts { expect reports.count(report => report.contains(part)) >= 5 }
 }

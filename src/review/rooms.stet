@@ -42,7 +42,7 @@ fn doubtful_part(walk: Drill, room: Room) -> Finding? {
   cells = room.cells.filter(cell => walk.sweep.status(cell) is :doubtful)
   if cells.is_empty() or not was_looked_into(walk, room) { return none }
 
-  text: Text = match walk.scenes.find_last_where(scene => walk.was_clear(room, scene.time)) {
+  text: Text = match last_clear(walk, room) {
     some(time) => "{room.name} was clear at {clock(time)}, but could have been reentered.{reentries(walk, room, time)}"
     none => "{room.name} was never all clear. Someone could have reached {cells.size} of the cells that you'd seen."
   }
@@ -50,18 +50,69 @@ fn doubtful_part(walk: Drill, room: Room) -> Finding? {
   Finding { topic: :reentry, text, time: walk.time(), cells }
 }
 
+fn last_clear(walk: Drill, room: Room) -> Second? {
+  claim if result is some(time) { time < walk.scenes.size and was_all_clear(walk, room, time) }
+  claim every later in 0..walk.scenes.size {
+    if was_all_clear(walk, room, later) { result is some(time) and later <= time }
+  }
+
+  for time in reverse 0..walk.scenes.size {
+    if walk.was_clear(room, time) { return time }
+  }
+
+  none
+}
+
 // Says who really went into the room after it was last clear.
-fn reentries(walk: Drill, room: Room, last_clear: Second) -> Text {
+fn reentries(walk: Drill, room: Room, since: Second) -> Text {
   var text = ""
-  cells = Set.of(room.cells)
-  for number, person in walk.plan.people {
-    if walk.scenes[last_clear..].first_where(scene => cells.has(scene.people[number].cell))
-        is some(scene) {
-      text.add(" {person.name} did go in, at {clock(scene.time)}.")
-    }
+  for visit in first_visits(walk, room, since) {
+    text.add(" {visit.name} did go in, at {clock(visit.time)}.")
   }
 
   text
+}
+
+data Visit { name: Text, time: Second }
+
+// Returns a visit for each person who has been in the room since this time, and for nobody else.
+fn first_visits(walk: Drill, room: Room, since: Second) -> List<Visit> {
+  claim every visit in result {
+    any number, person in walk.plan.people {
+      person.name == visit.name and went_in_at(walk, room, number, since, visit.time)
+    }
+  }
+
+  claim every number, person in walk.plan.people {
+    every time in since..walk.scenes.size {
+      if was_in(walk, room, number, time) {
+        any visit in result { visit.name == person.name and visit.time <= time }
+      }
+    }
+  }
+
+  var visits = List<Visit>()
+  cells = Set.of(room.cells)
+  for number, person in walk.plan.people {
+    if walk.scenes[since..].find_where(scene => cells.has(scene.people[number].cell))
+        is some(wait) {
+      visits.push(Visit { name: person.name, time: since + wait })
+    }
+  }
+
+  visits
+}
+
+spec fn went_in_at(walk: Drill, room: Room, person: Int, since: Int, time: Int) -> Bool {
+  since <= time
+    and was_in(walk, room, person, time)
+    and every earlier in since..time { not was_in(walk, room, person, earlier) }
+}
+
+spec fn was_in(walk: Drill, room: Room, person: Int, time: Int) -> Bool {
+  0 <= time < walk.scenes.size
+    and 0 <= person < walk.scenes[time].people.size
+    and room.cells.has(walk.scenes[time].people[person].cell)
 }
 
 fn door_findings(walk: Drill) -> List<Finding> {
