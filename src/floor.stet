@@ -77,3 +77,10 @@ pub spec fn are_adjacent(floor: Floor, a: Int, b: Int) -> Bool {
 pub spec fn is_standable(floor: Floor, cell: Int) -> Bool {
   0 <= cell < floor.tiles.size and floor.tiles[cell] is :carpet | :door
 }
+
+// Nobody can stand in the first or the last column, so no step wraps around to another row.
+pub spec fn is_enclosed(floor: Floor) -> Bool {
+  every cell in 0..floor.tiles.size {
+    if is_standable(floor, cell) { 0 < cell % floor.width < floor.width - 1 }
+  }
+}

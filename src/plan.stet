@@ -1,7 +1,7 @@
 // What a trainer decides before a drill.
 import graph
-import ./floor { Cell, Floor }
-import ./routes { Distances }
+import ./floor { Cell, Floor, is_standable }
+import ./routes { Distances, are_shortest }
 
 // The time since the alarm. A step takes one second.
 pub type Second = Size
@@ -49,6 +49,22 @@ pub data Plan {
   time_allowed: Second? = none,
 }
 
+// What a drill relies on: people start on carpet, and have only ground and exits to walk to.
+pub spec fn is_sound(plan: Plan) -> Bool {
+  plan.floor.tile(plan.start) is :carpet
+    and (every door in plan.shut_doors { plan.floor.tile(door) is :door })
+    and (every room in plan.rooms {
+      every cell in room.cells { is_standable(plan.floor, cell) }
+    })
+    and (every exit in plan.exits {
+      plan.floor.tile(exit.cell()) is :exit and are_shortest(plan.floor, exit.distances)
+    })
+    and every person in plan.people {
+      plan.floor.tile(person.start) is :carpet
+        and if person.coat is some(coat) { is_standable(plan.floor, coat) }
+    }
+}
+
 pub fn Plan.exit_at(self, cell: Cell) -> Size? { @exits.find_where(exit => exit.cell() == cell) }
 
 // Names the room or the exit that a person at this cell is in.
@@ -60,8 +76,16 @@ pub fn Plan.place_name(self, cell: Cell) -> Str {
 
 // Divides a floor into the cells of its rooms, smallest room first.
 pub fn room_cells(floor: Floor) -> List<List<Cell>> {
+  claim every room in result {
+    every cell in room { is_standable(floor, cell) }
+  }
+
   var carpets = List<List<Cell>>(), taken = Set<Cell>()
   for cell, tile in floor.tiles {
+    invariant every carpet in carpets {
+      every each in carpet { is_standable(floor, each) }
+    }
+
     if tile is not :carpet or taken.has(cell) { continue }
     carpet = graph.reachable([cell], from => {
       floor.neighbors(from).filter(next => floor.tile(next) is :carpet)
@@ -73,6 +97,10 @@ pub fn room_cells(floor: Floor) -> List<List<Cell>> {
 
   var rooms = List<List<Cell>>()
   for carpet in carpets.sorted_by(cells => cells.size) {
+    invariant every room in rooms {
+      every each in room { is_standable(floor, each) }
+    }
+
     room = graph.reachable(carpet, from => {
       floor.neighbors(from).filter(next => floor.tile(next) is :door and not taken.has(next))
     })

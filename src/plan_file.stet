@@ -1,7 +1,7 @@
 // Reads a plan from the text that a trainer writes. README.md describes the format.
 import unicode
-import ./floor { Cell, Floor, tile_for }
-import ./plan { Exit, Habit, Person, Plan, Room, Second, room_cells }
+import ./floor { Cell, Floor, is_enclosed }
+import ./plan { Exit, Habit, Person, Plan, Room, Second, is_sound, room_cells }
 import ./routes { distances_to }
 
 // The line is none if the problem is something that's missing.
@@ -30,18 +30,28 @@ fn parse_clock(word: Str) -> Second? {
 data Sections { entries: List<Entry>, map_rows: List<Str>, first_map_line: Int }
 
 // A plan that's being read. A mark is a character that names one cell of the map.
-data Reader { plan: Plan, first_map_line: Int, marks: Map<Char, Cell>, used_marks: Set<Char> }
+type Reader { plan: Plan, first_map_line: Int, marks: Map<Char, Cell>, used_marks: Set<Char> }
+  claim is_sound(@plan)
+  claim every _, cell in @marks { @plan.floor.tile(cell) is :carpet | :exit }
 
 pub fn parse(text: Str) -> Plan {
+  claim if succeeds { is_sound(result) and is_enclosed(result.floor) }
+
   sections = split_sections(text)
   var reader = Reader.from_map(sections.map_rows, sections.first_map_line)
 
   // Exits change the floor's shape, which rooms and routes depend on.
+  var exits = List<(Cell, Text)>()
   for entry in sections.entries {
-    if entry.keyword == "exit" { reader.cut_exit(entry) }
+    invariant has_only_a_map(reader.plan)
+    invariant every exit in exits { reader.plan.floor.tile(exit.0) is :exit }
+
+    if entry.keyword == "exit" { exits.push(reader.cut_exit(entry)) }
   }
 
   reader.check_shape()
+  reader.plan.exits =
+    exits.map(((cell, name)) => Exit { name, distances: distances_to(reader.plan.floor, cell) })
   reader.plan.rooms = room_cells(reader.plan.floor).map(cells => Room { name: "", cells })
 
   // These two kinds of line refer to others, so they go last.
@@ -83,14 +93,21 @@ fn first_word(text: Str) -> (Str, Str) {
   (word, (rest else "").trim())
 }
 
+spec fn has_only_a_map(plan: Plan) -> Bool {
+  plan.rooms.is_empty() and plan.exits.is_empty() and plan.people.is_empty()
+}
+
 fn Reader.from_map(rows: [Str], first_map_line: Int) -> Reader {
+  claim if succeeds { has_only_a_map(result.plan) }
+
   floor = Floor.from_drawing(rows)
   var marks = Map<Char, Cell>(), shut_doors = List<Cell>()
   for row, symbols in rows {
     for column, symbol in symbols.char_list() {
       cell = row * floor.width + column
-      if symbol == '+' { shut_doors.push(cell) }
-      if symbol == '.' or tile_for(symbol) is not :carpet { continue }
+      tile = floor.tile(cell)
+      if tile is :door and symbol == '+' { shut_doors.push(cell) }
+      if tile is not :carpet or symbol == '.' { continue }
       if marks.has(symbol) {
         fail Problem { line: first_map_line + row, message: "{symbol} is on the map twice" }
       }
@@ -125,15 +142,27 @@ fn Reader.named_cell(edit self, entry: Entry, text: Str) -> (Cell, Text) {
   (cell, name)
 }
 
-fn Reader.cut_exit(edit self, entry: Entry) {
-  (cell, _) = @named_cell(entry, entry.rest)
+// Returns the exit's cell and its name.
+fn Reader.cut_exit(edit self, entry: Entry) -> (Cell, Text) {
+  proved require has_only_a_map(@plan)
+
+  claim has_only_a_map(@plan)
+  claim if succeeds { @plan.floor.tile(result.0) is :exit }
+  claim every cell: Cell {
+    if (old @plan).floor.tile(cell) is :exit { @plan.floor.tile(cell) is :exit }
+  }
+
+  (cell, name) = @named_cell(entry, entry.rest)
   if cell == @plan.start { fail entry.problem("the warden can't start on an exit") }
   if @plan.floor.tile(cell) is :exit { fail entry.problem("that's already an exit") }
   @plan.floor.tiles[cell] = :exit
+  (cell, name)
 }
 
 // A cell that nobody can walk to could never be checked, so it must be a slip in the drawing.
 fn Reader.check_shape(self) {
+  claim if succeeds { is_enclosed(@plan.floor) }
+
   floor = @plan.floor
   if not floor.tiles.has(:exit) { fail Problem { line: none, message: "the plan has no exit" } }
   for cell in 0..floor.size() {
@@ -157,11 +186,13 @@ fn Reader.check_shape(self) {
 }
 
 fn Reader.add(edit self, entry: Entry) {
+  claim @plan.floor == old @plan.floor
+
   match entry.keyword {
     "title" => @plan.title = entry.rest
     "time" => @plan.time_allowed = entry.time(entry.rest)
     "room" => @name_room(entry)
-    "exit" => @add_exit(entry)
+    "exit" => {}  // These were read first.
     "person" => @add_person(entry)
     "block" => @block_exit(entry)
     "coat" => @add_coat(entry)
@@ -178,11 +209,6 @@ fn Reader.name_room(edit self, entry: Entry) {
   }
 
   room.name = name
-}
-
-fn Reader.add_exit(edit self, entry: Entry) {
-  (cell, name) = @named_cell(entry, entry.rest)
-  @plan.exits.push(Exit { name, distances: distances_to(@plan.floor, cell) })
 }
 
 fn Reader.block_exit(edit self, entry: Entry) {
@@ -226,6 +252,8 @@ fn Reader.add_coat(edit self, entry: Entry) {
 }
 
 fn Reader.finish(take self) -> Plan {
+  claim if succeeds { is_sound(result) and result.floor == (old self).plan.floor }
+
   for mark, cell in @marks {
     if mark != '@' and not @used_marks.has(mark) {
       fail @problem_at(cell, "no line says what {mark} is")
