@@ -1,6 +1,6 @@
 // The state of the interface.
 import ./drill { Action, Drill, Refusal }
-import ./plan { Plan, Second }
+import ./plan { Plan, Second, is_sound }
 import ./review { Finding, Review }
 
 pub type Dialog = briefing | stop
@@ -30,7 +30,11 @@ pub data App {
   debrief: Debrief? = none,
 }
 
-pub fn App.new(take plan: Plan, seed: u32) -> App { App { walk: Drill.new(plan, seed), seed } }
+pub fn App.new(take plan: Plan, seed: u32) -> App {
+  proved require is_sound(plan)
+
+  App { walk: Drill.new(plan, seed), seed }
+}
 
 pub fn App.act(edit self, action: Action) {
   @refusal = none

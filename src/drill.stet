@@ -1,10 +1,12 @@
 // One practice walk, a second at a time. Time passes only when the warden does something.
 import random { Rng }
-import ./floor { Cell, Direction, Floor, are_adjacent, is_standable }
-import ./occupant { Occupant }
-import ./plan { Plan, Room, Second }
+import ./floor { Cell, Direction, Floor, is_standable }
+import ./occupant { Occupant, is_in_place }
+import ./plan { Plan, Room, Second, is_lawful_move, is_sound }
 import ./sight
 import ./sweep { Look, Status, Sweep }
+
+part proofs/drill
 
 // How many cells her voice carries over the alarm.
 pub const earshot = 5
@@ -72,9 +74,16 @@ pub type Drill {
   pub readonly ending: Ending? = none,
   rng: Rng,
 } where scenes.size > 0
+  claim is_sound(@plan) and is_a_history(@plan, @scenes)
+  claim (@ending is some(:left(_)))
+    == not is_standable(@plan.floor, @scenes[@scenes.size - 1].warden)
 
 // The seed decides when people set off and where they wander.
 pub fn Drill.new(take plan: Plan, seed: u32) -> Drill {
+  proved require is_sound(plan)
+
+  claim identical(result.plan, old plan) and result.scenes.size == 1
+
   var rng = random.new(seed)
   scene = Scene {
     time: 0,
@@ -143,6 +152,8 @@ fn ending_at(plan: Plan, warden: Cell, time: Second) -> Ending? {
 }
 
 fn Drill.look_around(edit self) {
+  claim identical(@plan, old @plan) and identical(@scenes, old @scenes)
+
   look = @now().look(@plan.floor)
   @sweep.add(look)
   @statuses.push(List.filled_by(@plan.floor.size(), cell => @sweep.status(cell)))
@@ -159,10 +170,11 @@ fn Drill.look_around(edit self) {
 
 // A step toward a shut door only opens it, so that she can look before she goes in.
 fn Scene.step(edit self, plan: Plan, direction: Direction) {
-  claim @warden == old @warden or are_adjacent(plan.floor, old @warden, @warden)
-  claim @warden == old @warden
-    or is_standable(plan.floor, @warden)
-    or any exit in plan.exits { exit.cell() == @warden and exit.is_open(@time) }
+  proved require is_sound(plan) and is_standable(plan.floor, @warden)
+
+  claim is_lawful_move(plan, @time, old @warden, @warden)
+  claim @warden == old @warden or not (old @shut_since).has(@warden)
+  claim every door, since in @shut_since { (old @shut_since).get(door) == since }
 
   target = plan.floor.beside(@warden, direction)
   if plan.exit_at(target) is some(exit) {
@@ -175,6 +187,14 @@ fn Scene.step(edit self, plan: Plan, direction: Direction) {
 }
 
 fn Scene.shut_doors_beside_her(edit self, floor: Floor) {
+  claim every door, since in @shut_since {
+    if (old @shut_since).has(door) {
+      (old @shut_since)[door] == since
+    } else {
+      since == @time + 1 and floor.tile(door) is :door and door != @warden
+    }
+  }
+
   doors =
     floor.neighbors(@warden).filter(cell => floor.tile(cell) is :door and not @shut_since.has(cell))
   if doors.is_empty() { fail Refusal.no_open_door }
@@ -183,6 +203,13 @@ fn Scene.shut_doors_beside_her(edit self, floor: Floor) {
 }
 
 fn Scene.direct_people(edit self, plan: Plan) -> List<Event> {
+  claim @people.size == (old @people).size and every number, person in @people {
+    person.cell == (old @people)[number].cell
+      and person.is_inside() == (old @people)[number].is_inside()
+      and (person.is_inside() or person == (old @people)[number])
+      and if is_in_place(plan, @time, (old @people)[number]) { is_in_place(plan, @time, person) }
+  }
+
   var events = List<Event>()
   for number, spot in @look(plan.floor).people {
     edit person = @people[number]
@@ -207,6 +234,16 @@ pub fn is_in_earshot(floor: Floor, speaker: Cell, listener: Cell) -> Bool {
 
 // People open doors as they go through, and never shut them.
 fn Scene.advance(edit self, plan: Plan, edit rng: Rng) {
+  proved require is_sound(plan) and every person in @people { is_in_place(plan, @time, person) }
+
+  claim @time == old @time + 1 and @people.size == (old @people).size
+  claim every number, person in @people {
+    is_in_place(plan, @time, person) and goes_on(plan, old @time, (old @people)[number], person)
+  }
+
+  claim every person in @people { not @shut_since.has(person.cell) }
+  claim every door, since in @shut_since { (old @shut_since).get(door) == since }
+
   for edit person in @people { person.advance(plan, @time, edit rng) }
   @shut_since.retain((door, _) => not @people.any(person => person.cell == door))
   @time += 1

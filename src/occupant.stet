@@ -1,7 +1,7 @@
 // How the people on the floor behave. They can squeeze past each other, so they may share a cell.
 import random { Rng }
-import ./floor { Cell, are_adjacent }
-import ./plan { Person, Plan, Second }
+import ./floor { Cell, is_standable }
+import ./plan { Person, Plan, Second, is_lawful_move, is_sound }
 import ./radio
 import ./routes { distances_to }
 
@@ -27,7 +27,23 @@ pub data Occupant {
   useless_exits: List<Size> = [],
 }
 
+// They're on the ground, or on the exit that they have left by, and any cell that they mean to go
+// to is ground too.
+pub spec fn is_in_place(plan: Plan, time: Int, person: Occupant) -> Bool {
+  (if person.forgotten_coat is some(coat) { is_standable(plan.floor, coat) })
+    and match person.activity {
+      :out(exit, since) =>
+        since <= time and exit < plan.exits.size and person.cell == plan.exits[exit].cell()
+      :wandering(goal) | :fetching(goal) =>
+        is_standable(plan.floor, person.cell) and is_standable(plan.floor, goal)
+      else => is_standable(plan.floor, person.cell)
+    }
+}
+
 pub fn Occupant.new(person: Person, edit rng: Rng) -> Occupant {
+  claim result.cell == person.start and result.forgotten_coat == person.coat
+  claim result.activity is :staying | :packing(_) or result.activity == :wandering(person.start)
+
   activity: Activity = match person.habit {
     :waits => :staying
     :leaves => :packing(Second(rng.between(0, longest_delay)))
@@ -46,13 +62,18 @@ pub fn Occupant.spot(self, now: Second) -> Cell? {
 
 // Lives through the second that begins at this time.
 pub fn Occupant.advance(edit self, plan: Plan, time: Second, edit rng: Rng) {
+  proved require is_sound(plan) and is_in_place(plan, time, self)
+
   // Nobody outruns the doubt that the sweep spreads.
-  claim @cell == old @cell or are_adjacent(plan.floor, old @cell, @cell)
+  claim is_lawful_move(plan, time, old @cell, @cell) and is_in_place(plan, time + 1, self)
 
   // Someone who is out stays out, and got out by an exit that was open.
   claim if not (old self).is_inside() { self == old self }
-  claim if (old self).is_inside() and @activity is :out(exit, _) {
-    exit < plan.exits.size and plan.exits[exit].is_open(time) and @cell == plan.exits[exit].cell()
+  claim if (old self).is_inside() and @activity is :out(exit, since) {
+    exit < plan.exits.size
+      and plan.exits[exit].is_open(time)
+      and @cell == plan.exits[exit].cell()
+      and since == time + 1
   }
 
   match @activity {
@@ -72,6 +93,7 @@ pub fn Occupant.direct(edit self, plan: Plan, time: Second) {
   require @is_inside()
 
   claim @is_inside() and @cell == old @cell
+  claim @activity is :leaving(_) | :stranded and @forgotten_coat == old @forgotten_coat
 
   for number, exit in plan.exits {
     if radio.rules_out(exit, time, exit.steps_from(@cell)) { @useless_exits.push_unique(number) }

@@ -1,6 +1,6 @@
 // What a trainer decides before a drill.
 import graph
-import ./floor { Cell, Floor, is_standable }
+import ./floor { Cell, Floor, are_adjacent, is_standable }
 import ./routes { Distances, are_shortest }
 
 // The time since the alarm. A step takes one second.
@@ -63,6 +63,21 @@ pub spec fn is_sound(plan: Plan) -> Bool {
       plan.floor.tile(person.start) is :carpet
         and if person.coat is some(coat) { is_standable(plan.floor, coat) }
     }
+}
+
+// Rule 5, for the second that begins at this time. Whoever moves goes one cell, from the ground to
+// the ground or through an open exit.
+pub spec fn is_lawful_move(plan: Plan, time: Second, from: Cell, to: Cell) -> Bool {
+  from == to
+    or (is_standable(plan.floor, from)
+      and are_adjacent(plan.floor, from, to)
+      and (is_standable(plan.floor, to) or is_open_exit(plan, time, to)))
+}
+
+pub spec fn is_open_exit(plan: Plan, time: Second, cell: Cell) -> Bool {
+  plan.floor.tile(cell) is :exit and any exit in plan.exits {
+    exit.cell() == cell and if exit.blocked_at is some(blocked_at) { time < blocked_at }
+  }
 }
 
 pub fn Plan.exit_at(self, cell: Cell) -> Size? { @exits.find_where(exit => exit.cell() == cell) }

@@ -10,6 +10,9 @@ pub fn Distances.from(self, cell: Cell) -> Size? { try @steps.get(cell) }
 // Returns the next cell of a quickest walk to the goal, if there is one.
 pub fn Distances.next_step(self, floor: Floor, cell: Cell) -> Cell? {
   claim if result is some(next) { are_adjacent(floor, cell, next) }
+  claim if are_shortest(floor, self) and result is some(next) {
+    next == @goal or is_standable(floor, next)
+  }
 
   here = try @from(cell)
   for next in floor.neighbors(cell) {
