@@ -4,9 +4,12 @@ import ./floor { Cell, Direction, Floor, is_standable }
 import ./occupant { Occupant, is_in_place }
 import ./plan { Plan, Room, Second, is_lawful_move, is_sound }
 import ./sight
-import ./sweep { Look, Status, Sweep }
+import ./sweep {
+  Evidence, Look, Sighting, Status, Sweep, adds_doors, adds_people, can_step, could_hide_at,
+  is_checked, was_last_seen, was_shut,
+}
 
-part proofs/drill
+part proofs/drill, proofs/evidence, proofs/knowledge
 
 // How many cells her voice carries over the alarm.
 pub const earshot = 5
@@ -47,9 +50,17 @@ pub fn Scene.shut_doors(self) -> Set<Cell> {
   Set.of(@shut_since.keys())
 }
 
+// Returns a flag for each cell, which is set if the warden can see it.
+pub fn Scene.view(self, floor: Floor) -> List<Bool> {
+  sight.in_view(floor, @warden, cell => @shut_since.has(cell))
+}
+
 // What the warden sees of this scene.
 pub fn Scene.look(self, floor: Floor) -> Look {
-  in_view = sight.in_view(floor, @warden, cell => @shut_since.has(cell))
+  claim result.in_view == @view(floor) and result.in_view.size == floor.size()
+  claim is_true_to(self, result)
+
+  in_view = @view(floor)
   var shut_doors = List<(Cell, Second)>()
   for door, since in @shut_since {
     if in_view[door] { shut_doors.push((door, since)) }
@@ -67,16 +78,25 @@ pub type Drill {
   pub readonly scenes: List<Scene>,
   pub readonly sweep: Sweep,
   // For each second, the status that each cell had then.
-  pub readonly statuses: List<List<Status>> = [],
+  pub readonly statuses: List<List<Status>>,
   // The doors that were shut when she last saw them, or else on the plan.
   pub readonly thought_shut: Set<Cell>,
   pub readonly events: List<(Second, Event)> = [],
   pub readonly ending: Ending? = none,
+  // The cells that were in view in each scene.
+  pub readonly views: ProofOnly<List<List<Bool>>>,
   rng: Rng,
 } where scenes.size > 0
   claim is_sound(@plan) and is_a_history(@plan, @scenes)
   claim (@ending is some(:left(_)))
     == not is_standable(@plan.floor, @scenes[@scenes.size - 1].warden)
+  claim @views.size == @scenes.size and @statuses.size == @scenes.size
+  claim every time in 0..@scenes.size { @views[time] == @scenes[time].view(@plan.floor) }
+  claim @sweep.floor == @plan.floor
+    and sums_up(@sweep.seen, @sweep.evidence, @scenes, @views, @plan.people.size)
+  claim every time in 0..@scenes.size {
+    are_exact(@plan.floor, @scenes[..time + 1], @views[..time + 1], @statuses[time])
+  }
 
 // The seed decides when people set off and where they wander.
 pub fn Drill.new(take plan: Plan, seed: u32) -> Drill {
@@ -92,16 +112,20 @@ pub fn Drill.new(take plan: Plan, seed: u32) -> Drill {
     shut_since: Map.of(plan.shut_doors, door => (door, Second(0))),
   }
 
-  var walk = Drill {
-    sweep: Sweep.new(plan.floor, plan.people.size),
+  look = scene.look(plan.floor)
+  var sweep = Sweep.new(plan.floor, plan.people.size)
+  spec before = sweep
+  sweep.add(look)
+  proof sweep_keeps_up(plan, [scene], [look.in_view], look, before, sweep)
+  Drill {
+    statuses: [sweep.statuses()],
+    sweep,
     thought_shut: Set.of(plan.shut_doors),
     plan,
     scenes: [scene],
+    views: proof_only([look.in_view]),
     rng,
   }
-
-  walk.look_around()
-  walk
 }
 
 pub fn Drill.time(self) -> Second { @scenes.size - 1 }
@@ -141,9 +165,7 @@ pub fn Drill.act(edit self, action: Action) {
   }
 
   next.advance(@plan, edit @rng)
-  @ending = ending_at(@plan, next.warden, next.time)
-  @scenes.push(next)
-  @look_around()
+  @record(next)
 }
 
 fn ending_at(plan: Plan, warden: Cell, time: Second) -> Ending? {
@@ -151,21 +173,28 @@ fn ending_at(plan: Plan, warden: Cell, time: Second) -> Ending? {
   if plan.exits.any(exit => exit.is_open(time)) { none } else { :trapped }
 }
 
-fn Drill.look_around(edit self) {
-  claim identical(@plan, old @plan) and identical(@scenes, old @scenes)
+// Adds the next second, and what she learns from it.
+fn Drill.record(edit self, take scene: Scene) {
+  proved require is_a_history(@plan, @scenes + [scene])
 
-  look = @now().look(@plan.floor)
-  @sweep.add(look)
-  @statuses.push(List.filled_by(@plan.floor.size(), cell => @sweep.status(cell)))
+  look = scene.look(@plan.floor)
   for door in @thought_shut {
-    is_beside_her = @plan.floor.neighbors(@now().warden).has(door)
-    if look.in_view[door] and not @now().shut_since.has(door) and not is_beside_her {
-      @events.push((@time(), :found_open(door)))
+    is_beside_her = @plan.floor.neighbors(scene.warden).has(door)
+    if look.in_view[door] and not scene.shut_since.has(door) and not is_beside_her {
+      @events.push((scene.time, :found_open(door)))
     }
   }
 
   @thought_shut.retain(door => not look.in_view[door])
   for (door, _) in look.shut_doors { @thought_shut.add(door) }
+
+  spec before = @sweep
+  @sweep.add(look)
+  @statuses.push(@sweep.statuses())
+  @ending = ending_at(@plan, scene.warden, scene.time)
+  @scenes.push(scene)
+  @views = proof_only(@views + [look.in_view])
+  proof sweep_keeps_up(@plan, @scenes, @views, look, before, @sweep)
 }
 
 // A step toward a shut door only opens it, so that she can look before she goes in.

@@ -39,6 +39,7 @@ pub type Sweep {
   claim every time in 0..@hiding.size { is_up_to_date(@floor, @evidence, @hiding, time) }
 
 pub fn Sweep.new(take floor: Floor, occupants: Size) -> Sweep {
+  claim result.evidence.last_seen.size == occupants
   claim result.floor == floor and not result.seen.has(true)
   claim result.evidence.checked.is_empty() and result.evidence.last_seen.all(last => last is none)
 
@@ -77,6 +78,19 @@ pub fn Sweep.status(self, cell: Cell) -> Status {
   if not @seen[cell] { return :unseen }
   is_occupied = @evidence.last_seen.has(Sighting { time: now, cell })
   if is_occupied or @hiding[now][cell] { :doubtful } else { :clear }
+}
+
+pub fn Sweep.statuses(self) -> List<Status> {
+  require @evidence.checked.size > 0
+
+  claim result.size == @floor.tiles.size
+  claim every cell, status in result { is_status(self, cell, status) }
+
+  prove every cell in 0..@seen.size { is_status(self, cell, @status(cell)) } by {
+    doubt_has_a_cause(self, cell)
+  }
+
+  List.filled_by(@seen.size, cell => @status(cell))
 }
 
 // Returns the first second whose hiding places this may change.

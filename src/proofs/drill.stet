@@ -13,7 +13,8 @@ pub spec fn is_a_history(plan: Plan, scenes: [Scene]) -> Bool {
 // Nobody is missing, or in a wall, the furniture or a shut door.
 pub spec fn is_possible(plan: Plan, scene: Scene) -> Bool {
   scene.people.size == plan.people.size
-    and plan.floor.tile(scene.warden) is :carpet | :door | :exit
+    and (is_standable(plan.floor, scene.warden)
+      or any exit in plan.exits { exit.cell() == scene.warden })
     and not scene.shut_since.has(scene.warden)
     and (every person in scene.people {
       is_in_place(plan, scene.time, person) and not scene.shut_since.has(person.cell)

@@ -57,6 +57,17 @@ pub proof fn doubt_has_a_cause(sweep: Sweep, cell: Cell) {
   hiding_is_exact(sweep, now)
 }
 
+pub spec fn is_status(sweep: Sweep, cell: Int, status: Status) -> Bool {
+  now = sweep.evidence.checked.size - 1
+  is_in_doubt = was_last_seen(sweep.evidence.last_seen, now, cell)
+    or could_hide_at(sweep.floor, sweep.evidence, now, cell)
+  0 <= cell < sweep.seen.size and match status {
+    :unseen => not sweep.seen[cell]
+    :doubtful => sweep.seen[cell] and is_in_doubt
+    :clear => sweep.seen[cell] and not is_in_doubt
+  }
+}
+
 pub spec fn could_hide_at(floor: Floor, evidence: Evidence, time: Int, cell: Int) -> Bool {
   decreases time
 
