@@ -90,6 +90,7 @@ pub type Drill {
   claim is_sound(@plan) and is_a_history(@plan, @scenes)
   claim (@ending is some(:left(_)))
     == not is_standable(@plan.floor, @scenes[@scenes.size - 1].warden)
+  claim is_standable(@plan.floor, @scenes[max(@scenes.size - 2, 0)].warden)
   claim @views.size == @scenes.size and @statuses.size == @scenes.size
   claim every time in 0..@scenes.size { @views[time] == @scenes[time].view(@plan.floor) }
   claim @sweep.floor == @plan.floor
@@ -133,7 +134,24 @@ pub fn Drill.time(self) -> Second { @scenes.size - 1 }
 pub fn Drill.now(self) -> read Scene { @scenes[@time()] }
 
 pub fn Drill.last_second_inside(self) -> Second {
+  claim result < @scenes.size and is_standable(@plan.floor, @scenes[result].warden)
+  claim every later in result + 1..@scenes.size {
+    not is_standable(@plan.floor, @scenes[later].warden)
+  }
+
   if @ending is some(:left(_)) { @time() - 1 } else { @time() }
+}
+
+// Returns the cells of this room that have this status now.
+pub fn Drill.cells_with(self, room: Room, status: Status) -> List<Cell> {
+  claim every cell: Cell { result.has(cell) == has_status(self, room, cell, status) }
+
+  room.cells.filter(cell => @statuses[@time()][cell] == status)
+}
+
+pub spec fn has_status(walk: Drill, room: Room, cell: Cell, status: Status) -> Bool {
+  statuses = walk.statuses[walk.statuses.size - 1]
+  room.cells.has(cell) and 0 <= cell < statuses.size and statuses[cell] == status
 }
 
 pub fn Drill.was_clear(self, room: Room, time: Second) -> Bool {
@@ -155,6 +173,12 @@ pub fn Drill.clear_rooms(self, time: Second) -> Size {
 }
 
 pub fn Drill.act(edit self, action: Action) {
+  // The past is never rewritten, and an action that's refused takes no time.
+  claim if fails { identical(self, old self) }
+  claim if succeeds {
+    @scenes.size == old @scenes.size + 1 and identical(@scenes[..@scenes.size - 1], old @scenes[..])
+  }
+
   if @ending is not none { fail Refusal.over }
   var next = copy @now()
   match action {
@@ -176,6 +200,9 @@ fn ending_at(plan: Plan, warden: Cell, time: Second) -> Ending? {
 // Adds the next second, and what she learns from it.
 fn Drill.record(edit self, take scene: Scene) {
   proved require is_a_history(@plan, @scenes + [scene])
+  proved require @ending is none
+
+  claim identical(@scenes[..], old @scenes + [scene])
 
   look = scene.look(@plan.floor)
   for door in @thought_shut {

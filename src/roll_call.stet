@@ -18,6 +18,12 @@ pub fn call_roll(walk: Drill) -> List<Answer> {
     }
   }
 
+  // Nobody is called safe who is still on the floor.
+  claim every number, answer in result {
+    (answer.whereabouts is :safe(_, _))
+      == (walk.plan.floor.tile(walk.now().people[number].cell) is :exit)
+  }
+
   List.filled_by(walk.plan.people.size, number => {
     occupant = walk.now().people[number]
     Answer {

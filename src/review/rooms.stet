@@ -7,7 +7,9 @@ fn unseen_findings(walk: Drill) -> List<Finding> {
 }
 
 fn unseen_part(walk: Drill, room: Room) -> Finding? {
-  cells = room.cells.filter(cell => walk.sweep.status(cell) is :unseen)
+  claim points_out(walk, room, :unseen, result)
+
+  cells = walk.cells_with(room, :unseen)
   if cells.is_empty() { return none }
 
   var text: Text = if was_looked_into(walk, room) {
@@ -23,9 +25,26 @@ fn unseen_part(walk: Drill, room: Room) -> Finding? {
   Finding { topic: :unseen, text, time: walk.time(), cells }
 }
 
+// There's a fault exactly if the room has cells with this status, and it marks just those.
+spec fn points_out(walk: Drill, room: Room, status: Status, outcome: Finding?) -> Bool {
+  match outcome {
+    some(finding) => finding.is_fault and finding.cells.size > 0 and every cell: Cell {
+      finding.cells.has(cell) == has_status(walk, room, cell, status)
+    }
+    none => every cell in room.cells { not has_status(walk, room, cell, status) }
+  }
+}
+
 // To have seen its door isn't enough.
 fn was_looked_into(walk: Drill, room: Room) -> Bool {
-  room.cells.any(cell => walk.sweep.seen[cell] and walk.plan.floor.tile(cell) is :carpet)
+  claim result == any cell in room.cells {
+    walk.plan.floor.tile(cell) is :carpet and not has_status(walk, room, cell, :unseen)
+  }
+
+  room.cells.any(
+    cell => walk.statuses[walk.time()][cell] is not :unseen
+      and walk.plan.floor.tile(cell) is :carpet
+  )
 }
 
 fn reentry_findings(walk: Drill) -> List<Finding> {
@@ -39,7 +58,13 @@ fn reentry_findings(walk: Drill) -> List<Finding> {
 }
 
 fn doubtful_part(walk: Drill, room: Room) -> Finding? {
-  cells = room.cells.filter(cell => walk.sweep.status(cell) is :doubtful)
+  claim if was_looked_into(walk, room) {
+    points_out(walk, room, :doubtful, result)
+  } else {
+    result is none
+  }
+
+  cells = walk.cells_with(room, :doubtful)
   if cells.is_empty() or not was_looked_into(walk, room) { return none }
 
   text: Text = match last_clear(walk, room) {
