@@ -205,7 +205,7 @@ fn Drill.record(edit self, take scene: Scene) {
   claim identical(@scenes[..], old @scenes + [scene])
 
   look = scene.look(@plan.floor)
-  for door in @thought_shut {
+  for door in @thought_shut.keys().sorted() {
     is_beside_her = @plan.floor.neighbors(scene.warden).has(door)
     if look.in_view[door] and not scene.shut_since.has(door) and not is_beside_her {
       @events.push((scene.time, :found_open(door)))

@@ -76,3 +76,12 @@ test "she can direct only those she can see, within five cells" {
   expect after(">>>>>d", "person @ waits Ann").events == [(6, :directed(0, 0))]
   expect after(">>>>>>d", "person @ waits Ann") fails :nobody_near
 }
+
+// The order of `shut_since` depends on which doors have been opened out of her sight.
+test "doors that she finds open together are reported in the order of the map" {
+  rooms = three_rooms.replace("#.#.#.#", "#.#a#b#").replace("/", "+")
+  var walk = Drill.new(plan_file.parse("{rooms}\nperson a leaves Al\nperson b leaves Bo"), 1)
+  perform(edit walk, "^^^s{".".repeat(60)}vvv")
+  expect walk.events.map(((_, event)) => event) == [:found_open(17), :found_open(19)]
+  expect walk.events[0].0 == walk.events[1].0
+}

@@ -1,0 +1,168 @@
+// Rule 6: while she walks, the screen shows only what she could know.
+import random { Rng }
+import ./floor { Cell }
+import ./plain_doubt { is_seen }
+import ./plain_sight { places_in_view }
+import ./plan { Habit, Person, Plan, Second }
+import ./sample_drills { generated, jumbled, warren }
+import ./view
+
+// A drill on a screen of its own, with the cells that have been in view in each second.
+type World { state: App, session: ui.Session, views: List<List<Bool>> = [] }
+
+fn World.new(take plan: Plan, seed: u32) -> World {
+  World { state: App { ..App.new(plan, seed), dialog: none }, session: ui.Session.new((80, 24)) }
+}
+
+fn World.press(edit self, keys: Str) -> tui.Frame {
+  @session.send_keys(keys)
+  frame =
+    @session.render((edit provider) => with ui.View = edit provider { view.show(edit @state) })
+  walk = @state.walk
+  if @views.size < walk.scenes.size { @views.push(places_in_view(walk.plan.floor, walk.now())) }
+  frame
+}
+
+fn World.people_in_sight(self) -> List<Size> {
+  walk = @state.walk
+  List<Size>
+    .filled_by(walk.plan.people.size, number => number)
+    .filter(number => is_seen(walk.plan.floor, walk.scenes, @views, number, walk.time()))
+}
+
+// All that reaches her eyes and ears in one second.
+data Senses {
+  people: List<(Text, Cell, Text)>,
+  shut_doors: List<Cell>,
+  closing_times: List<Second?>,
+}
+
+fn World.senses(self) -> Senses {
+  (walk, scene) = (@state.walk, @state.walk.now())
+  Senses {
+    people: @people_in_sight().map(number => {
+      person = scene.people[number]
+      (walk.plan.people[number].name, person.cell, "{appearance(person.activity)}")
+    }),
+    shut_doors: scene.shut_since.keys().filter(door => @views[scene.time][door]).sorted(),
+    closing_times: walk.plan.exits.map(exit => {
+      if exit.blocked_at is some(time) and time <= scene.time + 45 { time } else { none }
+    }),
+  }
+}
+
+fn any_plan(seed: u32, edit rng: Rng) -> Plan {
+  var plan = match seed % 4 {
+    0 => generated(seed)
+    1 => jumbled(seed)
+    else => warren(seed)
+  }
+
+  for edit exit in plan.exits { exit.blocked_at = Size(rng.below(200)) }
+  plan
+}
+
+fn any_key(edit rng: Rng) -> Text { "{Char("hjklhjkl    ssd".bytes[rng.below(15)])}" }
+
+// Changes some of the things that she can't see at the alarm, and perhaps some that she can.
+fn varied(take plan: Plan, edit rng: Rng) -> Plan {
+  carpet = List<Cell>
+    .filled_by(plan.floor.size(), cell => cell)
+    .filter(cell => plan.floor.tiles[cell] is :carpet)
+  stranger = Person {
+    name: "Stranger",
+    start: carpet[rng.below(carpet.size)],
+    habit: Habit.all[rng.below(3)],
+  }
+
+  number = rng.below(plan.people.size)
+  match rng.below(7) {
+    0 => plan.people.insert(number, stranger)
+    1 => _ = plan.people.remove(number)
+    2 => plan.people[number].name = stranger.name
+    3 => plan.people[number].start = stranger.start
+    4 => plan.people[number].habit = stranger.habit
+    5 => plan.people[number].coat = stranger.start
+    else => plan.exits[rng.below(plan.exits.size)].blocked_at = if rng.chance(0.5) {
+      Size(rng.between(46, 200))
+    } else {
+      none
+    }
+  }
+
+  plan
+}
+
+// Types the same keys into two drills until she could tell them apart. Returns how long that took.
+fn compare_worlds(seed: u32) -> Second {
+  var rng = random.new(seed)
+  plan = any_plan(seed, edit rng)
+  var one = World.new(plan, seed)
+  var other = World.new(varied(plan, edit rng), seed +% u32(rng.below(2)))
+  var key = ""
+  for _ in 0..120 {
+    (screen, other_screen) = (one.press(key), other.press(key))
+    if one.state.debrief is not none or other.state.debrief is not none { break }
+    expect one.state.walk.time() == other.state.walk.time()
+    if one.senses() != other.senses() { break }
+    expect screen.text() == other_screen.text()
+    expect screen.runs() == other_screen.runs()
+    key = any_key(edit rng)
+  }
+
+  one.state.walk.time()
+}
+
+test "two drills that she can't tell apart have the same screen, colors and all" (seed: u32) {
+  _ = compare_worlds(seed)
+}
+
+test "many such pairs stay alike for half a minute" {
+  expect List.filled_by(100, number => compare_worlds(u32(number))).count(time => time >= 30) >= 10
+}
+
+// The plain version of the map: what should be drawn on a cell where someone could stand.
+fn World.expected_glyph(self, cell: Cell) -> Text {
+  walk = @state.walk
+  if cell == walk.now().warden { return "@ " }
+  if @people_in_sight().last_where(number => walk.now().people[number].cell == cell)
+      is some(number) {
+    return walk.plan.people[number].name[..2]
+  }
+
+  if walk.plan.floor.tiles[cell] is :door {
+    last_look = @views.find_last_where(in_view => in_view[cell]) else 0
+    return if walk.scenes[last_look].shut_since.has(cell) { "++" } else { "/ " }
+  }
+
+  match walk.statuses[walk.time()][cell] {
+    :unseen => "░░"
+    :doubtful => "? "
+    :clear => "· "
+  }
+}
+
+test "the map has each cell's status, each door as she last saw it, and those in sight" (
+  seed: u32,
+) {
+  var rng = random.new(seed)
+  var world = World.new(any_plan(seed, edit rng), seed), key = ""
+  for _ in 0..60 {
+    rows = world.press(key).text().lines().map(line => line.pad_end(240).char_list())
+    if world.state.debrief is not none { break }
+
+    // The map is placed by finding her on it.
+    floor = world.state.walk.plan.floor
+    (her_column, her_row) = floor.position(world.state.walk.now().warden)
+    top = rows.find_where(row => row.has('@')) else panic("she isn't drawn")
+    left = rows[top].find('@') else panic("she isn't drawn")
+    for cell in 0..floor.size() {
+      if not floor.can_stand(cell) { continue }
+      (column, row) = floor.position(cell)
+      glyph = rows[top + row - her_row][left + (column - her_column) * 2..]
+      expect "{glyph[0]}{glyph[1]}" == world.expected_glyph(cell)
+    }
+
+    key = any_key(edit rng)
+  }
+}
