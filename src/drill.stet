@@ -98,6 +98,7 @@ pub type Drill {
   claim every time in 0..@scenes.size {
     are_exact(@plan.floor, @scenes[..time + 1], @views[..time + 1], @statuses[time])
   }
+  claim are_as_last_seen(@thought_shut, @scenes, @views)
 
 // The seed decides when people set off and where they wander.
 pub fn Drill.new(take plan: Plan, seed: u32) -> Drill {
@@ -212,16 +213,23 @@ fn Drill.record(edit self, take scene: Scene) {
     }
   }
 
-  @thought_shut.retain(door => not look.in_view[door])
-  for (door, _) in look.shut_doors { @thought_shut.add(door) }
-
   spec before = @sweep
+  spec thought_before = @thought_shut
+  remember_doors(edit @thought_shut, look)
   @sweep.add(look)
   @statuses.push(@sweep.statuses())
   @ending = ending_at(@plan, scene.warden, scene.time)
   @scenes.push(scene)
   @views = proof_only(@views + [look.in_view])
   proof sweep_keeps_up(@plan, @scenes, @views, look, before, @sweep)
+  proof doors_keep_up(@scenes, @views, look, thought_before, @thought_shut)
+}
+
+fn remember_doors(edit thought_shut: Set<Cell>, look: Look) {
+  claim remembers(old thought_shut, thought_shut, look)
+
+  thought_shut.retain(door => not look.in_view[door])
+  for (door, _) in look.shut_doors { thought_shut.add(door) }
 }
 
 // A step toward a shut door only opens it, so that she can look before she goes in.

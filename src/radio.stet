@@ -9,6 +9,10 @@ pub type ExitNews = open | closing(Second) | blocked
 pub fn news_of(exit: Exit, time: Second) -> ExitNews {
   claim (result is :blocked) == not exit.is_open(time)
 
+  // She hears of a block 45 seconds ahead. Until then, the exit is like one that stays open.
+  claim (result is :open) == if exit.blocked_at is some(since) { since > time + 45 } else { true }
+  claim if result is :closing(since) { exit.blocked_at == since }
+
   blocked_at = exit.blocked_at else return :open
   if time >= blocked_at {
     :blocked

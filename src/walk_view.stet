@@ -2,7 +2,7 @@
 import extra/term_ui as ui
 import extra/tui { Key, Run, Style }
 import ./app { App }
-import ./drill { Action, Drill }
+import ./drill { Action, Drill, are_as_last_seen, was_seen }
 import ./map_view { Picture }
 import ./messages { appearance }
 import ./plan { clock }
@@ -105,6 +105,20 @@ fn message_list(state: App) {
 }
 
 fn picture(walk: Drill) -> Picture {
+  // The map is given the people that she can see, and the doors and the ground as she knows them.
+  claim result.people.size == walk.plan.people.size and every number, spot in result.people {
+    match spot {
+      some(cell) => was_seen(walk.scenes, walk.views, number, walk.time())
+        and cell == walk.now().people[number].cell
+      none => not was_seen(walk.scenes, walk.views, number, walk.time())
+    }
+  }
+
+  claim are_as_last_seen(result.shut_doors, walk.scenes, walk.views)
+  claim result.statuses == walk.statuses[walk.time()][..]
+    and result.in_view == walk.views[walk.time()]
+  claim result.marked.is_empty()
+
   look = walk.now().look(walk.plan.floor)
   Picture {
     time: walk.time(),

@@ -192,3 +192,42 @@ proof fn doubt_agrees(plan: Plan, scenes: [Scene], views: [List<Bool>], sweep: S
     sightings_agree(plan, scenes, views, sweep.evidence.last_seen, time - 1)
   }
 }
+
+spec fn remembers(before: Set<Cell>, after: Set<Cell>, look: Look) -> Bool {
+  every door: Cell {
+    is_in_view = 0 <= door < look.in_view.size and look.in_view[door]
+    after.has(door)
+      == ((before.has(door) and not is_in_view) or any shut in look.shut_doors { shut.0 == door })
+  }
+}
+
+proof fn doors_keep_up(
+  scenes: [Scene],
+  views: [List<Bool>],
+  look: Look,
+  before: Set<Cell>,
+  after: Set<Cell>,
+) {
+  spec now = scenes.size - 1
+
+  require now > 0 and views.size == scenes.size
+  require views[now] == look.in_view and is_true_to(scenes[now], look)
+  require are_as_last_seen(before, scenes[..now], views[..now]) and remembers(before, after, look)
+
+  claim are_as_last_seen(after, scenes, views)
+
+  prove every door: Cell {
+    after.has(door)
+      == if is_checked(views, now, door) {
+        scenes[now].shut_since.has(door)
+      } else {
+        before.has(door)
+      }
+  }
+
+  prove every door: Cell {
+    every time in 0..now {
+      is_checked(views, time, door) == is_checked(views[..now], time, door)
+    }
+  }
+}

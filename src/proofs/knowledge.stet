@@ -88,6 +88,18 @@ pub spec fn is_in_sight(scene: Scene, view: [Bool], number: Int) -> Bool {
     and if scene.people[number].activity is :out(_, since) { since >= scene.time }
 }
 
+// Each door is as it was at her last look at it, or else at the alarm.
+pub spec fn are_as_last_seen(shut_doors: Set<Cell>, scenes: [Scene], views: [List<Bool>]) -> Bool {
+  every door: Cell {
+    every time, scene in scenes {
+      if (time == 0 or is_checked(views, time, door))
+          and every later in time + 1..scenes.size { not is_checked(views, later, door) } {
+        shut_doors.has(door) == scene.shut_since.has(door)
+      }
+    }
+  }
+}
+
 // The look has the people and the shut doors that are in view, and no others.
 pub spec fn is_true_to(scene: Scene, look: Look) -> Bool {
   look.people.size == scene.people.size
