@@ -24,9 +24,10 @@ pub fn Distances.next_step(self, floor: Floor, cell: Cell) -> Cell? {
   none
 }
 
-// It takes a step to open a door, and another to go through it.
-fn steps_to_cross(shut_doors: Set<Cell>, cell: Cell) -> Size {
-  if shut_doors.has(cell) { 2 } else { 1 }
+// It takes a step to open a door, and another to go through it. Most searches are an occupant's,
+// and it's much quicker for those to skip the lookup.
+inline fn steps_to_cross(shut_doors: Set<Cell>, cell: Cell) -> Size {
+  if not shut_doors.is_empty() and shut_doors.has(cell) { 2 } else { 1 }
 }
 
 // Whether someone at `start` can be at `goal` after at most so many steps.
@@ -99,6 +100,7 @@ fn widen(
   }
 
   var reached = List<Cell>()
+  reached.reserve(frontier.size * 2)
   for cell in frontier {
     if steps[cell] != distance {
       reached.push(cell)
@@ -109,7 +111,7 @@ fn widen(
     for side, next in neighbors {
       invariant every i in 0..side { is_measured(floor, steps, neighbors[i]) }
 
-      if floor.can_stand(next) and steps[next] is none {
+      if steps.get(next) is some(none) and floor.can_stand(next) {
         steps[next] = distance + steps_to_cross(shut_doors, next)
         reached.push(next)
       }
