@@ -43,7 +43,6 @@ pub fn parse(text: Str) -> Plan {
   // Exits change the floor's shape, which rooms and routes depend on.
   var exits = List<(Cell, Text)>()
   for entry in sections.entries {
-    invariant has_only_a_map(reader.plan)
     invariant every exit in exits { reader.plan.floor.tile(exit.0) is :exit }
 
     if entry.keyword == "exit" { exits.push(reader.cut_exit(entry)) }

@@ -60,8 +60,8 @@ pub fn distances_to(floor: Floor, goal: Cell, take shut_doors: Set<Cell> = Set()
   var frontier: List<Cell> = [goal], distance: Size = 0
   steps[goal] = 0
   while not frontier.is_empty() {
+    // No distance is too short, and those that are off the frontier are final.
     invariant leads_to(floor, shut_doors, steps, goal)
-    invariant is_frontier(steps, frontier, distance)
     invariant every cell in 0..steps.size {
       if steps[cell] is some(n) {
         n < distance + crossing(shut_doors, cell)

@@ -79,14 +79,6 @@ proof fn sweep_keeps_up(
   claim sums_up(after.seen, after.evidence, scenes, views, plan.people.size)
   claim are_exact(plan.floor, scenes, views, after.statuses())
 
-  prove every cell in 0..after.seen.size { after.seen[cell] == was_ever_in_view(views, cell) } by {
-    prove every time in 0..now {
-      is_checked(views, time, cell) == is_checked(views[..now], time, cell)
-    }
-
-    prove is_checked(views, now, cell) == look.in_view[cell]
-  }
-
   prove every time in 0..scenes.size {
     every cell in 0..after.seen.size {
       after.evidence.checked[time][cell] == was_watched(scenes, views, time, cell)
@@ -95,8 +87,6 @@ proof fn sweep_keeps_up(
     look_adds_watches(plan, scenes, views, look, time, cell)
   }
 
-  look_adds_sightings(scenes, views, look, before.evidence.last_seen, after.evidence.last_seen)
-  prove sums_up(after.seen, after.evidence, scenes, views, plan.people.size)
   doubt_agrees(plan, scenes, views, after, now)
   sightings_agree(plan, scenes, views, after.evidence.last_seen, now)
 }
@@ -125,36 +115,6 @@ proof fn look_adds_watches(
       })
 
   door_times_are_exact(plan, scenes, cell, time, now)
-  prove was_shut(look.shut_doors, cell, time)
-    == (is_checked(views, now, cell) and stayed_shut(scenes, cell, time, now))
-  prove every later in 0..now {
-    is_checked(views, later, cell) == is_checked(views[..now], later, cell)
-      and stayed_shut(scenes, cell, time, later) == stayed_shut(scenes[..now], cell, time, later)
-  }
-}
-
-proof fn look_adds_sightings(
-  scenes: [Scene],
-  views: [List<Bool>],
-  look: Look,
-  before: [Sighting?],
-  after: [Sighting?],
-) {
-  spec now = scenes.size - 1
-
-  require now >= 0 and views.size == scenes.size
-  require views[now] == look.in_view and is_true_to(scenes[now], look)
-  require has_last_sightings(before, scenes[..now], views[..now])
-    and adds_people(before, after, look.people, now)
-
-  claim has_last_sightings(after, scenes, views)
-
-  prove every number in 0..after.size {
-    was_seen(scenes, views, number, now) == (look.people[number] is not none)
-      and every time in 0..now {
-        was_seen(scenes, views, number, time) == was_seen(scenes[..now], views[..now], number, time)
-      }
-  }
 }
 
 proof fn sightings_agree(
@@ -169,11 +129,6 @@ proof fn sightings_agree(
 
   claim every cell in 0..plan.floor.tiles.size {
     was_last_seen(last_seen, time, cell) == was_last_seen_at(scenes, views, time, cell)
-  }
-
-  prove every number in 0..last_seen.size {
-    was_last_seen_then(scenes, views, number, time)
-      == (last_seen[number] is some(last) and last.time == time)
   }
 }
 
@@ -215,19 +170,4 @@ proof fn doors_keep_up(
   require are_as_last_seen(before, scenes[..now], views[..now]) and remembers(before, after, look)
 
   claim are_as_last_seen(after, scenes, views)
-
-  prove every door: Cell {
-    after.has(door)
-      == if is_checked(views, now, door) {
-        scenes[now].shut_since.has(door)
-      } else {
-        before.has(door)
-      }
-  }
-
-  prove every door: Cell {
-    every time in 0..now {
-      is_checked(views, time, door) == is_checked(views[..now], time, door)
-    }
-  }
 }

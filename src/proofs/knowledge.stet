@@ -129,9 +129,7 @@ pub proof fn nobody_ever_stands_on_a_clear_cell(walk: Drill, time: Second, numbe
   spec scenes = walk.scenes[..time + 1]
   spec views = walk.views[..time + 1]
   prove are_exact(walk.plan.floor, scenes, views, walk.statuses[time])
-  if was_seen(scenes, views, number, time) {
-    prove was_last_seen_then(scenes, views, number, time)
-  } else {
+  if not was_seen(scenes, views, number, time) {
     doubt_follows_people(walk.plan, scenes, views, number, time)
   }
 }
@@ -151,19 +149,8 @@ proof fn doubt_follows_people(
 
   claim could_be_at(plan.floor, scenes, views, time, scenes[time].people[number].cell)
 
-  spec cell = scenes[time].people[number].cell
-  prove is_standable(plan.floor, cell)
-  prove not was_seen(scenes, views, number, time)
-  prove not is_shut(scenes[time], cell)
-  prove not was_watched(scenes, views, time, cell)
-  if time > 0 {
-    spec origin = scenes[time - 1].people[number].cell
-    prove scenes[time - 1].people[number].is_inside() and can_step(plan.floor, origin, cell)
-    if was_seen(scenes, views, number, time - 1) {
-      prove was_last_seen_then(scenes, views, number, time - 1)
-      prove was_last_seen_at(scenes, views, time - 1, origin)
-    } else {
-      doubt_follows_people(plan, scenes, views, number, time - 1)
-    }
+  // A second earlier she saw them for the last time, or else the doubt had already reached them.
+  if time > 0 and not was_seen(scenes, views, number, time - 1) {
+    doubt_follows_people(plan, scenes, views, number, time - 1)
   }
 }

@@ -54,6 +54,11 @@ spec fn was_done(walk: Drill, time: Int) -> Bool {
 }
 
 fn first_done(walk: Drill) -> Second? {
+  claim if result is some(time) { time <= walk.last_second_inside() and was_done(walk, time) }
+  claim every later in 0..=walk.last_second_inside() {
+    if was_done(walk, later) { result is some(time) and time <= later }
+  }
+
   for time in 0..walk.last_second_inside() + 1 {
     if walk.plan.rooms.all(room => walk.was_clear(room, time)) and has_every_door_shut(walk, time) {
       return time
