@@ -41,12 +41,23 @@ Stand tall things against a wall. Someone could circle a free-standing one for e
 
 ## What's proved
 
-- A cell is unseen until it has been in view, so it can't be clear before that.
-- Given what the warden saw, a seen cell is doubtful exactly when she sees someone on it, or someone who walks a cell each second could have got there unnoticed. What she sees, and passing that on, are only tested.
-- A step is flagged exactly when no walk from where it left her gets through an exit before that's blocked.
-- The roll call has one answer for each of the plan's people, under their name, and calls them safe exactly when they're out. Turning the flags and the roll call into words and pictures is only tested.
-- An occupant's move, or the warden's step, goes one cell at most, and gets them out only by an open exit.
+These hold for every second of every drill, on any plan that's accepted. They don't rule out a crash.
 
-Tests compare sight, doubt and the flags with plain versions. On whole generated drills, they check that nobody stands on a clear cell or goes through a wall, and that the review leaves nothing out. Reading plans, generating floors, the moments when she should have left, and that the screen gives nothing away are only tested too.
+- **Clear cells.** A cell is unseen until it has been in view. After that it's doubtful exactly when you see someone on it, or someone who walks a cell each second could have got there unnoticed, allowing for the doors that stayed shut. So no occupant ever stands on a clear cell. Which cells are in view is only tested.
+- **Moves.** Everyone moves one cell a second at most. Nobody is ever in a wall, a desk, a cabinet or a shut door, or leaves by a blocked exit. That people go where they should is only tested.
+- **Flagged steps.** A step is flagged exactly when no walk gets you through an exit before that's blocked, either from there or from anywhere you stood later. A shut door on the way costs a second.
+- **When you should have left.** The review finds your last chance to be out in time, and whether you stayed over 20 seconds too long on a floor that was clear. The last chance that it gives you to get out at all is one that you really had. That this is the second before the first flag, and the route that it marks, are only tested.
+- **Rooms.** A room's findings mark exactly its unseen cells, and its doubtful ones if you looked in. The review finds the last second that the room was all clear, everyone who went in after that, and when each first did. That every cell belongs to a room, and that every room is reviewed, are only tested.
+- **The roll call** has one answer for each of the plan's people, under their name, and calls them safe exactly when they have left by an exit.
+- **The map** is given only the people who are in view, each door as you last saw it (or as it was at the alarm), and the statuses above. The radio has no news of an exit until 45 seconds before it's blocked.
+
+The proofs stop before these answers are gathered into a list, put into words or drawn.
+
+## What's only tested
+
+- Sight is compared with straight lines on every kind of tile, and never gets into a sealed space.
+- On whole drills, on generated, jumbled and tiny floors, the statuses, the flags, the moments to leave and the reentry findings are compared with plain versions. The review has to leave nothing out, and a warden who leaves when and how it says has to get out in time.
+- Two drills that differ only in what you can't see or hear are given the same keys, and have to show the same screen, colors and all. The map's glyphs are checked cell by cell.
+- Generated floors can be cleared by a careful warden. Reading a plan's lines, directing people and the review's screens have examples.
 
 Memory grows by about three bytes for each cell and second. A ten-minute walk past 100 rooms and 100 people took 33 MB, and 2 ms for a typical key.

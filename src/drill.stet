@@ -87,10 +87,12 @@ pub type Drill {
   pub readonly views: ProofOnly<List<List<Bool>>>,
   rng: Rng,
 } where scenes.size > 0
+  // Rule 5: everyone's moves are lawful, and her own step onto an exit is her last.
   claim is_sound(@plan) and is_a_history(@plan, @scenes)
   claim (@ending is some(:left(_)))
     == not is_standable(@plan.floor, @scenes[@scenes.size - 1].warden)
   claim is_standable(@plan.floor, @scenes[max(@scenes.size - 2, 0)].warden)
+  // Rules 1 and 2: each second's statuses are exact for what she had seen by then.
   claim @views.size == @scenes.size and @statuses.size == @scenes.size
   claim every time in 0..@scenes.size { @views[time] == @scenes[time].view(@plan.floor) }
   claim @sweep.floor == @plan.floor
@@ -98,6 +100,7 @@ pub type Drill {
   claim every time in 0..@scenes.size {
     are_exact(@plan.floor, @scenes[..time + 1], @views[..time + 1], @statuses[time])
   }
+  // Rule 6: a door that's opened out of her sight still looks shut.
   claim are_as_last_seen(@thought_shut, @scenes, @views)
 
 // The seed decides when people set off and where they wander.
