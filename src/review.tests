@@ -90,6 +90,13 @@ test "the review says when a room was last clear, and who went in after that" {
   ]
 }
 
+test "a room that she cleared a second time isn't said never to have been reentered" {
+  // She clears the kitchen and shuts it. Tom goes in for his coat, so she does it all again.
+  walk = after(">^^^vvsd......^^d......vvs<<", "person @ waits Tom\ncoat @ at k")
+  expect walk.scenes.any(scene => scene.people[0].cell == suite_cell(1, 1))
+  expect said(walk, :reentry) == ["✓ By the end, no room that you had checked was in doubt."]
+}
+
 test "a room that had someone in it all along was never clear" {
   expect said(after(">^^vs<.....<", "person k waits Bo"), :reentry)
     == ["! Kitchen was never all clear. Someone could have reached 8 of the cells that you'd seen."]
