@@ -53,6 +53,7 @@ fn check_rules(walk: Drill) {
   check_reentries(walk, review)
   check_doors(walk, review)
   check_roll(walk, review)
+  check_praise(walk, review)
   check_trail(walk, walk.scenes.map(scene => scene.warden))
   for number in 0..walk.plan.people.size {
     check_trail(walk, walk.scenes.map(scene => scene.people[number].cell))
@@ -260,6 +261,29 @@ fn check_roll(walk: Drill, review: Review) {
       exit = walk.plan.place_name(scene.people[number].cell)
       expect lines[number].text == "{person.name} left by {exit} at {clock(scene.time)}."
     }
+  }
+}
+
+// Praise for the rooms and the doors has to be true just as it's worded.
+fn check_praise(walk: Drill, review: Review) {
+  for finding in review.findings {
+    if finding.topic is :unseen | :reentry | :doors and not finding.is_fault {
+      expect is_deserved(walk, finding.text)
+    }
+  }
+}
+
+fn is_deserved(walk: Drill, praise: Str) -> Bool {
+  (rooms, tiles, statuses) = (walk.plan.rooms, walk.plan.floor.tiles, walk.statuses[walk.time()])
+  cells = rooms.flat_map(room => room.cells)
+  open_doors = cells.filter(cell => tiles[cell] is :door and not walk.now().shut_since.has(cell))
+  match praise {
+    "You saw every corner." => not cells.any(cell => statuses[cell] is :unseen)
+    "Nobody could have got back into a room that you had checked." => rooms.all(room => {
+      walk.scenes.map(scene => walk.was_clear(room, scene.time)).is_sorted()
+    })
+    "Every door was shut." => open_doors.is_empty()
+    else => panic("say here what this praise means")
   }
 }
 
