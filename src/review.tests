@@ -71,7 +71,7 @@ test "a room that she never opened isn't called reentered" {
   walk = after("<", "person k waits Bo")
   expect said(walk, :unseen)
     == ["! You never looked into Kitchen. Bo was there.", "! You never looked into Store."]
-  expect said(walk, :reentry) == ["✓ Nobody could have got back into a room that you had checked."]
+  expect said(walk, :reentry) == ["✓ By the end, no room that you had checked was in doubt."]
 }
 
 test "a glance from the hall leaves corners unseen" {

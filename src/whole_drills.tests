@@ -279,8 +279,9 @@ fn is_deserved(walk: Drill, praise: Str) -> Bool {
   open_doors = cells.filter(cell => tiles[cell] is :door and not walk.now().shut_since.has(cell))
   match praise {
     "You saw every corner." => not cells.any(cell => statuses[cell] is :unseen)
-    "Nobody could have got back into a room that you had checked." => rooms.all(room => {
-      walk.scenes.map(scene => walk.was_clear(room, scene.time)).is_sorted()
+    "By the end, no room that you had checked was in doubt." => not rooms.any(room => {
+      room.cells.any(cell => tiles[cell] is :carpet and statuses[cell] is not :unseen)
+        and room.cells.any(cell => statuses[cell] is :doubtful)
     })
     "Every door was shut." => open_doors.is_empty()
     else => panic("say here what this praise means")

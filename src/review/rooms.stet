@@ -49,12 +49,7 @@ fn was_looked_into(walk: Drill, room: Room) -> Bool {
 
 fn reentry_findings(walk: Drill) -> List<Finding> {
   findings = rooms_by_name(walk).filter_map(room => doubtful_part(walk, room))
-  or_praise(
-    findings,
-    walk,
-    :reentry,
-    "Nobody could have got back into a room that you had checked.",
-  )
+  or_praise(findings, walk, :reentry, "By the end, no room that you had checked was in doubt.")
 }
 
 fn doubtful_part(walk: Drill, room: Room) -> Finding? {
