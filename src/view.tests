@@ -71,6 +71,14 @@ test "she's told whom she has directed, and of a door that someone has opened" {
   expect not screen.contains("door of Kitchen")
 }
 
+test "she's told all that happens in one second, however much that is" {
+  people = "person @ waits Ann\nperson k waits Bo\nblock 1 at 0:48"
+  screen = screen_after("lkd", people)
+  expect screen.contains("You send Ann to West stairs.")
+  expect screen.contains("You send Bo to West stairs.")
+  expect screen.contains("Radio: West stairs will be blocked at 0:48.")
+}
+
 test "the review begins when she leaves, is trapped or stops" {
   expect screen_after("h").contains("You left by West stairs at 0:01.")
   expect screen_after(" ", "block 1 at 0:01\nblock 2 at 0:01").contains("every exit was blocked")
