@@ -166,3 +166,36 @@ test "the map has each cell's status, each door as she last saw it, and those in
     key = any_key(edit rng)
   }
 }
+
+// Puts a crowd where she starts, some with long names, and has the exits close together.
+fn crowded(take plan: Plan, edit rng: Rng) -> Plan {
+  for number in 0..rng.below(12) {
+    plan.people.push(Person {
+      name: "Visitor {number}{" de la Cruz".repeat(rng.below(5))}",
+      start: plan.start,
+      habit: Habit.all[rng.below(3)],
+    })
+  }
+
+  closing_time = Size(rng.below(70))
+  for edit exit in plan.exits { exit.blocked_at = closing_time }
+  plan
+}
+
+test "every message is on the screen, whole, in the second that she gets it" (seed: u32) {
+  var rng = random.new(seed)
+  var world = World.new(crowded(any_plan(seed, edit rng), edit rng), seed), key = ""
+  for _ in 0..40 {
+    screen = world.press(key).text().words().list().join(" ")
+    if world.state.debrief is not none { break }
+    if world.state.refusal is some(refusal) {
+      expect screen.contains(refusal.message)
+    } else {
+      for message in messages.at(world.state.walk, world.state.walk.time()) {
+        expect screen.contains(message)
+      }
+    }
+
+    key = any_key(edit rng)
+  }
+}
