@@ -19,6 +19,7 @@
 - A step toward a shut door only opens it. An action that's refused takes no time, and a door can't be shut on someone.
 - People may share a cell. Seeing someone again lifts the doubt that they cast by going out of sight.
 - The radio warns her 45 seconds before an exit is blocked. Occupants only learn of it at the exit, or from her.
+- Whatever she's told in a second is shown whole. If that needs more than two rows, it takes them from the map until her next key.
 - An exit that's blocked at 1:00 can be used by a step that ends at 1:00. It never reopens.
 - Someone who `leaves` sets off within about 30 seconds. Someone who `wanders` goes from room to room at half speed.
 - Directing sends people to the nearest exit that neither she nor they know to be useless. If there's none, they stay put.

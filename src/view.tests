@@ -74,9 +74,10 @@ test "she's told whom she has directed, and of a door that someone has opened" {
 test "she's told all that happens in one second, however much that is" {
   people = "person @ waits Ann\nperson k waits Bo\nblock 1 at 0:48"
   screen = screen_after("lkd", people)
-  expect screen.contains("You send Ann to West stairs.")
-  expect screen.contains("You send Bo to West stairs.")
-  expect screen.contains("Radio: West stairs will be blocked at 0:48.")
+  expect screen.lines()[21..23] == [
+    "0:03 You send Ann to West stairs. You send Bo to West stairs. Radio: West stairs",
+    "will be blocked at 0:48.",
+  ]
 }
 
 test "the review begins when she leaves, is trapped or stops" {

@@ -5,7 +5,7 @@ import ./app { App }
 import ./drill { Action, Drill, are_as_last_seen, was_seen }
 import ./map_view { Picture }
 import ./messages { appearance }
-import ./plan { clock }
+import ./plan { Second, clock }
 import ./radio
 
 // These rows are kept even when they're empty, so that the map doesn't jump.
@@ -83,25 +83,34 @@ fn people_in_sight(walk: Drill, known: Picture) {
   ui.text(if names.is_empty() { "Nobody is in sight." } else { "In sight: {names.join(", ")}" })
 }
 
-// Shows the latest messages, and dims those from earlier seconds.
+// Shows the latest messages, and dims those from earlier seconds. Whatever is new is shown whole,
+// even if that takes rows from the map until her next key.
 fn message_list(state: App) {
-  var lines = List<Run>()
-  for time in 0..=state.walk.time() {
-    for message in messages.at(state.walk, time) {
-      lines.push(Run {
-        text: "{clock(time)} {message}",
-        style: Style { dim: time < state.walk.time() },
-      })
-    }
-  }
-
+  var earlier = List<Run>(), fresh = paragraphs(state.walk, state.walk.time())
+  for time in 0..state.walk.time() { earlier += paragraphs(state.walk, time) }
   if state.refusal is some(refusal) {
-    lines.push(Run { text: refusal.message, style: Style { color: :yellow } })
+    earlier += replace(edit fresh, [Run { text: refusal.message, style: Style { color: :yellow } }])
   }
 
-  ui.column(height: :fixed(message_rows), () => {
-    for line in lines.last_items(message_rows) { ui.label(line.text, style: line.style) }
+  ui.with_size(height: :fit, (columns, _) => {
+    fresh_rows = wrapped(fresh, columns)
+    rows = wrapped(earlier.last_items(message_rows), columns) + fresh_rows
+    height = max(fresh_rows.size, message_rows)
+    ui.column(height: :fixed(height), () => {
+      for row in rows.last_items(height) { ui.styled_text(row, wraps: false) }
+    })
   })
+}
+
+// Each message has a row of its own, unless there are too many in this second.
+fn paragraphs(walk: Drill, time: Second) -> List<Run> {
+  var said = messages.at(walk, time)
+  if said.size > message_rows { said = [said.join(" ")] }
+  said.map(text => Run { text: "{clock(time)} {text}", style: Style { dim: time < walk.time() } })
+}
+
+fn wrapped(runs: [Run], columns: Size) -> List<List<Run>> {
+  runs.flat_map(run => tui.wrap([run], columns))
 }
 
 fn picture(walk: Drill) -> Picture {
