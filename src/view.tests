@@ -95,6 +95,13 @@ test "a finding's cells are marked on the map, with the people that she missed" 
   expect screen_after("h\r\x1b[B\x1b[B").contains("██░░░░░░░░██****▓▓**██")
 }
 
+test "a shut door is marked if it's all that a finding is about" {
+  // Ann has had just long enough to reach the kitchen's door while the warden is in the store.
+  screen = screen_after("lkkkjjslllllkkkqy\x1b[B\x1b[B\x1b[B\r", "person @ waits Ann")
+  expect screen.contains("Kitchen was clear at 0:14, but could have been reentered.")
+  expect screen.contains("████+*████████/ ██████")
+}
+
 test "the replay flags each second that she had no exit" {
   back = each(0..=8)
   screen = screen_after("lllhhh\r" + "\x1b[D".repeat(back), "block 1 at 0:06\nblock 2 at 0:00")
