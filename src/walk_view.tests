@@ -132,7 +132,12 @@ fn World.expected_glyph(self, cell: Cell) -> Text {
 
   if walk.plan.floor.tiles[cell] is :door {
     last_look = @views.find_last_where(in_view => in_view[cell]) else 0
-    return if walk.scenes[last_look].shut_since.has(cell) { "++" } else { "/ " }
+    if walk.scenes[last_look].shut_since.has(cell) { return "++" }
+    return match walk.statuses[walk.time()][cell] {
+      :unseen => "/░"
+      :doubtful => "/?"
+      :clear => "/ "
+    }
   }
 
   match walk.statuses[walk.time()][cell] {
