@@ -18,9 +18,9 @@ A practice walk for volunteer fire wardens, in a full-screen terminal of 80 by 2
 | space | wait and watch |
 | `?`, `q` | show the briefing, stop |
 
-Each action takes one second, and time stands still in between. A cell is unseen (`░`), clear (`·`) or doubtful (`?`). People open doors but never shut them, so shut each door behind you: if it's still shut at your last look, nobody went in.
+Each action takes one second, and time stands still in between. A cell is unseen (`░`), clear (`·`) or doubtful (`?`), and an open doorway (`/`) has to be checked too. People open doors but never shut them, so shut each door behind you: if it's still shut at your last look, nobody went in.
 
-In the review, Enter shows a finding on the map. There, Left and Right replay the walk with everyone where they really were. The review is printed when you quit.
+In the review, Enter shows a finding on the map, with `*` on its cells. There, Left and Right replay the walk with everyone where they really were. The review is printed when you quit.
 
 ## Writing a plan
 

@@ -51,10 +51,8 @@ pub fn draw(edit frame: Frame, plan: Plan, picture: Picture) {
     for column in 0..frame.columns / 2 {
       cell = plan.floor.cell_at(left + column, top + row) else continue
       symbol = symbol_at(plan, picture, cell) else continue
-
-      // An open doorway has to be checked like any other cell, so it takes the ground's colors.
-      colors = if symbol is :open_door { picture.ground(cell) } else { symbol }
-      frame.put(column * 2, row, symbol.glyph, colors.style())
+      (glyph, style) = appearance(symbol, picture.ground(cell))
+      frame.put(column * 2, row, glyph, style)
     }
   }
 
@@ -75,6 +73,19 @@ pub fn draw(edit frame: Frame, plan: Plan, picture: Picture) {
     (column, row) = plan.floor.position(start)
     style = Style { ..Symbol.wall.style(), color: :numbered(231) }
     frame.put((column - left) * 2, row - top, tui.truncate(room.name, length * 2), style)
+  }
+}
+
+// A door or an exit gives up half of its glyph to show that it's marked. An open doorway has to be
+// checked like any other cell, so it also shows its status there.
+fn appearance(symbol: Symbol, ground: Symbol) -> (Text, Style) {
+  match (symbol, ground) {
+    (:shut_door | :open_door | :open_exit | :closing_exit | :blocked_exit, :marked) =>
+      ("{symbol.glyph[..1]}*", ground.style())
+    (:open_door, :unseen) => ("/░", ground.style())
+    (:open_door, :doubtful) => ("/?", ground.style())
+    (:open_door, _) => (symbol.glyph, ground.style())
+    else => (symbol.glyph, symbol.style())
   }
 }
 
