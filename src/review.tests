@@ -1,4 +1,5 @@
-import ./helpers { after, suite_cell }
+import ./helpers { after, perform, suite_cell }
+import ./plan_file
 
 // She checks both rooms and shuts their doors. That's done at 0:16, three steps from an exit.
 const full_sweep = ">^^^vvs>>>>>^^vs"
@@ -104,6 +105,14 @@ test "a room that had someone in it all along was never clear" {
 
 test "the review lists the doors that were left open" {
   expect said(after(">^>>>>>^>>>"), :doors) == ["! 2 doors were left open: Kitchen, Store."]
+}
+
+test "she isn't blamed for a door that she left by, and couldn't shut" {
+  // The only way out is through a door that's right in front of the exit.
+  var walk = Drill.new(plan_file.parse("map\n######\n1+@..#\n######\nend\nexit 1 Stairs"), 1)
+  perform(edit walk, "<<<")
+  expect said(walk, :doors) == ["✓ Every door was shut, except the one that you left by."]
+  expect Review.of(walk).verdict() == "a clean sweep"
 }
 
 test "going back to shut a door isn't lingering" {
