@@ -1,4 +1,5 @@
 // The rules in NOTES.md, checked on whole drills on generated floors.
+import random
 import ./careful_warden
 import ./drill { Drill, Scene }
 import ./floor { Cell, Direction }
@@ -245,6 +246,24 @@ fn check_doors(walk: Drill, review: Review) {
   for cell, tile in walk.plan.floor.tiles {
     expect pointed_out.has(cell) == (tile is :door and not walk.now().shut_since.has(cell))
   }
+}
+
+test "a warden who shuts each door behind her is never blamed for one" (seed: u32) {
+  var plan = jumbled(seed), rng = random.new(seed)
+  plan.people.clear()
+  plan.shut_doors =
+    plan.rooms.flat_map(room => room.cells).filter(cell => plan.floor.tile(cell) is :door)
+  var walk = Drill.new(plan, seed)
+  while walk.ending is none {
+    (from, direction) = (walk.now().warden, Direction.all[rng.below(4)])
+    while walk.now().warden == from {
+      walk.act(:step(direction)) catch :obstacle { break }
+    }
+
+    walk.act(:shut_door) catch :no_open_door | :over {}
+  }
+
+  expect not Review.of(walk).findings.any(finding => finding.topic is :doors and finding.is_fault)
 }
 
 fn check_roll(walk: Drill, review: Review) {
