@@ -28,6 +28,7 @@
 - The roll call is taken at that second. She should be the last out, so anyone who is still on the way counts as inside.
 - She "should have left" at her last chance to be out in time if she was late, at her last chance to get out at all if she missed it, and when the floor was clear with its doors shut if she then wasted over 20 seconds. The review judges these, and the flagged steps, with hindsight of when exits closed.
 - Any action counts as a step, including a wait.
+- The review lists each door that's open at the end, unless she stepped from it straight through an exit, and so couldn't shut it.
 - A door between two rooms counts as part of the smaller one.
 - A plan is refused if its outer wall has a gap, the warden can't walk to every cell and exit, a mark is unexplained or used twice on the map, or two people share a name.
 - The program exits with 0 after a quit, however the drill went, 1 for a bad plan or no terminal, 2 for a bad option, and 130 after Ctrl-C.

@@ -115,6 +115,10 @@ test "she isn't blamed for a door that she left by, and couldn't shut" {
   expect Review.of(walk).verdict() == "a clean sweep"
 }
 
+test "a door is still her job if she stops the drill in it" {
+  expect said(after(">^^"), :doors) == ["! 1 door was left open: Kitchen."]
+}
+
 test "going back to shut a door isn't lingering" {
   expect said(after(full_sweep.trim_suffix("s") + ".".repeat(30) + "s>>>"), :leaving).size == 1
 }

@@ -244,8 +244,13 @@ fn check_doors(walk: Drill, review: Review) {
   faults = review.findings.filter(finding => finding.topic is :doors and finding.is_fault)
   pointed_out = faults.flat_map(fault => fault.cells)
   for cell, tile in walk.plan.floor.tiles {
-    expect pointed_out.has(cell) == (tile is :door and not walk.now().shut_since.has(cell))
+    is_open = tile is :door and not walk.now().shut_since.has(cell)
+    expect pointed_out.has(cell) == (is_open and not left_from(walk, cell))
   }
+}
+
+fn left_from(walk: Drill, cell: Cell) -> Bool {
+  walk.plan.floor.tiles[walk.now().warden] is :exit and walk.scenes[walk.time() - 1].warden == cell
 }
 
 test "a warden who shuts each door behind her is never blamed for one" (seed: u32) {
@@ -303,6 +308,8 @@ fn is_deserved(walk: Drill, praise: Str) -> Bool {
         and room.cells.any(cell => statuses[cell] is :doubtful)
     })
     "Every door was shut." => open_doors.is_empty()
+    "Every door was shut, except the one that you left by." =>
+      open_doors is [door] and left_from(walk, door)
     else => panic("say here what this praise means")
   }
 }

@@ -136,16 +136,26 @@ spec fn was_in(walk: Drill, room: Room, person: Int, time: Int) -> Bool {
 }
 
 fn door_findings(walk: Drill) -> List<Finding> {
+  // She can't shut a door behind her if her step out of it takes her through an exit.
+  last_cell = walk.scenes[walk.last_second_inside()].warden
+  left_by_door = walk.ending is some(:left(_)) and walk.plan.floor.tile(last_cell) is :door
+
   var doors = List<Cell>(), names = List<Text>()
   for room in rooms_by_name(walk) {
     open = room.cells.filter(
-      cell => walk.plan.floor.tile(cell) is :door and not walk.now().shut_since.has(cell)
+      cell => walk.plan.floor.tile(cell) is :door
+        and not walk.now().shut_since.has(cell)
+        and not (left_by_door and cell == last_cell)
     )
     if not open.is_empty() { names.push(room.name) }
     doors += open
   }
 
-  if doors.is_empty() { return or_praise([], walk, :doors, "Every door was shut.") }
+  if doors.is_empty() {
+    exception = if left_by_door { ", except the one that you left by" } else { "" }
+    return or_praise([], walk, :doors, "Every door was shut{exception}.")
+  }
+
   text = "{doors.size.with_noun("door was", "doors were")} left open: {names.join(", ")}."
   [Finding { topic: :doors, text, time: walk.time(), cells: doors }]
 }
