@@ -78,6 +78,11 @@ test "a plan may allow a time, and block an exit" {
   expect plan.time_allowed == 725 and plan.exits[0].blocked_at == 45
 }
 
+test "a plan has one time and one title" {
+  expect problem_with("time 2:00\ntime 9:00") == "line 10: there's already a `time` line"
+  expect problem_with("title The attic") == "line 9: there's already a `title` line"
+}
+
 test "a time has minutes and two digits of seconds" {
   time = each("", "90", "1:5", "1:60", "-1:00", ":30", "1:30:00", "99999999999999999:00")
   expect problem_with("time {time}") == "line 9: expected a time such as 2:30"
