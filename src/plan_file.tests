@@ -1,3 +1,5 @@
+import random
+
 const annex = """
   title The annex
   map
@@ -81,6 +83,30 @@ test "a plan may allow a time, and block an exit" {
 test "a plan has one time and one title" {
   expect problem_with("time 2:00\ntime 9:00") == "line 10: there's already a `time` line"
   expect problem_with("title The attic") == "line 9: there's already a `title` line"
+}
+
+// Two of each kind of line, which disagree.
+const extra_lines: List<Str> = [
+  "title A", "title B", "time 1:00", "time 2:00", "room @ A", "room @ B", "exit k A", "exit k B",
+  "block 1 at 0:10", "block 1 at 0:20", "person k waits A", "person k leaves B", "coat k at k",
+  "coat k at @",
+]
+
+test "every line of a plan that's accepted has an effect" (seed: u32) {
+  var rng = random.new(seed)
+  var lines = annex.replace("title The annex", "").lines().map(line => Text(line))
+  first_extra = lines.size
+  for _ in 0..20 {
+    longer = lines + [Text(extra_lines[rng.below(extra_lines.size)])]
+    _ = parse(longer.join("\n")) catch _ { continue }
+    lines = longer
+  }
+
+  plan = parse(lines.join("\n"))
+  for number in first_extra..lines.size {
+    without = parse((lines[..number] + lines[number + 1..]).join("\n")) catch _ { continue }
+    expect without != plan
+  }
 }
 
 test "a time has minutes and two digits of seconds" {
