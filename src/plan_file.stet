@@ -78,6 +78,10 @@ fn split_sections(text: Str) -> Sections {
       (map_line, is_in_map) = (line, true)
     } else if not content.is_empty() and not content.starts_with("//") {
       (keyword, rest) = first_word(content)
+      if keyword is "title" | "time" and entries.any(entry => entry.keyword == keyword) {
+        fail Problem { line, message: "there's already a `{keyword}` line" }
+      }
+
       entries.push(Entry { line, keyword, rest })
     }
   }
