@@ -131,6 +131,14 @@ test "each person needs a name of their own" {
     == "line 10: the roll call couldn't tell two people called ANN apart"
 }
 
+test "spaces alone don't make a name, or make it different" {
+  name = each("Ann  Lee", "Ann\u{a0}Lee")
+  expect problem_with("person k waits Ann Lee\nperson @ waits {name}")
+    == "line 10: the roll call couldn't tell two people called {name} apart"
+  expect problem_with("person k waits \u{a0}") == "line 9: expected a name after waits"
+  expect problem_with("room @ \u{a0}") == "line 9: expected a name after @"
+}
+
 test "a slip in a person or a coat is reported where it is" {
   expect problem_with("person k Ann") == "line 9: expected leaves, waits or wanders after k"
   expect problem_with("person 1 waits Ann") == "line 9: that mark is an exit"
