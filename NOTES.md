@@ -30,5 +30,5 @@
 - Any action counts as a step, including a wait.
 - The review lists each door that's open at the end, unless she stepped from it straight through an exit, and so couldn't shut it.
 - A door between two rooms counts as part of the smaller one.
-- A plan is refused if its outer wall has a gap, the warden can't walk to every cell and exit, a mark is unexplained or used twice on the map, it has a second `time` or `title`, or two people share a name.
+- A plan is refused if its outer wall has a gap, the warden can't walk to every cell and exit, a mark is unexplained or used twice on the map, it has a second `time` or `title`, or two people share a name, apart from case and spacing.
 - The program exits with 0 after a quit, however the drill went, 1 for a bad plan or no terminal, 2 for a bad option, and 130 after Ctrl-C.

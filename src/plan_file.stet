@@ -93,7 +93,7 @@ fn split_sections(text: Str) -> Sections {
 
 fn first_word(text: Str) -> (Str, Str) {
   (word, rest) = text.trim().cut(' ')
-  (word, (rest else "").trim())
+  (word, unicode.trim(rest else ""))
 }
 
 spec fn has_only_a_map(plan: Plan) -> Bool {
@@ -236,12 +236,15 @@ fn Reader.add_person(edit self, entry: Entry) {
     fail entry.problem("someone is already at {mark}")
   }
 
-  if @plan.people.any(person => unicode.name_key(person.name) == unicode.name_key(name)) {
+  if @plan.people.any(person => name_key(person.name) == name_key(name)) {
     fail entry.problem("the roll call couldn't tell two people called {name} apart")
   }
 
   @plan.people.push(Person { name, start, habit })
 }
+
+// Names that differ only in case or spacing sound the same when they're called.
+fn name_key(name: Str) -> Text { unicode.name_key(unicode.words(name).join(" ")) }
 
 fn Reader.add_coat(edit self, entry: Entry) {
   [owner, "at", place] =
