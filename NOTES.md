@@ -4,7 +4,11 @@
 - **Does a shut door keep people out?** We say no. Occupants open doors, but never shut them. So a door that the warden finds still shut shows that nobody came through it, and any doubt that depended on that door is lifted without her going back in.
 - **Can someone come back in from the stairs?** We say no. A person who wants a coat turns back just short of the exit. Otherwise no floor with two exits could ever be clear.
 - **Who is the "someone" who could have reached a cell?** Anyone at all. The warden isn't told how many people are in, so any cell that she hasn't seen may hold a person.
-- **When is she "without an open exit"?** We flag both readings: when every exit is blocked, and earlier, when none that's still open can be reached before it's blocked. Each door that's shut in her way costs her a second. We don't count on anyone opening it for her, but if someone did and she had a way out again, the steps before that aren't flagged.
+- **When is she "without an open exit"?** We flag both readings: when every exit is blocked, and earlier, when none that's still open can be reached before it's blocked. Each door that's shut in her way costs her a second. We don't count on anyone opening it for her, but if someone did and she had a way out again, the steps before that aren't flagged. Should they be, since only luck got her out?
+- **Should the review list a room that was reentered, if she then cleared it again?** It lists only the rooms that are in doubt at the end. The other way is to list each time that a clear room fell into doubt, which most careful walks would have.
+- **Has she stayed too long if the floor is clear, but a door is open?** We say no, since she may be going back to shut it. So she can idle there until the plan's time runs out, and is told only of the door. The other way is to allow her just the time that shutting it would take.
+- **Has she stayed too long if she set off at once, but just missed an exit that was closing?** We say yes, if the way round to another gets her out over 20 seconds later. The other way is to count only the seconds that took her no nearer to an exit.
+- **Does what she sees from an exit count?** It does. So if a plan has an exit in the wall between two rooms, her last step can clear a room that she never went into. The other way is to ignore that last look.
 
 ## Rules that must always hold
 1. A cell counts as clear only after I've seen it.
@@ -15,7 +19,7 @@
 6. While I walk, the screen shows me only what I could know.
 
 ## Other rules
-- The warden sees all around her, at any distance. Walls, cabinets and shut doors block her view, even where two touch only at a corner. Desks and people don't.
+- The warden sees all around her, at any distance. Walls, cabinets, exits and shut doors block her view, even where two touch only at a corner. Desks and people don't.
 - A step toward a shut door only opens it. An action that's refused takes no time, and a door can't be shut on someone.
 - People may share a cell. Seeing someone again lifts the doubt that they cast by going out of sight.
 - The radio warns her 45 seconds before an exit is blocked. Occupants only learn of it at the exit, or from her.

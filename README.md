@@ -20,7 +20,7 @@ A practice walk for volunteer fire wardens, in a full-screen terminal of 80 by 2
 
 Each action takes one second, and time stands still in between. A cell is unseen (`░`), clear (`·`) or doubtful (`?`), and an open doorway (`/`) has to be checked too. People open doors but never shut them, so shut each door behind you: if it's still shut at your last look, nobody went in.
 
-In the review, Enter shows a finding on the map, with `*` on its cells. There, Left and Right replay the walk with everyone where they really were. The review is printed when you quit.
+In the review, Enter shows a finding on the map, with `*` on its cells. There, Left and Right replay the walk with everyone where they really were. If you quit from the review, it's printed. Walking again discards it.
 
 ## Writing a plan
 
@@ -37,16 +37,16 @@ In the review, Enter shows a finding on the map, with `*` on its cells. There, L
 | `title East wing` | The drill has this name. |
 | `// …` | A comment. |
 
-Stand tall things against a wall. Someone could circle a free-standing one for ever, so one warden may never clear that room. Add `--print-plan` to check a plan without walking it.
+Stand tall things against a wall. Someone could circle a free-standing one for ever, or a corridor that forms a ring, so one warden may never clear that room. Add `--print-plan` to check a plan without walking it.
 
 ## What's proved
 
-These hold for every second of every drill, on any plan that's accepted. They don't rule out a crash.
+These hold for every second of every drill, on any plan that's accepted. They don't rule out a crash. They start from the plan as it was read, and that this is what the trainer wrote is only tested.
 
 - **Clear cells.** A cell is unseen until it has been in view. After that it's doubtful exactly when you see someone on it, or someone who walks a cell each second could have got there unnoticed, allowing for the doors that stayed shut. So no occupant ever stands on a clear cell. Which cells are in view is only tested.
-- **Moves.** Everyone moves one cell a second at most. Nobody is ever in a wall, a desk, a cabinet or a shut door, or leaves by a blocked exit. That people go where they should is only tested.
+- **Moves.** Everyone moves one cell a second at most. Nobody is ever in a wall, a desk, a cabinet or a shut door, or leaves by a blocked exit. That you go the way you pressed, that people go where they should, and that the drill ends when every exit is blocked, are only tested.
 - **Flagged steps.** A step is flagged exactly when no walk gets you through an exit before that's blocked, either from there or from anywhere you stood later. A shut door on the way costs a second.
-- **When you should have left.** The review finds your last chance to be out in time, and whether you stayed over 20 seconds too long on a floor that was clear. The last chance that it gives you to get out at all is one that you really had. That this is the second before the first flag, and the route that it marks, are only tested.
+- **When you should have left.** The review finds your last chance to be out in time, and whether you stayed over 20 seconds too long on a floor that was clear with every door shut. The last chance that it gives you to get out at all is one that you really had. That this is the second before the first flag, and the route that it marks, are only tested.
 - **Rooms.** A room's findings mark exactly its unseen cells, and its doubtful ones if you looked in. The review finds the last second that the room was all clear, everyone who went in after that, and when each first did. That every cell belongs to a room, and that every room is reviewed, are only tested.
 - **The roll call** has one answer for each of the plan's people, under their name, and calls them safe exactly when they have left by an exit.
 - **The map** is given only the people who are in view, each door as you last saw it (or as it was at the alarm), and the statuses above. The radio has no news of an exit until 45 seconds before it's blocked.
@@ -56,8 +56,8 @@ The proofs stop before these answers are gathered into a list, put into words or
 ## What's only tested
 
 - Sight is compared with straight lines on every kind of tile, and never gets into a sealed space.
-- On whole drills, on generated, jumbled and tiny floors, the statuses, the flags, the moments to leave and the reentry findings are compared with plain versions. The review has to leave nothing out, and a warden who leaves when and how it says has to get out in time.
-- Two drills that differ only in what you can't see or hear are given the same keys, and have to show the same screen, colors and all. The map's glyphs are checked cell by cell.
-- Generated floors can be cleared by a careful warden. Reading a plan's lines, directing people and the review's screens have examples.
+- On whole drills, on generated, jumbled and tiny floors, the statuses, the flags, the moments to leave and the reentry findings are compared with plain versions. The review has to leave nothing out, and a warden who leaves when and how it says has to get out in time. Praise for rooms and doors has to be true as it's worded, and a warden who shuts each door behind her is never blamed for one.
+- Two drills that differ only in what you can't see or hear are given the same keys, and have to show the same screen, colors and all. The map's glyphs are checked cell by cell, and so are a finding's marks. Each message has to reach the screen whole.
+- Generated floors can be cleared by a careful warden. Every line of a plan that's accepted has to have an effect. What each line means, directing people and the rest of the review's screens have examples.
 
 Memory grows by about three bytes for each cell and second. A ten-minute walk past 100 rooms and 100 people took 33 MB, and 2 ms for a typical key.
