@@ -1,14 +1,7 @@
 # Notes
 
 ## Open questions about the spec
-- **Does a shut door keep people out?** We say no. Occupants open doors, but never shut them. So a door that the warden finds still shut shows that nobody came through it, and any doubt that depended on that door is lifted without her going back in.
-- **Can someone come back in from the stairs?** We say no. A person who wants a coat turns back just short of the exit. Otherwise no floor with two exits could ever be clear.
-- **Who is the "someone" who could have reached a cell?** Anyone at all. The warden isn't told how many people are in, so any cell that she hasn't seen may hold a person.
-- **When is she "without an open exit"?** We flag both readings: when every exit is blocked, and earlier, when none that's still open can be reached before it's blocked. Each door that's shut in her way costs her a second. We don't count on anyone opening it for her, but if someone did and she had a way out again, the steps before that aren't flagged. Should they be, since only luck got her out?
-- **Should the review list a room that was reentered, if she then cleared it again?** It lists only the rooms that are in doubt at the end. The other way is to list each time that a clear room fell into doubt, which most careful walks would have.
 - **Has she stayed too long if the floor is clear, but a door is open?** We say no, since she may be going back to shut it. So she can idle there until the plan's time runs out, and is told only of the door. The other way is to allow her just the time that shutting it would take.
-- **Has she stayed too long if she set off at once, but just missed an exit that was closing?** We say yes, if the way round to another gets her out over 20 seconds later. The other way is to count only the seconds that took her no nearer to an exit.
-- **Does what she sees from an exit count?** It does. So if a plan has an exit in the wall between two rooms, her last step can clear a room that she never went into. The other way is to ignore that last look.
 
 ## Rules that must always hold
 1. A cell counts as clear only after I've seen it.
@@ -20,6 +13,9 @@
 
 ## Other rules
 - The warden sees all around her, at any distance. Walls, cabinets, exits and shut doors block her view, even where two touch only at a corner. Desks and people don't.
+- What she sees from an exit counts. So if an exit is in the wall between two rooms, her last step can clear a room that she never went into.
+- The "someone" who could have reached a cell is anyone at all. She isn't told how many people are in, so any cell that she hasn't seen may hold a person.
+- A shut door doesn't keep people out. Occupants open doors, but never shut them. So a door that she finds still shut shows that nobody came through it, and any doubt that depended on it is lifted without her going back in.
 - A step toward a shut door only opens it. An action that's refused takes no time, and a door can't be shut on someone.
 - People may share a cell. Seeing someone again lifts the doubt that they cast by going out of sight.
 - The radio warns her 45 seconds before an exit is blocked. Occupants only learn of it at the exit, or from her.
@@ -28,10 +24,14 @@
 - Someone who `leaves` sets off within about 30 seconds. Someone who `wanders` goes from room to room at half speed.
 - Directing sends people to the nearest exit that neither she nor they know to be useless. If there's none, they stay put.
 - Someone with a coat turns back once, even if they've been directed, and stays with the coat until they're directed again.
+- Nobody comes back in from the stairs. A person who wants a coat turns back just short of the exit.
 - The drill ends when she leaves, when every exit is blocked, or when she stops it. Running out of time doesn't end it.
 - The roll call is taken at that second. She should be the last out, so anyone who is still on the way counts as inside.
+- She's "without an open exit" when every exit is blocked, and earlier, when none that's still open can be reached before it's blocked. Each door that's shut in her way costs her a second. We don't count on anyone opening it for her, but if someone did and she had a way out again, the steps before that aren't flagged.
 - She "should have left" at her last chance to be out in time if she was late, at her last chance to get out at all if she missed it, and when the floor was clear with its doors shut if she then wasted over 20 seconds. The review judges these, and the flagged steps, with hindsight of when exits closed.
+- She has stayed too long even if she set off at once, if she just missed an exit that was closing and the way round to another got her out over 20 seconds later.
 - Any action counts as a step, including a wait.
+- The review lists only the rooms that are in doubt at the end, and so not one that was reentered and then cleared again.
 - The review lists each door that's open at the end, unless she stepped from it straight through an exit, and so couldn't shut it.
 - A door between two rooms counts as part of the smaller one.
 - A plan is refused if its outer wall has a gap, the warden can't walk to every cell and exit, a mark is unexplained or used twice on the map, it has a second `time` or `title`, or two people share a name, apart from case and spacing.
