@@ -22,6 +22,29 @@ const suite = """
 // The text of a small plan, with these lines added.
 pub fn suite_with(lines: Str) -> Text { "{suite}\n{lines}" }
 
+// The whole floor is in view at the alarm, through a door that's two steps away.
+pub const open_kitchen = """
+  map
+  #######
+  1@./.k#
+  #######
+  end
+  exit 1 Stairs
+  room k Kitchen
+  """
+
+// The same, with a second exit that's 14 steps away.
+pub const long_kitchen = """
+  map
+  ################
+  1@./.k.........2
+  ################
+  end
+  exit 1 Stairs
+  exit 2 Back stairs
+  room k Kitchen
+  """
+
 table action_for(key: Char) -> Action {
   '^'  => :step(:north)
   '>'  => :step(:east)
@@ -36,8 +59,10 @@ pub fn perform(edit walk: Drill, keys: Str) {
   for key in keys.chars { walk.act(action_for(key)) }
 }
 
-pub fn after(keys: Str, lines: Str = "") -> Drill {
-  var walk = Drill.new(plan_file.parse(suite_with(lines)), 1)
+pub fn after(keys: Str, lines: Str = "") -> Drill { walk_on(suite_with(lines), keys) }
+
+pub fn walk_on(plan: Str, keys: Str) -> Drill {
+  var walk = Drill.new(plan_file.parse(plan), 1)
   perform(edit walk, keys)
   walk
 }

@@ -1,4 +1,4 @@
-import ./helpers { after, perform, suite_cell }
+import ./helpers { after, long_kitchen, open_kitchen, perform, suite_cell, walk_on }
 import ./plan_file
 
 // She checks both rooms and shuts their doors. That's done at 0:16, three steps from an exit.
@@ -40,6 +40,52 @@ test "it says if she stayed on a floor that was clear" {
   expect said(after(full_sweep + ".".repeat(20) + ">>>"), :leaving).size == 1
   expect said(after(full_sweep + ".".repeat(21) + ">>>"), :leaving)[1]
     == "! At 0:16 you should have left by East stairs. The whole floor was clear, and its doors were shut."
+}
+
+fn faults(walk: Drill) -> List<Text> {
+  Review.of(walk).findings.filter(finding => finding.is_fault).map(finding => finding.text)
+}
+
+const idled = "At 0:00 you should have shut 1 door and left by Stairs. The whole floor was clear."
+const left_open = "1 door was left open: Unnamed room 1."
+
+test "it says if she idled on a clear floor with a door open" {
+  walk = walk_on(open_kitchen, ".".repeat(120) + ">s<<")
+  expect said(walk, :leaving)[0] == "✓ You left by Stairs at 2:04."
+  expect faults(walk) == [idled]
+}
+
+test "she has her door time, her way out and 20 seconds" {
+  expect faults(walk_on(open_kitchen, ".".repeat(25) + "<")) == [left_open]
+  expect faults(walk_on(open_kitchen, ".".repeat(26) + "<")) == [idled, left_open]
+}
+
+test "if she idled after shutting the doors, she's told only that" {
+  expect faults(walk_on(open_kitchen, ">s" + ".".repeat(120) + "<<")) == [
+    "At 0:02 you should have left by Stairs. The whole floor was clear, and its doors were shut.",
+  ]
+}
+
+test "her way out is one that's still open after her door time" {
+  plan = "{long_kitchen}\nblock 1 at 0:05"
+  expect said(walk_on(plan, ".".repeat(25) + ">".repeat(14)), :leaving)
+    == ["✓ You left by Back stairs at 0:39."]
+  expect said(walk_on(plan, ".".repeat(26) + ">".repeat(14)), :leaving) == [
+    "✓ You left by Back stairs at 0:40.",
+    "! At 0:00 you should have shut 1 door and left by Back stairs. The whole floor was clear.",
+  ]
+}
+
+test "each open door adds to her door time, and is marked along with her way out" {
+  // The doors take 3 and 9 seconds, and the way out is through the first.
+  plan = "map\n#########\n1./@.../#\n#########\nend\nexit 1 Stairs"
+  expect said(walk_on(plan, ".".repeat(32) + "<<<"), :leaving).size == 1
+  expect Review.of(walk_on(plan, ".".repeat(33) + "<<<")).findings[1] == Finding {
+    topic: :leaving,
+    text: "At 0:00 you should have shut 2 doors and left by Stairs. The whole floor was clear.",
+    time: 0,
+    cells: [12, 11, 10, 9, 16],
+  }
 }
 
 test "it blames the plan for what nobody could have done" {
