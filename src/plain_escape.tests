@@ -37,6 +37,20 @@ pub fn earliest_exit(plan: Plan, scene: Scene) -> Int? {
   none
 }
 
+// Returns how many steps she is from this cell, were every door open.
+pub fn steps_to(plan: Plan, scene: Scene, goal: Cell) -> Size {
+  var reached = Set.of([scene.warden]), steps: Size = 0
+  while not reached.has(goal) {
+    for cell in reached.keys() {
+      reached.extend(plan.floor.neighbors(cell).filter(next => plan.floor.can_stand(next)))
+    }
+
+    steps += 1
+  }
+
+  steps
+}
+
 pub fn is_blocked(plan: Plan, cell: Cell, time: Int) -> Bool {
   plan.exits.any(exit => exit.cell() == cell and exit.blocked_at is some(since) and since <= time)
 }

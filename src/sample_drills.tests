@@ -57,6 +57,49 @@ pub fn warren(seed: u32) -> Plan {
   }
 }
 
+// An empty hall with three closets off it, which a random walk soon clears. Each ? is a door.
+const closets_drawing = """
+  ########
+  #.#.#.##
+  #?#?#?##
+  1.@.?..2
+  ########
+  """
+
+// Half of the exits close, at any time in the first minute and a half.
+pub fn closets(seed: u32) -> Plan {
+  var rng = random.new(seed), map = ""
+  for symbol in closets_drawing.bytes {
+    map.push_char(Char(if symbol == '?' { "+/.".bytes[rng.below(3)] } else { symbol }))
+  }
+
+  var plan = plan_file.parse("map\n{map}\nend\nexit 1 Up\nexit 2 Down")
+  for edit exit in plan.exits {
+    exit.blocked_at = if rng.chance(0.5) { Size(rng.between(1, 90)) } else { none }
+  }
+
+  plan
+}
+
+// She walks at random and shuts many doors, but never leaves. With fewer seconds, it's the start of
+// the same walk.
+pub fn dawdle(take plan: Plan, seed: u32, seconds: Size) -> Drill {
+  var rng = random.new(seed), walk = Drill.new(plan, seed)
+  while walk.ending is none and walk.time() < seconds {
+    action = any_action(edit rng)
+    if not is_leaving(walk, action) {
+      walk.act(action) catch _ {}
+    }
+  }
+
+  walk
+}
+
+fn is_leaving(walk: Drill, action: Action) -> Bool {
+  action is :step(direction)
+    and walk.plan.floor.tile(walk.plan.floor.beside(walk.now().warden, direction)) is :exit
+}
+
 // She walks at random, while the exits close early.
 pub fn walk_carelessly(take plan: Plan, seed: u32) -> Drill {
   var rng = random.new(seed)
@@ -92,9 +135,7 @@ pub fn potter(take plan: Plan, seed: u32, seconds: Size = 70) -> Drill {
   earliest_exit = rng.below(60)
   while walk.ending is none and walk.time() < seconds {
     action = any_action(edit rng)
-    is_leaving = action is :step(direction)
-      and walk.plan.floor.tile(walk.plan.floor.beside(walk.now().warden, direction)) is :exit
-    if not is_leaving or walk.time() >= earliest_exit {
+    if not is_leaving(walk, action) or walk.time() >= earliest_exit {
       walk.act(action) catch _ {}
     }
   }

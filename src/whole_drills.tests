@@ -4,12 +4,12 @@ import ./careful_warden
 import ./drill { Drill, Scene }
 import ./floor { Cell, Direction }
 import ./plain_doubt
-import ./plain_escape { earliest_exit, is_blocked }
+import ./plain_escape { earliest_exit, is_blocked, steps_to }
 import ./plain_sight
 import ./plan { Room, Second, clock }
 import ./plan_file
 import ./review { Finding, Review }
-import ./sample_drills { generated, jumbled, potter, walk_carelessly, warren }
+import ./sample_drills { closets, dawdle, generated, jumbled, potter, walk_carelessly, warren }
 
 const sample_plan: [u8] = embed "../plans/east-wing.plan"
 
@@ -113,53 +113,106 @@ fn check_flags(walk: Drill, review: Review) {
   expect (finding?.cells.size else 0) == expected.count(is_flagged => is_flagged)
 }
 
+// When she should have left and why, and the doors that she should have shut first.
+data Departure { time: Int, reason: Text, doors: List<Cell> = [], door_time: Size = 0 }
+
 // The plain version of when she should have left, and why.
-fn expected_moments(walk: Drill) -> List<(Int, Text)> {
+fn expected_moments(walk: Drill) -> List<Departure> {
   inside = walk.scenes.filter(scene => walk.plan.floor.tiles[scene.warden] is not :exit)
   exit_times = inside.map(scene => earliest_exit(walk.plan, scene))
-  var moments = List<(Int, Text)>()
-  if inside.find_where(scene => is_finished(walk, scene)) is some(time)
+  var moments = List<Departure>()
+  if inside.find_where(scene => is_clear(walk, scene) and open_doors(walk, scene).is_empty())
+        is some(time)
       and exit_times[time] is some(out)
       and walk.time() - out > 20 {
-    moments.push((time, "The whole floor was clear, and its doors were shut."))
+    moments.push(Departure { time, reason: "The whole floor was clear, and its doors were shut." })
+  } else if inside.first_where(scene => is_clear(walk, scene)) is some(scene) {
+    doors = open_doors(walk, scene)
+    door_time = Size(doors.sum(door => 2 * steps_to(walk.plan, scene, door) + 1))
+    if not doors.is_empty()
+        and earliest_exit(walk.plan, Scene { ..scene, time: scene.time + door_time }) is some(out)
+        and walk.time() - out > 20 {
+      moments.push(Departure {
+        time: scene.time,
+        reason: "The whole floor was clear.",
+        doors,
+        door_time,
+      })
+    }
   }
 
   if walk.plan.time_allowed is some(allowed)
       and inside.any(scene => scene.time == allowed)
       and exit_times.find_last_where(each => each is some(out) and out <= allowed) is some(time) {
-    moments.push((time, "That was your last chance to be out by {clock(allowed)}."))
+    moments.push(Departure {
+      time,
+      reason: "That was your last chance to be out by {clock(allowed)}.",
+    })
   }
 
   if exit_times.last() is some(none)
       and exit_times.find_last_where(each => each is not none) is some(time) {
-    moments.push((time, "That was your last chance to get out at all."))
+    moments.push(Departure { time, reason: "That was your last chance to get out at all." })
   }
 
   moments
 }
 
-fn is_finished(walk: Drill, scene: Scene) -> Bool {
+fn is_clear(walk: Drill, scene: Scene) -> Bool {
   for cell, tile in walk.plan.floor.tiles {
     if tile is :carpet | :door and walk.statuses[scene.time][cell] is not :clear { return false }
-    if tile is :door and not scene.shut_since.has(cell) { return false }
   }
 
   true
 }
 
+fn open_doors(walk: Drill, scene: Scene) -> List<Cell> {
+  List<Cell>
+    .filled_by(walk.plan.floor.size(), cell => cell)
+    .filter(cell => walk.plan.floor.tiles[cell] is :door and not scene.shut_since.has(cell))
+}
+
 fn moments_in(review: Review) -> List<Finding> {
-  review.findings.filter(finding => finding.text.contains("you should have left"))
+  review.findings.filter(finding => finding.text.contains("you should have"))
+}
+
+// A finding's cells begin with her way out.
+fn route_in(walk: Drill, finding: Finding) -> List<Cell> {
+  end = finding.cells.find_where(cell => walk.plan.floor.tiles[cell] is :exit) else panic("no exit")
+  copy finding.cells[..=end]
 }
 
 fn check_moments(walk: Drill, review: Review) {
   (findings, expected) = (moments_in(review), expected_moments(walk))
-  expect findings.map(finding => Int(finding.time)) == expected.map(moment => moment.0)
-  for number, (time, reason) in expected {
-    finding = findings[number]
-    exit =
-      walk.plan.exits.first_where(each => each.cell() == finding.cells.last()) else panic("no exit")
-    expect finding.text == "At {clock(Second(time))} you should have left by {exit.name}. {reason}"
-    expect finding.is_fault and finding.cells[0] == walk.scenes[time].warden
+  expect findings.map(finding => Int(finding.time)) == expected.map(moment => moment.time)
+  for number, moment in expected {
+    (finding, scene) = (findings[number], walk.scenes[moment.time])
+    route = route_in(walk, finding)
+    exit = walk.plan.exits.first_where(each => each.cell() == route.last()) else panic("no exit")
+    chore: Text = match moment.doors.size {
+      0 => ""
+      1 => "shut 1 door and "
+      else => "shut {moment.doors.size} doors and "
+    }
+
+    expect finding.text
+      == "At {clock(scene.time)} you should have {chore}left by {exit.name}. {moment.reason}"
+    expect finding.is_fault and route[0] == scene.warden
+    expect finding.cells[route.size..] == moment.doors.filter(door => not route.has(door))
+
+    // No way out is quicker than the one that's marked, and its exit is still open.
+    start = scene.time + moment.door_time
+    out = start + route.size - 1 + route.count(cell => scene.shut_since.has(cell))
+    expect earliest_exit(walk.plan, Scene { ..scene, time: start }) == out
+    expect not is_blocked(walk.plan, exit.cell(), out - 1)
+  }
+}
+
+test "whenever she stops, she's told that she stayed too long just if a rule says so" (seed: u32) {
+  plan = closets(seed)
+  for seconds in 0..90 {
+    walk = dawdle(plan, seed, Size(seconds))
+    check_moments(walk, Review.of(walk))
   }
 }
 
@@ -177,11 +230,23 @@ test "had she left when and how the review says, she'd have been out in time" (s
   plan = if each(true, false) { warren(seed) } else { jumbled(seed) }
   for finding in moments_in(Review.of(potter(plan, seed))) {
     var walk = potter(plan, seed, finding.time)
-    follow(edit walk, finding.cells)
+    follow(edit walk, route_in(walk, finding))
     expect walk.ending is some(:left(_)) and not Review.of(walk).flagged.has(true)
     if finding.text.contains("to be out by") {
       expect walk.time() <= (walk.plan.time_allowed else 0)
     }
+  }
+}
+
+test "if she's told that she stayed too long, she could have been out over 20 seconds sooner" (
+  seed: u32,
+) {
+  whole = dawdle(closets(seed), seed, Size(seed % 90))
+  for finding in moments_in(Review.of(whole)) {
+    if not finding.text.contains("floor was clear") { continue }
+    var walk = dawdle(whole.plan, seed, finding.time)
+    follow(edit walk, route_in(whole, finding))
+    expect walk.ending is some(:left(_)) and whole.time() - walk.time() > 20
   }
 }
 
@@ -300,16 +365,16 @@ fn check_praise(walk: Drill, review: Review) {
 fn is_deserved(walk: Drill, praise: Str) -> Bool {
   (rooms, tiles, statuses) = (walk.plan.rooms, walk.plan.floor.tiles, walk.statuses[walk.time()])
   cells = rooms.flat_map(room => room.cells)
-  open_doors = cells.filter(cell => tiles[cell] is :door and not walk.now().shut_since.has(cell))
+  left_open = open_doors(walk, walk.now())
   match praise {
     "You saw every corner." => not cells.any(cell => statuses[cell] is :unseen)
     "By the end, no room that you had checked was in doubt." => not rooms.any(room => {
       room.cells.any(cell => tiles[cell] is :carpet and statuses[cell] is not :unseen)
         and room.cells.any(cell => statuses[cell] is :doubtful)
     })
-    "Every door was shut." => open_doors.is_empty()
+    "Every door was shut." => left_open.is_empty()
     "Every door was shut, except the one that you left by." =>
-      open_doors is [door] and left_from(walk, door)
+      left_open is [door] and left_from(walk, door)
     else => panic("say here what this praise means")
   }
 }
@@ -339,4 +404,20 @@ test "the sample drills bring out every kind of finding" {
     "did go in", "never all clear", "to be out by", "to get out at all", "left open", "Al left by",
   ]
   for part in parts { expect reports.count(report => report.contains(part)) >= 5 }
+}
+
+test "the closets bring out each way of staying too long" {
+  reports = List.filled_by(200, number => {
+    Review.of(dawdle(closets(u32(number)), u32(number), 89)).report()
+  })
+
+  parts: List<Text> = [
+    "its doors were shut",
+    "shut 1 door and",
+    "doors and left by Up",
+    "and left by Down",
+  ]
+  for part in parts {
+    expect (part, reports.count(report => report.contains(part)) >= 5) == (part, true)
+  }
 }
