@@ -1,7 +1,7 @@
 # Notes
 
 ## Open questions about the spec
-- **Has she stayed too long if the floor is clear, but a door is open?** We say no, since she may be going back to shut it. So she can idle there until the plan's time runs out, and is told only of the door. The other way is to allow her just the time that shutting it would take.
+- **Should her door time leave out a door that's right in front of her exit?** It counts every open door. So if she idles on `1/@..#`, she's told that she should have shut 1 door and left, though she can't shut that one behind her, and "Doors" doesn't blame her for it. The other way is to leave it out, which needs new words for when it's the only one.
 
 ## Rules that must always hold
 1. A cell counts as clear only after I've seen it.
@@ -10,6 +10,7 @@
 4. The roll call names every occupant once, and calls nobody safe who is still inside.
 5. Nobody walks through a wall, or leaves by a blocked exit.
 6. While I walk, the screen shows me only what I could know.
+7. I'm told that I stayed too long on a clear floor whenever one of the two rules below says so, and never unless I could have been out over 20 seconds sooner.
 
 ## Other rules
 - The warden sees all around her, at any distance. Walls, cabinets, exits and shut doors block her view, even where two touch only at a corner. Desks and people don't.
@@ -28,7 +29,10 @@
 - The drill ends when she leaves, when every exit is blocked, or when she stops it. Running out of time doesn't end it.
 - The roll call is taken at that second. She should be the last out, so anyone who is still on the way counts as inside.
 - She's "without an open exit" when every exit is blocked, and earlier, when none that's still open can be reached before it's blocked. Each door that's shut in her way costs her a second. We don't count on anyone opening it for her, but if someone did and she had a way out again, the steps before that aren't flagged.
-- She "should have left" at her last chance to be out in time if she was late, at her last chance to get out at all if she missed it, and when the floor was clear with its doors shut if she then wasted over 20 seconds. The review judges these, and the flagged steps, with hindsight of when exits closed.
+- She "should have left" at her last chance to be out in time if she was late, at her last chance to get out at all if she missed it, and when she stayed too long on a clear floor. The review judges these, and the flagged steps, with hindsight of when exits closed.
+- Two rules say that she stayed too long, and she's told by the first that applies:
+  - Take the first second that she was inside with the floor clear and every door shut. The walk ended over 20 seconds later than her shortest way out from there.
+  - Take the first second that she was inside with the floor clear, if a door was open then. The walk ended over 20 seconds later than her door time and her way out together. Each open door adds to her door time twice her steps to its doorway, counted as if every door were open, and one second more. Her way out is the shortest from the same cell, with the doors as they stood, if she set off once the door time had passed. If there's none, there's no finding. The finding marks those doors and that way out.
 - She has stayed too long even if she set off at once, if she just missed an exit that was closing and the way round to another got her out over 20 seconds later.
 - Any action counts as a step, including a wait.
 - The review lists only the rooms that are in doubt at the end, and so not one that was reentered and then cleared again.

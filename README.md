@@ -46,7 +46,7 @@ These hold for every second of every drill, on any plan that's accepted. They do
 - **Clear cells.** A cell is unseen until it has been in view. After that it's doubtful exactly when you see someone on it, or someone who walks a cell each second could have got there unnoticed, allowing for the doors that stayed shut. So no occupant ever stands on a clear cell. Which cells are in view is only tested.
 - **Moves.** Everyone moves one cell a second at most. Nobody is ever in a wall, a desk, a cabinet or a shut door, or leaves by a blocked exit. That you go the way you pressed, that people go where they should, and that the drill ends when every exit is blocked, are only tested.
 - **Flagged steps.** A step is flagged exactly when no walk gets you through an exit before that's blocked, either from there or from anywhere you stood later. A shut door on the way costs a second.
-- **When you should have left.** The review finds your last chance to be out in time, and whether you stayed over 20 seconds too long on a floor that was clear with every door shut. The last chance that it gives you to get out at all is one that you really had. That this is the second before the first flag, and the route that it marks, are only tested.
+- **When you should have left.** The review finds your last chance to be out in time, and whether you stayed over 20 seconds too long on a clear floor, either with every door shut or after your time for shutting the open ones. It never says that you stayed too long unless you could have been out over 20 seconds sooner. The last chance that it gives you to get out at all is one that you really had. That this is the second before the first flag, how much time the open doors are allowed, and the route and the doors that it marks, are only tested.
 - **Rooms.** A room's findings mark exactly its unseen cells, and its doubtful ones if you looked in. The review finds the last second that the room was all clear, everyone who went in after that, and when each first did. That every cell belongs to a room, and that every room is reviewed, are only tested.
 - **The roll call** has one answer for each of the plan's people, under their name, and calls them safe exactly when they have left by an exit.
 - **The map** is given only the people who are in view, each door as you last saw it (or as it was at the alarm), and the statuses above. The radio has no news of an exit until 45 seconds before it's blocked.

@@ -6,10 +6,11 @@ import ./plan { Exit, Second }
 import ./routes { Distances, can_reach, distances_are_exact, distances_to }
 
 // Whether a walk that she begins at this time gets through this exit, before it's blocked, in at
-// most so many steps.
-pub spec fn can_use(walk: Drill, exit: Exit, time: Second, steps: Int) -> Bool {
+// most so many steps. With a delay she sets off that much later, from the same cell and with the
+// doors as they stood.
+pub spec fn can_use(walk: Drill, exit: Exit, time: Second, steps: Int, delay: Int) -> Bool {
   time < walk.scenes.size
-    and (if exit.blocked_at is some(blocked_at) { time + steps <= blocked_at })
+    and (if exit.blocked_at is some(blocked_at) { time + delay + steps <= blocked_at })
     and can_reach(
       walk.plan.floor,
       walk.scenes[time].shut_doors(),
@@ -21,14 +22,19 @@ pub spec fn can_use(walk: Drill, exit: Exit, time: Second, steps: Int) -> Bool {
 
 pub spec fn can_leave(walk: Drill, time: Second) -> Bool {
   any exit in walk.plan.exits {
-    any steps: Size { can_use(walk, exit, time, steps) }
+    any steps: Size { can_use(walk, exit, time, steps, 0) }
   }
 }
 
 pub spec fn can_be_out_by(walk: Drill, time: Second, deadline: Int) -> Bool {
+  can_delay(walk, time, 0, deadline)
+}
+
+// Whether she could set off this much later, and still be out by the deadline.
+pub spec fn can_delay(walk: Drill, time: Second, delay: Int, deadline: Int) -> Bool {
   any exit in walk.plan.exits {
     any steps: Size {
-      time + steps <= deadline and can_use(walk, exit, time, steps)
+      time + delay + steps <= deadline and can_use(walk, exit, time, steps, delay)
     }
   }
 }
@@ -53,24 +59,26 @@ pub fn flagged_steps(walk: Drill) -> List<Bool> {
 
 pub data WayOut { exit: Size, steps: Size }
 
-// Returns the nearest exit that she could have got through, had she set off at this time.
-pub fn way_out(walk: Drill, time: Second) -> WayOut? {
+// Returns the nearest exit that she could have got through, had she set off at this time, or after
+// this delay.
+pub fn way_out(walk: Drill, time: Second, delay: Size = 0) -> WayOut? {
   require time < walk.scenes.size
 
-  claim (result is not none) == can_leave(walk, time)
+  claim if delay == 0 { (result is not none) == can_leave(walk, time) }
   claim if result is some(way) {
-    way.exit < walk.plan.exits.size and can_use(walk, walk.plan.exits[way.exit], time, way.steps)
+    way.exit < walk.plan.exits.size
+      and can_use(walk, walk.plan.exits[way.exit], time, way.steps, delay)
   }
 
   claim every exit in walk.plan.exits {
     every steps: Size {
-      if can_use(walk, exit, time, steps) { result is some(way) and way.steps <= steps }
+      if can_use(walk, exit, time, steps, delay) { result is some(way) and way.steps <= steps }
     }
   }
 
   var nearest: WayOut? = none
   for number, exit in walk.plan.exits {
-    steps = steps_to_use(walk, exit, time) else continue
+    steps = steps_to_use(walk, exit, time, delay) else continue
     if nearest is some(way) and way.steps <= steps { continue }
     nearest = WayOut { exit: number, steps }
   }
@@ -78,12 +86,12 @@ pub fn way_out(walk: Drill, time: Second) -> WayOut? {
   nearest
 }
 
-fn steps_to_use(walk: Drill, exit: Exit, time: Second) -> Size? {
+fn steps_to_use(walk: Drill, exit: Exit, time: Second, delay: Size) -> Size? {
   require time < walk.scenes.size
 
-  claim if result is some(steps) { can_use(walk, exit, time, steps) }
+  claim if result is some(steps) { can_use(walk, exit, time, steps, delay) }
   claim every limit: Size {
-    if can_use(walk, exit, time, limit) { result is some(steps) and steps <= limit }
+    if can_use(walk, exit, time, limit, delay) { result is some(steps) and steps <= limit }
   }
 
   scene = walk.scenes[time]
@@ -96,7 +104,7 @@ fn steps_to_use(walk: Drill, exit: Exit, time: Second) -> Size? {
   }
 
   steps = try distances.from(scene.warden)
-  if exit.lets_through(time, steps) { steps } else { none }
+  if exit.lets_through(time + delay, steps) { steps } else { none }
 }
 
 fn her_distances(walk: Drill, exit: Exit, time: Second) -> Distances {

@@ -1,10 +1,11 @@
 // What the learner is told after her walk.
 import ./drill { Drill, has_status, was_all_clear }
-import ./escape { can_be_out_by, can_leave }
+import ./escape { can_be_out_by, can_delay, can_leave }
 import ./floor { Cell }
 import ./messages { appearance }
 import ./plan { Room, Second, clock }
 import ./roll_call { Answer, call_roll }
+import ./routes { distances_to }
 import ./sweep { Status }
 
 part review/leaving, review/people, review/rooms

@@ -165,8 +165,12 @@ test "a door is still her job if she stops the drill in it" {
   expect said(after(">^^"), :doors) == ["! 1 door was left open: Kitchen."]
 }
 
-test "going back to shut a door isn't lingering" {
-  expect said(after(full_sweep.trim_suffix("s") + ".".repeat(30) + "s>>>"), :leaving).size == 1
+test "going back to shut a door isn't lingering, but idling beside it is" {
+  // The floor is clear at 0:14, when she's in the store's doorway and four steps from an exit.
+  all_clear = full_sweep.trim_suffix("s")
+  expect said(after(all_clear + ".".repeat(20) + "s>>>"), :leaving).size == 1
+  expect said(after(all_clear + ".".repeat(each(21, 30)) + "s>>>"), :leaving)[1]
+    == "! At 0:14 you should have shut 1 door and left by East stairs. The whole floor was clear."
 }
 
 // She shuts herself in the kitchen. At 0:05 she's four cells and a shut door from the west stairs.

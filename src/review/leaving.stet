@@ -6,7 +6,7 @@ const time_to_finish = 20
 
 fn leaving_findings(walk: Drill, flagged: [Bool]) -> List<Finding> {
   var findings: List<Finding> = [outcome(walk)]
-  if lingering(walk) is some(finding) { findings.push(finding) }
+  if stayed_too_long(walk) is some(finding) { findings.push(finding) }
   if overtime(walk) is some(finding) { findings.push(finding) }
   if flagged.find(true) is some(first) { findings += cut_off(walk, first) }
   findings
@@ -22,6 +22,24 @@ fn outcome(walk: Drill) -> Finding {
   }
 
   Finding { topic: :leaving, text, is_fault: walk.ending is not some(:left(_)), time }
+}
+
+fn stayed_too_long(walk: Drill) -> Finding? {
+  // Rule 7: she's told whenever either rule says so, and the one for shut doors comes first.
+  claim every time in 0..walk.scenes.size {
+    if lingered_from(walk, time) { result is some(finding) and finding.time == time }
+  }
+
+  claim every time in 0..walk.scenes.size {
+    if idled_from(walk, time, door_time(walk, time)) { result is not none }
+  }
+
+  // She's never told unless she could have left a clear floor over 20 seconds sooner.
+  claim if result is some(finding) {
+    was_floor_clear(walk, finding.time) and can_be_out_by(walk, finding.time, walk.time() - 21)
+  }
+
+  lingering(walk) else idling(walk)
 }
 
 fn lingering(walk: Drill) -> Finding? {
@@ -46,11 +64,17 @@ spec fn lingered_from(walk: Drill, time: Second) -> Bool {
 }
 
 spec fn was_done(walk: Drill, time: Int) -> Bool {
-  0 <= time < walk.scenes.size
-    and (every room in walk.plan.rooms { was_all_clear(walk, room, time) })
-    and every cell, tile in walk.plan.floor.tiles {
-      if tile is :door { walk.scenes[time].shut_since.has(cell) }
-    }
+  was_floor_clear(walk, time) and was_every_door_shut(walk, time)
+}
+
+spec fn was_floor_clear(walk: Drill, time: Int) -> Bool {
+  0 <= time < walk.scenes.size and every room in walk.plan.rooms { was_all_clear(walk, room, time) }
+}
+
+spec fn was_every_door_shut(walk: Drill, time: Int) -> Bool {
+  0 <= time < walk.scenes.size and every cell, tile in walk.plan.floor.tiles {
+    if tile is :door { walk.scenes[time].shut_since.has(cell) }
+  }
 }
 
 fn first_done(walk: Drill) -> Second? {
@@ -60,20 +84,84 @@ fn first_done(walk: Drill) -> Second? {
   }
 
   for time in 0..walk.last_second_inside() + 1 {
-    if walk.plan.rooms.all(room => walk.was_clear(room, time)) and has_every_door_shut(walk, time) {
-      return time
-    }
+    if has_clear_floor(walk, time) and open_doors(walk, time).is_empty() { return time }
   }
 
   none
 }
 
-fn has_every_door_shut(walk: Drill, time: Second) -> Bool {
+fn has_clear_floor(walk: Drill, time: Second) -> Bool {
+  walk.plan.rooms.all(room => walk.was_clear(room, time))
+}
+
+fn open_doors(walk: Drill, time: Second) -> List<Cell> {
+  require time < walk.scenes.size
+
+  claim result.is_empty() == was_every_door_shut(walk, time)
+
+  var doors = List<Cell>()
   for cell, tile in walk.plan.floor.tiles {
-    if tile is :door and not walk.scenes[time].shut_since.has(cell) { return false }
+    if tile is :door and not walk.scenes[time].shut_since.has(cell) { doors.push(cell) }
   }
 
-  true
+  doors
+}
+
+fn idling(walk: Drill) -> Finding? {
+  // It names the first second that the floor was clear, if a door was open then, and she could have
+  // had her door time and still been out over 20 seconds before the walk ended.
+  claim if result is some(finding) {
+    finding.is_fault and idled_from(walk, finding.time, door_time(walk, finding.time))
+  }
+
+  claim every time in 0..walk.scenes.size {
+    if idled_from(walk, time, door_time(walk, time)) { result is not none }
+  }
+
+  time = try first_clear(walk)
+  doors = open_doors(walk, time)
+  if doors.is_empty() { return none }
+  delay = door_time(walk, time)
+  way = try escape.way_out(walk, time, delay)
+  if walk.time() <= time + delay + way.steps + time_to_finish { return none }
+
+  exit = walk.plan.exits[way.exit]
+  route = escape.route(walk, exit, time)
+  text = "At {clock(time)} you should have shut {doors.size.with_noun("door", "doors")} and left by {exit.name}. The whole floor was clear."
+  Finding { topic: :leaving, text, time, cells: route + doors.filter(door => not route.has(door)) }
+}
+
+spec fn idled_from(walk: Drill, time: Second, delay: Int) -> Bool {
+  time <= walk.last_second_inside()
+    and was_floor_clear(walk, time)
+    and (every earlier in 0..time { not was_floor_clear(walk, earlier) })
+    and not was_every_door_shut(walk, time)
+    and can_delay(walk, time, delay, walk.time() - 21)
+}
+
+fn first_clear(walk: Drill) -> Second? {
+  claim if result is some(time) {
+    time <= walk.last_second_inside() and was_floor_clear(walk, time)
+  }
+
+  claim every later in 0..=walk.last_second_inside() {
+    if was_floor_clear(walk, later) { result is some(time) and time <= later }
+  }
+
+  for time in 0..walk.last_second_inside() + 1 {
+    if has_clear_floor(walk, time) { return time }
+  }
+
+  none
+}
+
+// How long she's allowed for shutting the doors that are open: for each, a walk there and back as
+// if no door were in her way, and a second to shut it.
+fn door_time(walk: Drill, time: Second) -> Size {
+  distances = distances_to(walk.plan.floor, walk.scenes[time].warden)
+  Size(open_doors(walk, time).sum(door => {
+    2 * (distances.from(door) else panic("a plan has a way to every cell")) + 1
+  }))
 }
 
 fn overtime(walk: Drill) -> Finding? {
