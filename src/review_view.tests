@@ -1,3 +1,4 @@
+import random
 import ./app { App }
 import ./helpers { walk_on }
 import ./sample_drills { generated, jumbled, potter, warren }
@@ -104,4 +105,127 @@ test "the replay's hints name the keys that move the view, and fit on the screen
   var viewer = Viewer.new(walk_on(wide_floor, "<"))
   hints = viewer.press("\r").lines()[23]
   expect hints.starts_with("↑↓ finding") and hints.contains("h j k l") and hints.ends_with("q quit")
+}
+
+// The replay's rows that aren't the map: a heading above it, and five below.
+const text_rows = 6
+
+// Returns the part of the map with this corner and size, in cells.
+fn crop(screen: Str, corner: (Int, Int), size: (Int, Int)) -> List<List<Char>> {
+  screen.lines()[1 + corner.1..][..size.1]
+    .map(line => copy line.pad_end(400).char_list()[corner.0 * 2..][..size.0 * 2])
+}
+
+// A replay on a screen that's no larger than its floor, beside one that shows the whole floor.
+type Twins { small: Viewer, whole: Viewer, size: (Int, Int), limit: (Int, Int) }
+
+fn Twins.new(seed: u32, edit rng: random.Rng) -> Twins {
+  walk = potter(if seed % 2 == 0 { generated(seed) } else { warren(seed) }, seed)
+  (width, height) = (walk.plan.floor.width, walk.plan.floor.height())
+  size = (rng.between(1, width), rng.between(1, height))
+  var twins = Twins {
+    small: Viewer.new(walk, (size.0 * 2 + rng.below(2), size.1 + text_rows)),
+    whole: Viewer.new(walk, (width * 2, height + text_rows)),
+    size,
+    limit: (width - size.0, height - size.1),
+  }
+
+  twins.press("\r")
+  twins
+}
+
+// Only the small screen gets the keys that move the view.
+fn Twins.press(edit self, key: Str) {
+  _ = @small.press(key)
+  if not "hjkl".contains(key) { _ = @whole.press(key) }
+}
+
+fn Twins.expect_view(edit self, corner: (Int, Int)) {
+  expect crop(@small.press(""), (0, 0), @size) == crop(@whole.press(""), corner, @size)
+}
+
+fn Twins.keep_on_floor(self, column: Int, row: Int) -> (Int, Int) {
+  (column.clamp(0, @limit.0), row.clamp(0, @limit.1))
+}
+
+// The plain version of where the view is, if she hasn't moved it.
+fn Twins.resting_corner(self) -> (Int, Int) {
+  (walk, debrief) = (@whole.state.walk, @whole.state.debrief else panic("it's a review"))
+  finding = debrief.finding()
+  follows_her = finding.topic.title == "Your way out" or finding.cells.is_empty()
+  middle = if follows_her { walk.scenes[debrief.time].warden } else { finding.cells[0] }
+  (column, row) = walk.plan.floor.position(middle)
+  @keep_on_floor(column - @size.0 / 2, row - @size.1 / 2)
+}
+
+fn Twins.corner_after(self, corner: (Int, Int), key: Str) -> (Int, Int) {
+  (across, along) = (min(5, @size.0), min(5, @size.1))
+  match key {
+    "h" => @keep_on_floor(corner.0 - across, corner.1)
+    "l" => @keep_on_floor(corner.0 + across, corner.1)
+    "k" => @keep_on_floor(corner.0, corner.1 - along)
+    "j" => @keep_on_floor(corner.0, corner.1 + along)
+    else => corner
+  }
+}
+
+const replay_keys: List<Text> = [
+  "h",
+  "j",
+  "k",
+  "l",
+  up,
+  down,
+  down,
+  back,
+  forward,
+  "[",
+  "[",
+  "]",
+  "\r\r",
+]
+
+test "after any keys, the view is on the finding, on her, or where she moved it" (seed: u32) {
+  var rng = random.new(seed), twins = Twins.new(seed, edit rng), moved: (Int, Int)? = none
+  for _ in 0..40 {
+    corner = moved else twins.resting_corner()
+    twins.expect_view(corner)
+    key = replay_keys[rng.below(replay_keys.size)]
+    twins.press(key)
+    if key == up or key == down or key == "\r\r" { moved = none }
+    if twins.corner_after(corner, key) != corner { moved = twins.corner_after(corner, key) }
+  }
+}
+
+// Rule 8.
+test "she can bring any cell into view at any second, on a screen of any size" (seed: u32) {
+  var rng = random.new(seed), twins = Twins.new(seed, edit rng)
+  floor = twins.whole.state.walk.plan.floor
+  twins.press(down.repeat(rng.below(8)) + back.repeat(rng.below(71)))
+  var corner = twins.resting_corner()
+  (column, row) = floor.position(rng.below(floor.size()))
+  for _ in 0..floor.width + floor.height() {
+    key = if column < corner.0 {
+      "h"
+    } else if column >= corner.0 + twins.size.0 {
+      "l"
+    } else if row < corner.1 {
+      "k"
+    } else if row >= corner.1 + twins.size.1 {
+      "j"
+    } else {
+      return twins.expect_view(corner)
+    }
+
+    twins.press(key)
+    corner = twins.corner_after(corner, key)
+  }
+
+  panic("the cell never came into view")
+}
+
+test "on a floor that fits the screen, the keys that move the view do nothing" {
+  var viewer = Viewer.new(walk_on(wide_floor, "...<"), (each(140, 141, 200), each(10, 24)))
+  screen = viewer.press(show_priya)
+  expect viewer.press(each("h", "j", "k", "l")) == screen
 }
