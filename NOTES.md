@@ -11,6 +11,7 @@
 5. Nobody walks through a wall, or leaves by a blocked exit.
 6. While I walk, the screen shows me only what I could know.
 7. I'm told that I stayed too long on a clear floor whenever one of the two rules below says so, and never unless I could have been out over 20 seconds sooner.
+8. In the replay, I can bring any cell into view at any second.
 
 ## Other rules
 - The warden sees all around her, at any distance. Walls, cabinets, exits and shut doors block her view, even where two touch only at a corner. Desks and people don't.
@@ -37,6 +38,8 @@
 - Any action counts as a step, including a wait.
 - The review lists only the rooms that are in doubt at the end, and so not one that was reentered and then cleared again.
 - The review lists each door that's open at the end, unless she stepped from it straight through an exit, and so couldn't shut it.
+- While the replay moves through time, its view stays where it was at the finding's own second. Findings under "Your way out", and those that mark no cells, follow the warden.
+- In the replay, `h` `j` `k` `l` move the view by five cells, and stop at the floor's edge. On a screen that shows fewer than five, they move it by as many as it shows, so that no cell is skipped. Once moved, the view stays put through time until she chooses a finding. A key that can't move it does nothing.
 - A door between two rooms counts as part of the smaller one.
 - A plan is refused if its outer wall has a gap, the warden can't walk to every cell and exit, a mark is unexplained or used twice on the map, it has a second `time` or `title`, or two people share a name, apart from case and spacing.
 - The program exits with 0 after a quit, however the drill went, 1 for a bad plan or no terminal, 2 for a bad option, and 130 after Ctrl-C.

@@ -20,7 +20,7 @@ A practice walk for volunteer fire wardens, in a full-screen terminal of 80 by 2
 
 Each action takes one second, and time stands still in between. A cell is unseen (`░`), clear (`·`) or doubtful (`?`), and an open doorway (`/`) has to be checked too. People open doors but never shut them, so shut each door behind you: if it's still shut at your last look, nobody went in.
 
-In the review, Enter shows a finding on the map, with `*` on its cells. There, Left and Right replay the walk with everyone where they really were. If you quit from the review, it's printed. Walking again discards it.
+In the review, Enter shows a finding on the map, with `*` on its cells. There, Left and Right replay the walk with everyone where they really were, and `[` and `]` jump ten seconds. If the floor is larger than the screen, `h` `j` `k` `l` move the view, and choosing a finding puts it back. If you quit from the review, it's printed. Walking again discards it.
 
 ## Writing a plan
 
@@ -50,6 +50,7 @@ These hold for every second of every drill, on any plan that's accepted. They do
 - **Rooms.** A room's findings mark exactly its unseen cells, and its doubtful ones if you looked in. The review finds the last second that the room was all clear, everyone who went in after that, and when each first did. That every cell belongs to a room, and that every room is reviewed, are only tested.
 - **The roll call** has one answer for each of the plan's people, under their name, and calls them safe exactly when they have left by an exit.
 - **The map** is given only the people who are in view, each door as you last saw it (or as it was at the alarm), and the statuses above. The radio has no news of an exit until 45 seconds before it's blocked.
+- **The replay's view.** Along a row or a column, a move goes toward any cell that's out of sight that way, and never past it. That each key makes the right move, and that the screen shows it, are only tested.
 
 The proofs stop before these answers are gathered into a list, put into words or drawn.
 
@@ -57,7 +58,7 @@ The proofs stop before these answers are gathered into a list, put into words or
 
 - Sight is compared with straight lines on every kind of tile, and never gets into a sealed space.
 - On whole drills, on generated, jumbled and tiny floors, the statuses, the flags, the moments to leave and the reentry findings are compared with plain versions. The review has to leave nothing out, and a warden who leaves when and how it says has to get out in time. Praise for rooms and doors has to be true as it's worded, and a warden who shuts each door behind her is never blamed for one.
-- Two drills that differ only in what you can't see or hear are given the same keys, and have to show the same screen, colors and all. The map's glyphs are checked cell by cell, and so are a finding's marks. Each message has to reach the screen whole.
+- Two drills that differ only in what you can't see or hear are given the same keys, and have to show the same screen, colors and all. The map's glyphs are checked cell by cell, and so are a finding's marks. Each message has to reach the screen whole. After any keys in the replay, a small screen has to show the right part of the floor.
 - Generated floors can be cleared by a careful warden. Every line of a plan that's accepted has to have an effect. What each line means, directing people and the rest of the review's screens have examples.
 
 Memory grows by about three bytes for each cell and second. A ten-minute walk past 100 rooms and 100 people took 33 MB, and 2 ms for a typical key.

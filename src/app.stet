@@ -1,19 +1,28 @@
 // The state of the interface.
 import ./drill { Action, Drill, Refusal }
+import ./floor { Cell }
 import ./plan { Plan, Second, is_sound }
 import ./review { Finding, Review }
 
 pub type Dialog = briefing | stop
 
 // A review, and her place in it.
-pub data Debrief { review: Review, selected: Size = 0, time: Second, shows_map: Bool = false }
+pub data Debrief {
+  review: Review,
+  selected: Size = 0,
+  time: Second,
+  shows_map: Bool = false,
+  // The middle of the replay's view, once she has moved it.
+  moved_focus: Cell? = none,
+}
 
 pub fn Debrief.finding(self) -> read Finding { @review.findings[@selected] }
 
-// Chooses a finding, and goes to its second.
+// Chooses a finding, and goes to its second and its place.
 pub fn Debrief.select(edit self, index: Int) {
   @selected = index.clamp(0, @review.findings.size - 1)
   @time = @finding().time
+  @moved_focus = none
 }
 
 pub fn Debrief.replay(edit self, seconds: Int) {

@@ -104,6 +104,46 @@ fn first_shown(length: Int, room: Int, focus: Int) -> Int {
   if length <= room { (length - room) / 2 } else { (focus - room / 2).clamp(0, length - room) }
 }
 
+// How many cells the view moves at a time.
+const pan_cells = 5
+
+// Returns the focus that moves the view this way, on a frame of this size. It's none if the view
+// can go no further.
+pub fn pan(floor: Floor, columns: Size, rows: Size, focus: Cell, direction: Direction) -> Cell? {
+  var (column, row) = floor.position(focus)
+  match direction {
+    :north | :south => row = try pan_along(floor.height(), rows, row, direction is :south)
+    :east | :west => column = try pan_along(floor.width, columns / 2, column, direction is :east)
+  }
+
+  floor.cell_at(column, row) else panic("the view stays on the floor")
+}
+
+// A view that's under five cells across moves by its own size, so that it skips nothing.
+fn pan_along(length: Size, room: Size, focus: Int, is_forward: Bool) -> Int? {
+  claim if result is some(next) { 0 <= next < length }
+
+  // Rule 8: the view moves toward any place that's out of sight that way, and never past it.
+  spec first = first_shown(length, room, focus)
+  claim every place in 0..length {
+    if room > 0 and is_forward and place >= first + room {
+      result is some(next) and first < first_shown(length, room, next) <= place
+    }
+  }
+
+  claim every place in 0..length {
+    if room > 0 and not is_forward and place < first {
+      result is some(next) and place - room < first_shown(length, room, next) < first
+    }
+  }
+
+  if length <= room { return none }
+  from = first_shown(length, room, focus)
+  step = min(pan_cells, room)
+  to = (if is_forward { from + step } else { from - step }).clamp(0, length - room)
+  if to == from { none } else { to + room / 2 }
+}
+
 fn symbol_at(plan: Plan, picture: Picture, cell: Cell) -> Symbol? {
   if cell == picture.warden { return :warden }
   match plan.floor.tile(cell) {

@@ -4,12 +4,14 @@ import extra/term_ui as ui
 import extra/tui { Style }
 import ./app { Debrief }
 import ./drill { Drill }
-import ./floor { Cell }
+import ./floor { Cell, Direction }
 import ./map_view { Picture }
 import ./plan { clock }
 import ./review { Finding }
 
 const long_jump = 10
+
+const pan_keys: List<(Char, Direction)> = [('h', :west), ('j', :south), ('k', :north), ('l', :east)]
 
 pub fn show(walk: Drill, edit debrief: Debrief) {
   ui.label("Review of {walk.plan.title}: {debrief.review.verdict()}", style: Style { bold: true })
@@ -55,7 +57,7 @@ fn replay_page(walk: Drill, edit debrief: Debrief) {
   if ui.is_pressed(:char('[')) { debrief.replay(-long_jump) }
   if ui.is_pressed(:char(']')) { debrief.replay(long_jump) }
 
-  ui.canvas((edit frame) => map_view.draw(edit frame, walk.plan, picture(walk, debrief)))
+  replay_map(walk, edit debrief)
   ui.row(gap: 2, () => {
     ui.label("Replay {clock(debrief.time)} of {clock(walk.time())}")
     if debrief.review.flagged[debrief.time] {
@@ -65,9 +67,31 @@ fn replay_page(walk: Drill, edit debrief: Debrief) {
 
   ui.row(height: :fixed(3), gap: 1, () => show_finding(debrief.finding()))
   ui.label(
-    "↑↓ finding  ←→ one second  [ ] ten seconds  enter list  r walk again  q quit",
+    "↑↓ finding  ←→ 1s  [ ] 10s  h j k l move view  enter list  r walk again  q quit",
     style: Style { dim: true },
   )
+}
+
+fn replay_map(walk: Drill, edit debrief: Debrief) {
+  ui.with_size((columns, rows) => {
+    for (key, direction) in pan_keys {
+      if ui.is_pressed(:char(key))
+          and map_view.pan(walk.plan.floor, columns, rows, focus(walk, debrief), direction)
+            is some(cell) {
+        debrief.moved_focus = cell
+      }
+    }
+
+    ui.canvas((edit frame) => map_view.draw(edit frame, walk.plan, picture(walk, debrief)))
+  })
+}
+
+// Until she moves the view, it stays on the finding's place, or follows her if it's about her walk
+// or has no place.
+fn focus(walk: Drill, debrief: Debrief) -> Cell {
+  finding = debrief.finding()
+  place: Cell? = if finding.topic is :leaving { none } else { finding.cells.first() }
+  debrief.moved_focus else place else walk.scenes[debrief.time].warden
 }
 
 // People and doors are as they really were, and the ground is as she knew it then.
@@ -82,7 +106,7 @@ fn picture(walk: Drill, debrief: Debrief) -> Picture {
   Picture {
     time: scene.time,
     warden: scene.warden,
-    focus: marked.first() else scene.warden,
+    focus: focus(walk, debrief),
     people: scene.people.map(person => person.spot(scene.time)),
     shut_doors: scene.shut_doors(),
     in_view: scene.look(walk.plan.floor).in_view,

@@ -101,6 +101,12 @@ test "h and l move the view as far as the floor's edge, until she chooses a find
   expect screen.contains("Replay 0:04") and screen.contains("██Kitchen") and screen.contains("Pr")
 }
 
+test "no key is lost if she types it before the replay is drawn" {
+  var viewer = Viewer.new(walk_on(wide_floor, "...<"))
+  expect viewer.press(show_priya + back + "hhhhhh").contains("EX@ ")
+  expect viewer.press("\r\rhhhhhh" + back).contains("EX@ ")
+}
+
 test "the replay's hints name the keys that move the view, and fit on the screen" {
   var viewer = Viewer.new(walk_on(wide_floor, "<"))
   hints = viewer.press("\r").lines()[23]

@@ -21,13 +21,14 @@ fn large_plan() -> Text {
     plan.add("person {mark(number)} {["leaves", "waits", "wanders"][number % 3]} Clerk {number}\n")
   }
 
-  plan + "exit 1 Stairs\n"
+  plan + "exit 1 Stairs\nroom {mark(rooms_per_side - 1)} Far end\n"
 }
 
 fn main() {
   steps: List<(Text, Text)> = [
     ("\r" + "l".repeat(298), "4:58"),
     ("h".repeat(299), "You left by Stairs at 9:57."),
+    ("\r" + "l".repeat(53) + "kkk", "██Far end"),
   ]
   screen.play(large_plan(), steps)
 }
