@@ -2,7 +2,7 @@
 import sockets { FakeSignals }
 import system { FakeDisk, FakeEnv, FakeLog, FakeStdin, FakeStdout }
 import unix { FakeTerminal }
-import ./helpers { suite_with }
+import ./helpers { long_kitchen, open_kitchen, suite_with }
 
 fn disk_with_plan() -> FakeDisk {
   var disk = FakeDisk.new()
@@ -52,6 +52,22 @@ test "a plan that's missing is reported" {
 test "a slip in the plan is reported with its line" {
   Fs.files["suite.plan"] = suite_with("room z Attic").into_bytes()
   expect main() == 1 and Log.lines == ["warden: line 14: z isn't a mark on the map"]
+}
+
+test "a plan with every exit blocked at the alarm is refused, even if it's only to be printed" {
+  run_as_written()
+  Stdin.after(1s, "q")
+  Fs.files["suite.plan"] = "{open_kitchen}\nblock 1 at 0:00".into_bytes()
+  if each(false, true) { Env.arguments = ["suite.plan", "--print-plan"] }
+  expect main() == 1 and Stdout.out.is_empty()
+  expect Log.lines == ["warden: no exit is ever open, since they're all blocked at 0:00"]
+}
+
+test "a plan loads if any exit is open at the alarm" {
+  plan = each("{open_kitchen}\nblock 1 at 0:01", "{long_kitchen}\nblock 1 at 0:00")
+  Fs.files["suite.plan"] = copy plan.bytes
+  Env.arguments = ["suite.plan", "--print-plan"]
+  expect main() == 0 and Stdout.out == plan.bytes
 }
 
 test "with no plan, a floor is generated" {
