@@ -37,6 +37,9 @@ type Reader { plan: Plan, first_map_line: Int, marks: Map<Char, Cell>, used_mark
 pub fn parse(text: Str) -> Plan {
   claim if succeeds { is_sound(result) and is_enclosed(result.floor) }
 
+  // No drill begins with every exit blocked.
+  claim if succeeds { has_an_open_exit(result) }
+
   sections = split_sections(text)
   var reader = Reader.from_map(sections.map_rows, sections.first_map_line)
 
@@ -59,6 +62,10 @@ pub fn parse(text: Str) -> Plan {
   }
 
   reader.finish()
+}
+
+spec fn has_an_open_exit(plan: Plan) -> Bool {
+  any exit in plan.exits { exit.blocked_at != 0 }
 }
 
 fn split_sections(text: Str) -> Sections {

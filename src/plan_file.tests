@@ -120,6 +120,23 @@ test "only an exit can be blocked, and only once" {
   expect problem_with("block 1 at 0:10\nblock 1 at 0:20") == "line 10: that exit is blocked twice"
 }
 
+test "a plan's blocks are accepted just if they leave an exit open at the alarm" {
+  var text = "map\n#2#\n1@3\n###\nend\n", is_ever_open = false
+  for mark in 1..=3 {
+    time = each("", "0:00", "00:00", "0:01", "1:00")
+    if not time.is_empty() { text.add("block {mark} at {time}\n") }
+    text.add("exit {mark} Stairs {mark}\n")
+    is_ever_open = is_ever_open or not time.ends_with("0:00")
+  }
+
+  expect problem_after(annex, text)
+    == if is_ever_open {
+      "nothing"
+    } else {
+      "no exit is ever open, since they're all blocked at 0:00"
+    }
+}
+
 test "a person has a mark, a habit, a name and perhaps a coat" {
   plan = parse(annex + "\ncoat k at @\nperson k wanders Zoë van Dam")
   expect plan.people == [Person { name: "Zoë van Dam", start: 14, habit: :wanders, coat: 10 }]
