@@ -41,5 +41,5 @@
 - While the replay moves through time, its view stays where it was at the finding's own second. Findings under "Your way out", and those that mark no cells, follow the warden.
 - In the replay, `h` `j` `k` `l` move the view by five cells, and stop at the floor's edge. On a screen that shows fewer than five, they move it by as many as it shows, so that no cell is skipped. Once moved, the view stays put through time until she chooses a finding. A key that can't move it does nothing.
 - A door between two rooms counts as part of the smaller one.
-- A plan is refused if its outer wall has a gap, the warden can't walk to every cell and exit, a mark is unexplained or used twice on the map, it has a second `time` or `title`, or two people share a name, apart from case and spacing.
+- A plan is refused if its outer wall has a gap, the warden can't walk to every cell and exit, every exit is blocked at 0:00, a mark is unexplained or used twice on the map, it has a second `time` or `title`, or two people share a name, apart from case and spacing.
 - The program exits with 0 after a quit, however the drill went, 1 for a bad plan or no terminal, 2 for a bad option, and 130 after Ctrl-C.

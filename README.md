@@ -32,7 +32,7 @@ In the review, Enter shows a finding on the map, with `*` on its cells. There, L
 | `room k Kitchen` | The room that `k` is in has this name. |
 | `person P waits Priya Nair` | She starts at `P`, and `waits` or `wanders` until directed, or `leaves` by herself. |
 | `coat P at k` | When she gets to an exit, she goes back to `k`. |
-| `block 1 at 0:40` | That exit is blocked from then on. |
+| `block 1 at 0:40` | That exit is blocked from then on. At least one has to be open at 0:00. |
 | `time 2:30` | The warden should be out by then. |
 | `title East wing` | The drill has this name. |
 | `// …` | A comment. |
@@ -43,6 +43,7 @@ Stand tall things against a wall. Someone could circle a free-standing one for e
 
 These hold for every second of every drill, on any plan that's accepted. They don't rule out a crash. They start from the plan as it was read, and that this is what the trainer wrote is only tested.
 
+- **The start.** An exit is open at the alarm, though you may be too far away to reach it in time.
 - **Clear cells.** A cell is unseen until it has been in view. After that it's doubtful exactly when you see someone on it, or someone who walks a cell each second could have got there unnoticed, allowing for the doors that stayed shut. So no occupant ever stands on a clear cell. Which cells are in view is only tested.
 - **Moves.** Everyone moves one cell a second at most. Nobody is ever in a wall, a desk, a cabinet or a shut door, or leaves by a blocked exit. That you go the way you pressed, that people go where they should, and that the drill ends when every exit is blocked, are only tested.
 - **Flagged steps.** A step is flagged exactly when no walk gets you through an exit before that's blocked, either from there or from anywhere you stood later. A shut door on the way costs a second.

@@ -266,11 +266,16 @@ fn Reader.add_coat(edit self, entry: Entry) {
 
 fn Reader.finish(take self) -> Plan {
   claim if succeeds { is_sound(result) and result.floor == (old self).plan.floor }
+  claim if succeeds { has_an_open_exit(result) }
 
   for mark, cell in @marks {
     if mark != '@' and not @used_marks.has(mark) {
       fail @problem_at(cell, "no line says what {mark} is")
     }
+  }
+
+  if not @plan.exits.any(exit => exit.is_open(0)) {
+    fail Problem { line: none, message: "no exit is ever open, since they're all blocked at 0:00" }
   }
 
   var unnamed = 0

@@ -89,7 +89,7 @@ test "each open door adds to her door time, and is marked along with her way out
 }
 
 test "it blames the plan for what nobody could have done" {
-  expect said(after(".", "block 1 at 0:00\nblock 2 at 0:00\ntime 0:00"), :leaving)[1..] == [
+  expect said(after(".", "block 1 at 0:00\nblock 2 at 0:01\ntime 0:00"), :leaving)[1..] == [
     "! Nobody could have left within the 0:00 that this plan allows.",
     "! This plan left you without an open exit from the start.",
   ]
