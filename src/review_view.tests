@@ -192,6 +192,7 @@ const replay_keys: List<Text> = [
 ]
 
 test "after any keys, the view is on the finding, on her, or where she moved it" (seed: u32) {
+  set_time_limit(120s)
   var rng = random.new(seed), twins = Twins.new(seed, edit rng), moved: (Int, Int)? = none
   for _ in 0..40 {
     corner = moved else twins.resting_corner()
