@@ -31,6 +31,12 @@ pub fn Exit.steps_from(self, cell: Cell) -> Size {
   @distances.from(cell) else panic("a plan has a way to every exit")
 }
 
+// A cell where someone who can't use the stairs waits for help. Its exit is numbered as in the
+// plan.
+pub data Refuge { exit: Size, distances: Distances }
+
+pub fn Refuge.cell(self) -> Cell { @distances.goal }
+
 // What a person does when the alarm rings.
 pub type Habit = leaves | waits | wanders
 
@@ -44,6 +50,7 @@ pub data Plan {
   // Every cell that someone can stand on is in one of these.
   rooms: List<Room>,
   exits: List<Exit>,
+  refuges: List<Refuge> = [],
   people: List<Person> = [],
   // When the warden should be off the floor.
   time_allowed: Second? = none,
@@ -58,6 +65,9 @@ pub spec fn is_sound(plan: Plan) -> Bool {
     })
     and (every exit in plan.exits {
       plan.floor.tile(exit.cell()) is :exit and are_shortest(plan.floor, exit.distances)
+    })
+    and (every refuge in plan.refuges {
+      plan.floor.tile(refuge.cell()) is :carpet and are_shortest(plan.floor, refuge.distances)
     })
     and every person in plan.people {
       plan.floor.tile(person.start) is :carpet
@@ -81,6 +91,8 @@ pub spec fn is_open_exit(plan: Plan, time: Second, cell: Cell) -> Bool {
 }
 
 pub fn Plan.exit_at(self, cell: Cell) -> Size? { @exits.find_where(exit => exit.cell() == cell) }
+
+pub fn Plan.is_refuge(self, cell: Cell) -> Bool { @refuges.any(refuge => refuge.cell() == cell) }
 
 // Names the room or the exit that a person at this cell is in.
 pub fn Plan.place_name(self, cell: Cell) -> Str {

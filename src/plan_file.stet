@@ -1,7 +1,7 @@
 // Reads a plan from the text that a trainer writes. README.md describes the format.
 import unicode
 import ./floor { Cell, Floor, is_enclosed }
-import ./plan { Exit, Habit, Person, Plan, Room, Second, is_sound, room_cells }
+import ./plan { Exit, Habit, Person, Plan, Refuge, Room, Second, is_sound, room_cells }
 import ./routes { distances_to }
 
 // The line is none if the problem is something that's missing.
@@ -104,7 +104,10 @@ fn first_word(text: Str) -> (Str, Str) {
 }
 
 spec fn has_only_a_map(plan: Plan) -> Bool {
-  plan.rooms.is_empty() and plan.exits.is_empty() and plan.people.is_empty()
+  plan.rooms.is_empty()
+    and plan.exits.is_empty()
+    and plan.refuges.is_empty()
+    and plan.people.is_empty()
 }
 
 fn Reader.from_map(rows: [Str], first_map_line: Int) -> Reader {
@@ -203,6 +206,7 @@ fn Reader.add(edit self, entry: Entry) {
     "time" => @plan.time_allowed = entry.time(entry.rest)
     "room" => @name_room(entry)
     "exit" => {}  // These were read first.
+    "refuge" => @add_refuge(entry)
     "person" => @add_person(entry)
     "block" => @block_exit(entry)
     "coat" => @add_coat(entry)
@@ -229,6 +233,20 @@ fn Reader.block_exit(edit self, entry: Entry) {
   edit exit = @plan.exits[number]
   if exit.blocked_at is not none { fail entry.problem("that exit is blocked twice") }
   exit.blocked_at = entry.time(time)
+}
+
+fn Reader.add_refuge(edit self, entry: Entry) {
+  [place, "by", mark] =
+    entry.rest.words().list() else fail entry.problem("expected `refuge MARK by MARK`")
+  (cell, exit_cell) = (@marked_cell(entry, place), @marked_cell(entry, mark))
+  if not @plan.floor.can_stand(cell) { fail entry.problem("a refuge can't be on an exit") }
+  exit = @plan.exit_at(exit_cell) else fail entry.problem("{mark} isn't an exit")
+  if @plan.is_refuge(cell) { fail entry.problem("there's already a refuge at {place}") }
+  if @plan.refuges.any(refuge => refuge.exit == exit) {
+    fail entry.problem("{@plan.exits[exit].name} already has a refuge")
+  }
+
+  @plan.refuges.push(Refuge { exit, distances: distances_to(@plan.floor, cell) })
 }
 
 fn Reader.add_person(edit self, entry: Entry) {

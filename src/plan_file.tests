@@ -89,7 +89,7 @@ test "a plan has one time and one title" {
 const extra_lines: List<Str> = [
   "title A", "title B", "time 1:00", "time 2:00", "room @ A", "room @ B", "exit k A", "exit k B",
   "block 1 at 0:10", "block 1 at 0:20", "person k waits A", "person k leaves B", "coat k at k",
-  "coat k at @",
+  "coat k at @", "refuge k by 1", "refuge @ by 1",
 ]
 
 test "every line of a plan that's accepted has an effect" (seed: u32) {
@@ -165,4 +165,24 @@ test "a slip in a person or a coat is reported where it is" {
   expect problem_with("coat k at k") == "line 9: k isn't a person"
   expect problem_with("person k waits A\ncoat k at k\ncoat k at @")
     == "line 11: A already has a coat"
+}
+
+test "a refuge has a cell and an exit, which may be named later" {
+  plan = parse("refuge k by 1\n" + annex)
+  expect plan.refuges.map(refuge => (refuge.cell(), refuge.exit)) == [(14, 0)]
+}
+
+test "a refuge is on the carpet, and names an exit" {
+  expect problem_with(each("refuge k", "refuge k by", "refuge k at 1"))
+    == "line 9: expected `refuge MARK by MARK`"
+  expect problem_with("refuge 1 by 1") == "line 9: a refuge can't be on an exit"
+  expect problem_with("refuge k by @") == "line 9: @ isn't an exit"
+  expect problem_with("refuge k by 2") == "line 9: 2 isn't a mark on the map"
+}
+
+test "two refuges can't share a cell or an exit" {
+  hall = "map\n#####\n1a@b2\n#####\nend\nexit 1 Up\nexit 2 Down\nrefuge a by 1\n"
+  expect problem_after(annex, hall + "refuge a by 2") == "line 9: there's already a refuge at a"
+  expect problem_after(annex, hall + "refuge b by 1") == "line 9: Up already has a refuge"
+  expect problem_after(annex, hall + "refuge b by 2") == "nothing"
 }
