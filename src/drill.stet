@@ -32,7 +32,11 @@ pub type Ending =
   // Every exit is blocked, and she's still inside.
   | trapped
 
-pub type Event = directed(person: Size, exit: Size?) | found_open(door: Cell)
+pub type Event =
+  | directed(person: Size, exit: Size?)
+  | sent_to_refuge(person: Size, refuge: Size?)
+  | refused_to_leave(person: Size)
+  | found_open(door: Cell)
 
 // How things really stood at one second.
 pub data Scene {
@@ -286,8 +290,17 @@ fn Scene.direct_people(edit self, plan: Plan) -> List<Event> {
       continue
     }
 
-    person.direct(plan, @time)
-    events.push(:directed(number, if person.activity is :leaving(exit) { exit } else { none }))
+    match plan.people[number].habit {
+      :leaves | :waits | :wanders => {
+        person.send_to_exit(plan, @time)
+        events.push(:directed(number, if person.activity is :leaving(exit) { exit } else { none }))
+      }
+      :refuses => {
+        person.activity = :refusing
+        events.push(:refused_to_leave(number))
+      }
+      :needs_help => events.push(:sent_to_refuge(number, person.send_to_refuge(plan, @time)))
+    }
   }
 
   if events.is_empty() { fail Refusal.nobody_near }

@@ -45,6 +45,38 @@ pub const long_kitchen = """
   room k Kitchen
   """
 
+// Rob Hale is behind a shut door, which she has opened by 0:02.
+pub const robs_kitchen = """
+  map
+  ########
+  1@.+.Pk#
+  ########
+  end
+  exit 1 Stairs
+  room @ Hall
+  room k Kitchen
+  person P refuses Rob Hale
+  """
+
+// Nia Cole is two steps from the west refuge, whose exit the radio mentions at 0:05.
+pub const nias_hall = """
+  map
+  ###########
+  1W.N@....E2
+  ###########
+  end
+  exit 1 West stairs
+  exit 2 East stairs
+  room @ Hall
+  refuge W by 1
+  refuge E by 2
+  person N needs-help Nia Cole
+  block 1 at 0:50
+  """
+
+// The same, but the radio mentions both exits at the alarm.
+pub const closing_hall = nias_hall.replace("0:50", "0:45") + "\nblock 2 at 0:45"
+
 table action_for(key: Char) -> Action {
   '^'  => :step(:north)
   '>'  => :step(:east)

@@ -2,7 +2,7 @@
 import sockets { FakeSignals }
 import system { FakeDisk, FakeEnv, FakeLog, FakeStdin, FakeStdout }
 import unix { FakeTerminal }
-import ./helpers { long_kitchen, open_kitchen, suite_with }
+import ./helpers { long_kitchen, nias_hall, open_kitchen, robs_kitchen, suite_with }
 
 fn disk_with_plan() -> FakeDisk {
   var disk = FakeDisk.new()
@@ -68,6 +68,34 @@ test "a plan loads if any exit is open at the alarm" {
   Fs.files["suite.plan"] = copy plan.bytes
   Env.arguments = ["suite.plan", "--print-plan"]
   expect main() == 0 and Stdout.out == plan.bytes
+}
+
+test "a slip in a refuge, or in someone who stays inside, is refused with its reason" {
+  (plan, reason) = each(
+    (
+      "{robs_kitchen}\ncoat P at k",
+      "line 10: Rob Hale never goes to an exit, so can't turn back for a coat",
+    ),
+    (
+      "{nias_hall}\ncoat N at E",
+      "line 13: Nia Cole never goes to an exit, so can't turn back for a coat",
+    ),
+    (
+      robs_kitchen.replace("refuses", "needs-help"),
+      "Rob Hale needs help, but the plan has no refuge",
+    ),
+    ("{robs_kitchen}\nrefuge 1 by 1", "line 10: a refuge can't be on an exit"),
+    ("{robs_kitchen}\nrefuge k by P", "line 10: P isn't an exit"),
+    (nias_hall.replace("E by 2", "E by 1"), "line 10: West stairs already has a refuge"),
+  )
+  Fs.files["suite.plan"] = copy plan.bytes
+  expect main() == 1 and Log.lines == ["warden: {reason}"]
+}
+
+test "a plan may have a refuge that nobody needs" {
+  Fs.files["suite.plan"] = "{robs_kitchen}\nrefuge k by 1".into_bytes()
+  Env.arguments = ["suite.plan", "--print-plan"]
+  expect main() == 0
 }
 
 test "with no plan, a floor is generated" {

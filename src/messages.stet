@@ -14,16 +14,22 @@ fn describe(plan: Plan, event: Event) -> Text {
     :directed(person, some(exit)) =>
       "You send {plan.people[person].name} to {plan.exits[exit].name}."
     :directed(person, none) => "There's no exit that {plan.people[person].name} can reach in time."
+    :sent_to_refuge(person, some(refuge)) => "You send {plan.people[person].name} to the refuge by {plan.exits[plan.refuges[refuge].exit].name}."
+    :sent_to_refuge(person, none) => "There's no refuge for {plan.people[person].name}."
+    :refused_to_leave(person) => "{plan.people[person].name} refuses to leave."
     :found_open(door) => "Someone has opened a door of {plan.place_name(door)}."
   }
 }
 
 pub table appearance(activity: Activity) -> Str {
-  :staying      => "not leaving"
-  :packing(_)   => "packing up"
-  :wandering(_) => "wandering"
-  :leaving(_)   => "leaving"
-  :fetching(_)  => "going back for a coat"
-  :stranded     => "stranded"
-  :out(_, _)    => "out"
+  :staying            => "not leaving"
+  :packing(_)         => "packing up"
+  :wandering(_)       => "wandering"
+  :leaving(_)         => "leaving"
+  :fetching(_)        => "going back for a coat"
+  :refusing           => "refusing"
+  :going_to_refuge(_) => "going to a refuge"
+  :at_refuge(_)       => "at a refuge"
+  :stranded           => "stranded"
+  :out(_, _)          => "out"
 }

@@ -8,14 +8,17 @@ import ./routes { distances_to }
 // The most that someone who leaves unprompted spends on packing up.
 const longest_delay = 30
 
-// Exits are numbered as in the plan.
+// Exits and refuges are numbered as in the plan.
 pub type Activity =
   | staying
   | packing(until: Second)
   | wandering(goal: Cell)
   | leaving(exit: Size)
   | fetching(coat: Cell)
-  // They know of no exit that they could still use.
+  | refusing
+  | going_to_refuge(refuge: Size)
+  | at_refuge(refuge: Size)
+  // They know of no exit that they could still use, or they need help and have no refuge.
   | stranded
   | out(exit: Size, time: Second)
 
@@ -45,7 +48,7 @@ pub fn Occupant.new(person: Person, edit rng: Rng) -> Occupant {
   claim result.activity is :staying | :packing(_) or result.activity == :wandering(person.start)
 
   activity: Activity = match person.habit {
-    :waits => :staying
+    :waits | :refuses | :needs_help => :staying
     :leaves => :packing(Second(rng.between(0, longest_delay)))
     :wanders => :wandering(person.start)
   }
@@ -77,19 +80,20 @@ pub fn Occupant.advance(edit self, plan: Plan, time: Second, edit rng: Rng) {
   }
 
   match @activity {
-    :staying | :stranded | :out(_, _) => {}
+    :staying | :refusing | :at_refuge(_) | :stranded | :out(_, _) => {}
     :packing(until) => if time >= until { @activity = @way_out(plan) }
     :wandering(goal) if goal == @cell => @activity = :wandering(somewhere(plan, edit rng))
     :wandering(goal) => if rng.below(2) == 0 { @walk_toward(plan, goal) }
     :fetching(coat) if coat == @cell => @activity = :staying
     :fetching(coat) => @walk_toward(plan, coat)
     :leaving(exit) => @walk_out(plan, exit, time)
+    :going_to_refuge(refuge) => @walk_to_refuge(plan, refuge)
   }
 }
 
 // The warden passes on what the radio has told her. She can talk someone out of going back for a
 // coat, but not out of one that they haven't missed yet.
-pub fn Occupant.direct(edit self, plan: Plan, time: Second) {
+pub fn Occupant.send_to_exit(edit self, plan: Plan, time: Second) {
   require @is_inside()
 
   claim @is_inside() and @cell == old @cell
@@ -100,6 +104,27 @@ pub fn Occupant.direct(edit self, plan: Plan, time: Second) {
   }
 
   @activity = @way_out(plan)
+}
+
+// Returns the refuge that they take, if there's one to choose.
+pub fn Occupant.send_to_refuge(edit self, plan: Plan, time: Second) -> Size? {
+  require @is_inside()
+
+  choice = nearest_refuge(plan, @cell, time)
+  if choice is some(refuge) {
+    @activity = :going_to_refuge(refuge)
+  } else if @activity is not :at_refuge(_) {
+    @activity = :stranded
+  }
+
+  choice
+}
+
+fn nearest_refuge(plan: Plan, from: Cell, time: Second) -> Size? {
+  List<Size>
+    .filled_by(plan.refuges.size, refuge => refuge)
+    .filter(refuge => radio.news_of(plan.exits[plan.refuges[refuge].exit], time) is :open)
+    .min_by(refuge => plan.refuges[refuge].steps_from(from))
 }
 
 fn somewhere(plan: Plan, edit rng: Rng) -> Cell {
@@ -127,6 +152,17 @@ fn Occupant.walk_out(edit self, plan: Plan, number: Size, time: Second) {
     @cell = next
     @activity = :out(number, time + 1)
   }
+}
+
+// They may be there already.
+fn Occupant.walk_to_refuge(edit self, plan: Plan, number: Size) {
+  refuge = plan.refuges[number]
+  if @cell != refuge.cell() {
+    @cell =
+      refuge.distances.next_step(plan.floor, @cell) else panic("a plan has a way to every cell")
+  }
+
+  if @cell == refuge.cell() { @activity = :at_refuge(number) }
 }
 
 fn Occupant.way_out(self, plan: Plan) -> Activity {

@@ -1,4 +1,5 @@
-import ./helpers { after, perform, suite_cell }
+import ./helpers { after, closing_hall, nias_hall, perform, robs_kitchen, suite_cell, walk_on }
+import ./messages
 
 // Returns the plan's first person, after the warden has waited for so many seconds.
 fn after_waiting(seconds: Size, lines: Str) -> Occupant {
@@ -54,4 +55,62 @@ test "someone who has turned back gives up the coat if she directs them again" {
   expect walk.now().people[0].activity is :fetching(_)
   perform(edit walk, "d...")
   expect walk.now().people[0].activity is :out(0, _)
+}
+
+// Returns the first person's column, and how they look.
+fn shown_after(plan: Str, keys: Str) -> (Int, Text) {
+  walk = walk_on(plan, keys)
+  person = walk.now().people[0]
+  (walk.plan.floor.position(person.cell).0, messages.appearance(person.activity))
+}
+
+fn told_after(plan: Str, keys: Str) -> List<Text> { messages.at(walk_on(plan, keys), keys.size) }
+
+test "until directed, someone who refuses or needs help is like someone who waits" {
+  habit = each("refuses", "needs-help")
+  (keys, others) = (">^" + ".".repeat(40), "refuge s by 2\nperson s wanders Bo")
+  expect after(keys, "person k {habit} Ann\n{others}").scenes
+    == after(keys, "person k waits Ann\n{others}").scenes
+}
+
+test "someone who refuses says so each time, and never moves" {
+  expect told_after(robs_kitchen, each(">>d", ">>d.d")) == ["Rob Hale refuses to leave."]
+  expect shown_after(robs_kitchen, each(">>d", ">>d.d.....")) == (5, "refusing")
+}
+
+test "someone who needs help walks to the nearest refuge, and stays there" {
+  expect told_after(nias_hall, "d") == ["You send Nia Cole to the refuge by West stairs."]
+  expect shown_after(nias_hall, "d") == (2, "going to a refuge")
+  expect shown_after(nias_hall, each("d.", "d.d", "d" + ".".repeat(60))) == (1, "at a refuge")
+}
+
+test "someone who starts on a refuge is at it as soon as they're directed" {
+  plan = nias_hall.replace("1W", "1.").replace("refuge W", "refuge N")
+  expect shown_after(plan, ".") == (3, "not leaving")
+  expect shown_after(plan, "d") == (3, "at a refuge")
+  expect shown_after("{plan}\nblock 2 at 0:50", ".....d") == (3, "stranded")
+}
+
+test "of two refuges that are as near, they take the first listed" {
+  (first, second, name) = each(("W by 1", "E by 2", "Up"), ("E by 2", "W by 1", "Down"))
+  plan = "map\n#####\n1W@E2\n#####\nend\nexit 1 Up\nexit 2 Down\nperson @ needs-help Nia"
+  expect told_after("{plan}\nrefuge {first}\nrefuge {second}", "d")
+    == ["You send Nia to the refuge by {name}."]
+}
+
+test "directing them again chooses afresh, by what the radio had said when she spoke" {
+  expect shown_after(nias_hall, "d...d") == (1, "at a refuge")
+  expect told_after(nias_hall, "d....d") == ["You send Nia Cole to the refuge by East stairs."]
+  expect shown_after(nias_hall, "d....d") == (2, "going to a refuge")
+  expect shown_after(nias_hall, "....dd") == (3, "going to a refuge")
+}
+
+test "with no refuge to choose, they're stranded unless they're already at one" {
+  expect told_after(closing_hall, "d") == ["There's no refuge for Nia Cole."]
+  expect shown_after(closing_hall, "d..") == (3, "stranded")
+
+  plan = "{nias_hall}\nblock 2 at 0:50"
+  expect told_after(plan, each("d....d", "....dd")) == ["There's no refuge for Nia Cole."]
+  expect shown_after(plan, "d....d") == (1, "at a refuge")
+  expect shown_after(plan, "....dd") == (2, "stranded")
 }

@@ -37,8 +37,18 @@ pub data Refuge { exit: Size, distances: Distances }
 
 pub fn Refuge.cell(self) -> Cell { @distances.goal }
 
-// What a person does when the alarm rings.
-pub type Habit = leaves | waits | wanders
+pub fn Refuge.steps_from(self, cell: Cell) -> Size {
+  @distances.from(cell) else panic("a plan has a way to every cell")
+}
+
+// What a person does when the alarm rings, and whether they can ever be got out by an exit.
+pub table Habit | word: Str    | takes_exits: Bool {
+  leaves        | "leaves"     | true
+  waits         | "waits"      | true
+  wanders       | "wanders"    | true
+  refuses       | "refuses"    | false
+  needs_help    | "needs-help" | false
+}
 
 pub data Person { name: Text, start: Cell, habit: Habit, coat: Cell? = none }
 

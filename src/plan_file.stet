@@ -253,8 +253,8 @@ fn Reader.add_person(edit self, entry: Entry) {
   (mark, rest) = first_word(entry.rest)
   (word, name) = first_word(rest)
   start = @marked_cell(entry, mark)
-  habit =
-    Habit.from_name(word) else fail entry.problem("expected leaves, waits or wanders after {mark}")
+  habit = Habit.all.first_where(each => each.word == word)
+    else fail entry.problem("expected leaves, waits, wanders, refuses or needs-help after {mark}")
   if name.is_empty() { fail entry.problem("expected a name after {word}") }
   if not @plan.floor.can_stand(start) { fail entry.problem("that mark is an exit") }
   if @plan.people.any(person => person.start == start) {
@@ -279,6 +279,10 @@ fn Reader.add_coat(edit self, entry: Entry) {
   edit person = @plan.people.first_where(each => each.start == start)
     else fail entry.problem("{owner} isn't a person")
   if person.coat is not none { fail entry.problem("{person.name} already has a coat") }
+  if not person.habit.takes_exits {
+    fail entry.problem("{person.name} never goes to an exit, so can't turn back for a coat")
+  }
+
   person.coat = coat
 }
 
@@ -294,6 +298,11 @@ fn Reader.finish(take self) -> Plan {
 
   if not @plan.exits.any(exit => exit.is_open(0)) {
     fail Problem { line: none, message: "no exit is ever open, since they're all blocked at 0:00" }
+  }
+
+  if @plan.refuges.is_empty()
+      and @plan.people.first_where(each => each.habit is :needs_help) is some(person) {
+    fail Problem { line: none, message: "{person.name} needs help, but the plan has no refuge" }
   }
 
   var unnamed = 0

@@ -157,7 +157,8 @@ test "spaces alone don't make a name, or make it different" {
 }
 
 test "a slip in a person or a coat is reported where it is" {
-  expect problem_with("person k Ann") == "line 9: expected leaves, waits or wanders after k"
+  expect problem_with(each("person k Ann", "person k needs_help Ann"))
+    == "line 9: expected leaves, waits, wanders, refuses or needs-help after k"
   expect problem_with("person 1 waits Ann") == "line 9: that mark is an exit"
   expect problem_with("person k waits A\nperson k waits B") == "line 10: someone is already at k"
   expect problem_with("coat k") == "line 9: expected `coat MARK at MARK`"

@@ -72,7 +72,7 @@ fn varied(take plan: Plan, edit rng: Rng) -> Plan {
   stranger = Person {
     name: "Stranger",
     start: carpet[rng.below(carpet.size)],
-    habit: Habit.all[rng.below(3)],
+    habit: Habit.all[rng.below(Habit.all.size)],
   }
 
   number = rng.below(plan.people.size)
@@ -178,7 +178,7 @@ fn crowded(take plan: Plan, edit rng: Rng) -> Plan {
     plan.people.push(Person {
       name: "Visitor {number}{" de la Cruz".repeat(rng.below(5))}",
       start: plan.start,
-      habit: Habit.all[rng.below(3)],
+      habit: Habit.all[rng.below(Habit.all.size)],
     })
   }
 
