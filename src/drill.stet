@@ -14,16 +14,17 @@ part proofs/drill, proofs/evidence, proofs/knowledge
 // How many cells her voice carries over the alarm.
 pub const earshot = 5
 
-pub type Action = step(Direction) | wait | shut_door | direct
+pub type Action = step(Direction) | wait | shut_door | direct | call
 
 // An action that's refused takes no time.
-pub table Refusal | message: Str {
-  over            | "The drill is over."
-  obstacle        | "You can't walk there."
-  blocked_exit    | "That exit is blocked. Find another."
-  no_open_door    | "There's no open door beside you."
-  doorway_in_use  | "Someone is in the doorway."
-  nobody_near     | "Nobody that you can see is near enough to hear you."
+pub table Refusal  | message: Str {
+  over             | "The drill is over."
+  obstacle         | "You can't walk there."
+  blocked_exit     | "That exit is blocked. Find another."
+  no_open_door     | "There's no open door beside you."
+  doorway_in_use   | "Someone is in the doorway."
+  nobody_near      | "Nobody that you can see is near enough to hear you."
+  nobody_to_report | "There's nobody in sight to report."
 }
 
 // Exits are numbered as in the plan.
@@ -36,6 +37,7 @@ pub type Event =
   | directed(person: Size, exit: Size?)
   | sent_to_refuge(person: Size, refuge: Size?)
   | refused_to_leave(person: Size)
+  | reported(person: Size, cell: Cell)
   | found_open(door: Cell)
 
 // How things really stood at one second.
@@ -194,6 +196,7 @@ pub fn Drill.act(edit self, action: Action) {
     :wait => {}
     :shut_door => next.shut_doors_beside_her(@plan.floor)
     :direct => for event in next.direct_people(@plan) { @events.push((next.time + 1, event)) }
+    :call => for event in next.report_people(@plan.floor) { @events.push((next.time + 1, event)) }
   }
 
   next.advance(@plan, edit @rng)
@@ -304,6 +307,20 @@ fn Scene.direct_people(edit self, plan: Plan) -> List<Event> {
   }
 
   if events.is_empty() { fail Refusal.nobody_near }
+  events
+}
+
+fn Scene.report_people(edit self, floor: Floor) -> List<Event> {
+  var events = List<Event>()
+  for number, spot in @look(floor).people {
+    edit person = @people[number]
+    if spot is some(cell) and person.needs_reporting() {
+      person.reported_at = @time + 1
+      events.push(:reported(number, cell))
+    }
+  }
+
+  if events.is_empty() { fail Refusal.nobody_to_report }
   events
 }
 

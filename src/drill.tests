@@ -1,4 +1,4 @@
-import ./helpers { after, perform, suite_cell }
+import ./helpers { after, nias_hall, perform, robs_kitchen, suite_cell, walk_on }
 import ./plan_file
 
 const three_rooms = """
@@ -84,4 +84,35 @@ test "doors that she finds open together are reported in the order of the map" {
   perform(edit walk, "^^^s{".".repeat(60)}vvv")
   expect walk.events.map(((_, event)) => event) == [:found_open(17), :found_open(19)]
   expect walk.events[0].0 == walk.events[1].0
+}
+
+fn reports(walk: Drill) -> List<Second?> { walk.now().people.map(person => person.reported_at) }
+
+test "she can report someone once, after they've refused, while she sees them" {
+  expect reports(walk_on(robs_kitchen, each(">>dc", ">>dcds<<"))) == [4]
+  expect walk_on(robs_kitchen, each(">>c", ">>dcc", ">>dsc")) fails :nobody_to_report
+}
+
+test "she can report someone at a refuge from any distance, but not on their way to it" {
+  expect walk_on(nias_hall, each("c", "dc")) fails :nobody_to_report
+  expect reports(walk_on(nias_hall, "d.c")) == [3]
+  expect reports(walk_on(nias_hall, "d>>>>>c")) == [7]
+}
+
+test "one call reports everyone in sight who is staying inside, whatever their habit" {
+  people = "person k waits Ann\nperson @ refuses Bo\nperson s refuses Cy"
+  walk = after(">^dc", "{people}\nblock 1 at 0:04\nblock 2 at 0:09")
+  expect reports(walk) == [4, 4, none]
+}
+
+test "a later call leaves an earlier report as it was" {
+  expect reports(after("dc>^dc", "person k refuses Ann\nperson @ refuses Bo")) == [6, 2]
+}
+
+test "a report lapses when that person moves, and not just because they're directed" {
+  expect reports(walk_on(nias_hall, each("d.c..", "d.cd.."))) == [3]
+  expect reports(walk_on("{nias_hall}\nblock 2 at 0:50", "d.c..d")) == [3]
+  expect reports(walk_on(nias_hall, "d.c..d")) == [none]
+  expect walk_on(nias_hall, "d.c..d>>>>>.c") fails :nobody_to_report
+  expect reports(walk_on(nias_hall, "d.c..d>>>>>..c")) == [14]
 }

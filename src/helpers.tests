@@ -84,6 +84,7 @@ table action_for(key: Char) -> Action {
   '<'  => :step(:west)
   's'  => :shut_door
   'd'  => :direct
+  'c'  => :call
   else => :wait
 }
 

@@ -17,6 +17,7 @@ fn describe(plan: Plan, event: Event) -> Text {
     :sent_to_refuge(person, some(refuge)) => "You send {plan.people[person].name} to the refuge by {plan.exits[plan.refuges[refuge].exit].name}."
     :sent_to_refuge(person, none) => "There's no refuge for {plan.people[person].name}."
     :refused_to_leave(person) => "{plan.people[person].name} refuses to leave."
+    :reported(person, cell) => "You report {plan.people[person].name}, in {plan.place_name(cell)}."
     :found_open(door) => "Someone has opened a door of {plan.place_name(door)}."
   }
 }

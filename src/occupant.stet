@@ -28,6 +28,8 @@ pub data Occupant {
   // Where there's a coat that they'll remember when they get to an exit.
   forgotten_coat: Cell?,
   useless_exits: List<Size> = [],
+  // When the warden told the chief warden where they are, for as long as that report stands.
+  reported_at: Second? = none,
 }
 
 // They're on the ground, or on the exit that they have left by, and any cell that they mean to go
@@ -58,6 +60,13 @@ pub fn Occupant.new(person: Person, edit rng: Rng) -> Occupant {
 
 pub fn Occupant.is_inside(self) -> Bool { @activity is not :out(_, _) }
 
+pub fn Occupant.is_reported(self) -> Bool { @reported_at is not none }
+
+// Whether she has done all that she can for them, short of telling the chief warden.
+pub fn Occupant.needs_reporting(self) -> Bool {
+  @activity is :refusing | :at_refuge(_) | :stranded and not @is_reported()
+}
+
 // Where they can be seen. Someone who leaves shows on the exit for one second.
 pub fn Occupant.spot(self, now: Second) -> Cell? {
   if @activity is :out(_, time) and time < now { none } else { @cell }
@@ -79,6 +88,7 @@ pub fn Occupant.advance(edit self, plan: Plan, time: Second, edit rng: Rng) {
       and since == time + 1
   }
 
+  from = @cell
   match @activity {
     :staying | :refusing | :at_refuge(_) | :stranded | :out(_, _) => {}
     :packing(until) => if time >= until { @activity = @way_out(plan) }
@@ -89,6 +99,8 @@ pub fn Occupant.advance(edit self, plan: Plan, time: Second, edit rng: Rng) {
     :leaving(exit) => @walk_out(plan, exit, time)
     :going_to_refuge(refuge) => @walk_to_refuge(plan, refuge)
   }
+
+  if @cell != from { @reported_at = none }
 }
 
 // The warden passes on what the radio has told her. She can talk someone out of going back for a

@@ -1,5 +1,5 @@
 // A Session runs the view with no terminal.
-import ./helpers { suite_with }
+import ./helpers { robs_kitchen, suite_with }
 import ./plan_file
 
 fn render(edit session: ui.Session, edit state: App) -> Text {
@@ -8,7 +8,11 @@ fn render(edit session: ui.Session, edit state: App) -> Text {
 
 // Returns the text on the screen after she closes the briefing and types these keys.
 fn screen_after(keys: Str, lines: Str = "", size: (Int, Int) = (80, 24)) -> Text {
-  var state = App.new(plan_file.parse(suite_with(lines)), 1), session = ui.Session.new(size)
+  screen_on(suite_with(lines), keys, size)
+}
+
+fn screen_on(plan: Str, keys: Str, size: (Int, Int) = (80, 24)) -> Text {
+  var state = App.new(plan_file.parse(plan), 1), session = ui.Session.new(size)
   session.send_keys("\r{keys}")
   render(edit session, edit state)
 }
@@ -134,4 +138,23 @@ test "the briefing fits on the screen, and holds the drill until it's closed" {
 test "the map stays put when the names in sight need a second row" {
   short = screen_after("l", "person @ waits Ann", size: (80, 13)).lines()[..7].join("\n")
   expect screen_after("l", "person @ waits {"Ann ".repeat(25)}", size: (80, 13)).starts_with(short)
+}
+
+fn expect_parts(screen: Str, parts: [Str]) {
+  for part in parts { expect screen.contains(part) }
+}
+
+test "c calls the chief warden, once there's someone to report" {
+  expect_parts(screen_on(robs_kitchen, "llc"), [
+    "Rob Hale (not leaving)",
+    "There's nobody in sight to report.",
+    "0:02",
+  ])
+  expect_parts(screen_on(robs_kitchen, "llcd"), ["Rob Hale (refusing)", "1 of 2 areas clear"])
+  expect screen_on(robs_kitchen, "llcdc").contains("0:04 You report Rob Hale, in Kitchen.")
+}
+
+test "the hints name c, and fit on the screen" {
+  hints = screen_after("").lines()[23]
+  expect hints.contains("c call") and hints.ends_with("q stop")
 }

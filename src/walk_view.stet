@@ -23,6 +23,7 @@ const bindings: List<(Key, Action)> = [
   (:char('h'), :step(:west)),
   (:char('s'), :shut_door),
   (:char('d'), :direct),
+  (:char('c'), :call),
   (:char(' '), :wait),
 ]
 
@@ -37,7 +38,7 @@ pub fn show(edit state: App) {
   exit_list(state.walk)
   ui.column(height: :fixed(people_rows), () => people_in_sight(state.walk, known))
   message_list(state)
-  ui.label("arrows walk  d direct  s shut door  space wait  ? help  q stop", style: Style {
+  ui.label("arrows walk  d direct  c call  s shut door  space wait  ? help  q stop", style: Style {
     dim: true,
   })
 }
