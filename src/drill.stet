@@ -61,6 +61,11 @@ pub fn Scene.view(self, floor: Floor) -> List<Bool> {
   sight.in_view(floor, @warden, cell => @shut_since.has(cell))
 }
 
+// Where each person is, if their report stands.
+pub fn Scene.reported(self) -> List<Cell?> {
+  @people.map(person => if person.is_reported() { person.cell } else { none })
+}
+
 // What the warden sees of this scene.
 pub fn Scene.look(self, floor: Floor) -> Look {
   claim result.in_view == @view(floor) and result.in_view.size == floor.size()
@@ -75,7 +80,7 @@ pub fn Scene.look(self, floor: Floor) -> Look {
   people: List<Cell?> =
     @people.map(person => if in_view[person.cell] { person.spot(@time) } else { none })
 
-  Look { in_view, people, shut_doors }
+  Look { in_view, people, reported: @reported(), shut_doors }
 }
 
 pub type Drill {
@@ -164,17 +169,18 @@ pub spec fn has_status(walk: Drill, room: Room, cell: Cell, status: Status) -> B
   room.cells.has(cell) and 0 <= cell < statuses.size and statuses[cell] == status
 }
 
+// A reported person doesn't count against their room.
 pub fn Drill.was_clear(self, room: Room, time: Second) -> Bool {
   claim result == was_all_clear(self, room, time)
 
-  room.cells.all(cell => @statuses[time][cell] is :clear)
+  room.cells.all(cell => @statuses[time][cell] is :clear | :reported)
 }
 
 pub spec fn was_all_clear(walk: Drill, room: Room, time: Int) -> Bool {
   every cell in room.cells {
     0 <= time < walk.statuses.size
       and 0 <= cell < walk.statuses[time].size
-      and walk.statuses[time][cell] is :clear
+      and walk.statuses[time][cell] is :clear | :reported
   }
 }
 

@@ -116,3 +116,16 @@ test "a report lapses when that person moves, and not just because they're direc
   expect walk_on(nias_hall, "d.c..d>>>>>.c") fails :nobody_to_report
   expect reports(walk_on(nias_hall, "d.c..d>>>>>..c")) == [14]
 }
+
+test "a room counts as clear with a reported person in it, even out of her sight" {
+  expect walk_on(robs_kitchen, ">>d").clear_rooms(3) == 1
+  walk = walk_on(robs_kitchen, ">>dcs<")
+  expect walk.clear_rooms(each(4, 5, 6)) == 2
+  expect walk.statuses[6][12..15] == [:clear, :reported, :clear]
+}
+
+test "a cell still counts if someone unreported shares it with someone reported" {
+  walk = walk_on("{nias_hall}\nperson W refuses Rob", "dc")
+  expect reports(walk) == [none, 2] and walk.now().people.all(person => person.cell == 12)
+  expect walk.sweep.status(12) is :doubtful and walk.clear_rooms(2) == 0
+}

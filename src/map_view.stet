@@ -170,7 +170,7 @@ fn Picture.ground(self, cell: Cell) -> Symbol {
   if @marked.has(cell) { return :marked }
   match @statuses[cell] {
     :unseen => :unseen
-    :doubtful => :doubtful
+    :doubtful | :reported => :doubtful
     :clear => if @in_view[cell] { :in_view } else { :clear }
   }
 }

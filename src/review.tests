@@ -191,3 +191,8 @@ test "shutting a door can be the step that cuts her off" {
   expect said(after(shut_in, "block 1 at 0:09\nblock 2 at 0:00"), :leaving)
     .has("! Your step at 0:05 left you without an open exit that you could reach.")
 }
+
+test "a reported person isn't said to have gone into the room that they were in all along" {
+  walk = after("dc>^^^s" + ".".repeat(20), "person @ refuses Rob")
+  expect said(walk, :reentry) == ["! Hall was clear at 0:05, but could have been reentered."]
+}

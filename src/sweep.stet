@@ -2,22 +2,37 @@
 //
 // For each second we keep the cells where someone could be out of her sight. At the alarm that's
 // all that she can't see. It spreads from there, and from wherever she last saw each occupant, at a
-// cell each second, which is as fast as anyone walks.
+// cell each second, which is as fast as anyone walks. Someone whose report stands is as good as in
+// sight, so nothing spreads from them.
 import ./floor { Cell, Floor, are_adjacent, is_standable }
 import ./plan { Second }
 
 part proofs/sweep
 
-pub type Status = unseen | doubtful | clear
+pub type Status =
+  | unseen
+  | doubtful
+  // It's doubtful, but only because a reported person is on it.
+  | reported
+  | clear
 
 // What she sees in one second.
 pub data Look {
   in_view: List<Bool>,
   // Where each occupant is, if she can see them.
   people: List<Cell?>,
+  // Where each occupant is, if their report stands.
+  reported: List<Cell?>,
   // The doors that she sees shut, and when she shut them. Nobody else shuts a door, so nobody has
   // been in one of these doorways since then.
   shut_doors: List<(Cell, Second)>,
+}
+
+// Where each occupant is, if she knows.
+pub fn Look.located(self) -> List<Cell?> {
+  require @reported.size == @people.size
+
+  List.filled_by(@people.size, person => @people[person] else @reported[person])
 }
 
 pub data Sighting { time: Second, cell: Cell }
@@ -25,8 +40,10 @@ pub data Sighting { time: Second, cell: Cell }
 pub data Evidence {
   // For each second, the cells where she'd have known of anyone. A later look may add to these.
   checked: List<List<Bool>>,
-  // One for each occupant.
+  // One for each occupant. Each second that their report stands counts as a sighting.
   last_seen: List<Sighting?>,
+  // As in the latest look.
+  reported: List<Cell?>,
 }
 
 pub type Sweep {
@@ -36,6 +53,7 @@ pub type Sweep {
   hiding: List<List<Bool>>,
 }
   claim @seen.size == @floor.size() and @hiding.size == @evidence.checked.size
+  claim @evidence.reported.size == @evidence.last_seen.size
   claim every time in 0..@hiding.size { is_up_to_date(@floor, @evidence, @hiding, time) }
 
 pub fn Sweep.new(take floor: Floor, occupants: Size) -> Sweep {
@@ -43,21 +61,27 @@ pub fn Sweep.new(take floor: Floor, occupants: Size) -> Sweep {
   claim result.floor == floor and not result.seen.has(true)
   claim result.evidence.checked.is_empty() and result.evidence.last_seen.all(last => last is none)
 
-  evidence = Evidence { checked: [], last_seen: List.filled(occupants, none) }
+  evidence = Evidence {
+    checked: [],
+    last_seen: List.filled(occupants, none),
+    reported: List.filled(occupants, none),
+  }
+
   Sweep { seen: List.filled(floor.size(), false), floor, evidence, hiding: [] }
 }
 
 // Adds the next second. That can tell her about earlier ones, which are then worked out again.
 pub fn Sweep.add(edit self, look: Look) {
   require look.in_view.size == @floor.size() and look.people.size == @evidence.last_seen.size
+  require look.reported.size == look.people.size
 
-  claim @floor == old @floor
+  claim @floor == old @floor and @evidence.reported == look.reported
   claim every cell in 0..@seen.size { @seen[cell] == ((old @seen)[cell] or look.in_view[cell]) }
   claim adds_doors(old @evidence.checked + [look.in_view], @evidence.checked, look.shut_doors)
   claim adds_people(
     old @evidence.last_seen,
     @evidence.last_seen,
-    look.people,
+    look.located(),
     old @evidence.checked.size,
   )
 
@@ -65,7 +89,8 @@ pub fn Sweep.add(edit self, look: Look) {
   @seen = List.filled_by(@seen.size, cell => @seen[cell] or look.in_view[cell])
   @evidence.checked.push(look.in_view)
   @hiding.truncate(note_doors(edit @evidence.checked, look.shut_doors))
-  @hiding.truncate(note_people(edit @evidence.last_seen, look.people, now))
+  @hiding.truncate(note_people(edit @evidence.last_seen, look.located(), now))
+  @evidence.reported = look.reported
   catch_up(@floor, @evidence, edit @hiding)
 }
 
@@ -76,8 +101,14 @@ pub fn Sweep.status(self, cell: Cell) -> Status {
 
   now = @evidence.checked.size - 1
   if not @seen[cell] { return :unseen }
-  is_occupied = @evidence.last_seen.has(Sighting { time: now, cell })
-  if is_occupied or @hiding[now][cell] { :doubtful } else { :clear }
+  if @hiding[now][cell] { return :doubtful }
+  here = Sighting { time: now, cell }
+  if not @evidence.last_seen.has(here) { return :clear }
+  for person, last in @evidence.last_seen {
+    if last == here and @evidence.reported[person] is none { return :doubtful }
+  }
+
+  :reported
 }
 
 pub fn Sweep.statuses(self) -> List<Status> {

@@ -1,16 +1,18 @@
 import random
 
-// Each look is drawn along a passage: - is out of view, o is in view, P is a person in view, and +
-// is a door that has been shut since the alarm. In the result, ~ is unseen, ? is doubtful and . is
-// clear.
+// Each look is drawn along a passage: - is out of view, o is in view, P is a person in view, R is
+// that person in view and reported, r is them out of view and reported, and + is a door that has
+// been shut since the alarm. In the result, ~ is unseen, ? is doubtful, r is doubtful only for a
+// report and . is clear.
 fn passage_after(looks: [Str]) -> Text {
   size = looks[0].size
   var sweep = Sweep.new(Floor { width: size, tiles: List.filled(size, :carpet) }, 1)
   for look in looks {
     shut_doors: List<(Cell, Second)> = if look.find('+') is some(door) { [(door, 0)] } else { [] }
     sweep.add(Look {
-      in_view: look.bytes.map(symbol => symbol != '-'),
-      people: [look.find('P')],
+      in_view: look.bytes.map(symbol => symbol is not '-' | 'r'),
+      people: [look.find('P') else look.find('R')],
+      reported: [look.find('R') else look.find('r')],
       shut_doors,
     })
   }
@@ -21,6 +23,7 @@ fn passage_after(looks: [Str]) -> Text {
 table symbol_for(status: Status) -> Str {
   :unseen   => "~"
   :doubtful => "?"
+  :reported => "r"
   :clear    => "."
 }
 
@@ -44,6 +47,20 @@ test "a person casts doubt only by going out of her sight" {
 
 test "seeing that person again lifts the doubt" {
   expect passage_after(["ooPoo", "--ooo", "--Poo", "--oPo"]) == "...?."
+}
+
+test "no doubt spreads from a reported person, but their own cell is never clear" {
+  expect passage_after(["ooPoo", "ooRoo"]) == "..r.."
+  expect passage_after(["ooPoo", "ooRoo", "--r--", "--r--"]) == "..r.."
+}
+
+test "other doubt spreads through a reported person's cell" {
+  expect passage_after(["ooRo-", "--r--"]) == "..r?~"
+  expect passage_after(["ooRo-", "--r--", "--r--", "--r--"]) == ".???~"
+}
+
+test "doubt spreads again from the second that a report lapses" {
+  expect passage_after(["ooRoo", "--r--", "--r--", "--R--", "-----"]) == ".???."
 }
 
 test "a door that's still shut lifts the doubt behind it" {
@@ -81,6 +98,7 @@ test "a seen cell is doubtful exactly when someone could be on it" (seed: u32) {
     look = Look {
       in_view: List.filled_by(12, _ => rng.chance(0.6)),
       people: [if rng.chance(0.5) and tiles[spot] is :carpet { spot } else { none }],
+      reported: [none],
       shut_doors: [(rng.below(12), rng.below(time + 1))],
     }
 

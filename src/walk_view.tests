@@ -135,14 +135,14 @@ fn World.expected_glyph(self, cell: Cell) -> Text {
     if walk.scenes[last_look].shut_since.has(cell) { return "++" }
     return match walk.statuses[walk.time()][cell] {
       :unseen => "/░"
-      :doubtful => "/?"
+      :doubtful | :reported => "/?"
       :clear => "/ "
     }
   }
 
   match walk.statuses[walk.time()][cell] {
     :unseen => "░░"
-    :doubtful => "? "
+    :doubtful | :reported => "? "
     :clear => "· "
   }
 }

@@ -32,7 +32,7 @@ spec fn has_last_sightings(last_seen: [Sighting?], scenes: [Scene], views: [List
     match sighting {
       some(last) => was_last_seen_then(scenes, views, number, last.time)
         and last.cell == scenes[last.time].people[number].cell
-      none => every time in 0..scenes.size { not was_seen(scenes, views, number, time) }
+      none => every time in 0..scenes.size { not was_located(scenes, views, number, time) }
     }
   }
 }
@@ -74,7 +74,8 @@ proof fn sweep_keeps_up(
     after.evidence.checked,
     look.shut_doors,
   )
-  require adds_people(before.evidence.last_seen, after.evidence.last_seen, look.people, now)
+  require adds_people(before.evidence.last_seen, after.evidence.last_seen, look.located(), now)
+  require after.evidence.reported == look.reported
 
   claim sums_up(after.seen, after.evidence, scenes, views, plan.people.size)
   claim are_exact(plan.floor, scenes, views, after.statuses())

@@ -12,13 +12,27 @@ pub spec fn are_exact(
   now = scenes.size - 1
   statuses.size == floor.tiles.size and every cell, status in statuses {
     is_in_doubt =
-      was_last_seen_at(scenes, views, now, cell) or could_be_at(floor, scenes, views, now, cell)
+      saw_unreported_at(scenes, views, now, cell) or could_be_at(floor, scenes, views, now, cell)
     match status {
       :unseen => not was_ever_in_view(views, cell)
       :doubtful => was_ever_in_view(views, cell) and is_in_doubt
-      :clear => was_ever_in_view(views, cell) and not is_in_doubt
+      :reported =>
+        was_ever_in_view(views, cell) and not is_in_doubt and had_reported_at(scenes, now, cell)
+      :clear =>
+        was_ever_in_view(views, cell) and not is_in_doubt and not had_reported_at(scenes, now, cell)
     }
   }
+}
+
+pub spec fn saw_unreported_at(scenes: [Scene], views: [List<Bool>], time: Int, cell: Int) -> Bool {
+  0 <= time < scenes.size and any number, person in scenes[time].people {
+    person.cell == cell and person.reported_at is none and was_seen(scenes, views, number, time)
+  }
+}
+
+pub spec fn had_reported_at(scenes: [Scene], time: Int, cell: Int) -> Bool {
+  0 <= time < scenes.size
+    and any person in scenes[time].people { person.cell == cell and person.reported_at is not none }
 }
 
 pub spec fn was_ever_in_view(views: [List<Bool>], cell: Int) -> Bool {
@@ -59,7 +73,7 @@ pub spec fn is_shut(scene: Scene, door: Int) -> Bool {
   any each, _ in scene.shut_since { each == door }
 }
 
-// She saw someone on this cell at this time, and hasn't seen them since.
+// She located someone on this cell at this time, and hasn't since.
 pub spec fn was_last_seen_at(scenes: [Scene], views: [List<Bool>], time: Int, cell: Int) -> Bool {
   0 <= time < scenes.size and any number, person in scenes[time].people {
     person.cell == cell and was_last_seen_then(scenes, views, number, time)
@@ -72,8 +86,16 @@ pub spec fn was_last_seen_then(
   number: Int,
   time: Int,
 ) -> Bool {
+  was_located(scenes, views, number, time)
+    and every later in time + 1..scenes.size { not was_located(scenes, views, number, later) }
+}
+
+// She saw them, or their report stood, which is as good.
+pub spec fn was_located(scenes: [Scene], views: [List<Bool>], number: Int, time: Int) -> Bool {
   was_seen(scenes, views, number, time)
-    and every later in time + 1..scenes.size { not was_seen(scenes, views, number, later) }
+    or (0 <= time < scenes.size
+      and 0 <= number < scenes[time].people.size
+      and scenes[time].people[number].reported_at is not none)
 }
 
 pub spec fn was_seen(scenes: [Scene], views: [List<Bool>], number: Int, time: Int) -> Bool {
@@ -100,7 +122,8 @@ pub spec fn are_as_last_seen(shut_doors: Set<Cell>, scenes: [Scene], views: [Lis
   }
 }
 
-// The look has the people and the shut doors that are in view, and no others.
+// The look has the people and the shut doors that are in view, the reports that stand, and no
+// others.
 pub spec fn is_true_to(scene: Scene, look: Look) -> Bool {
   look.people.size == scene.people.size
     and (every number, spot in look.people {
@@ -109,6 +132,7 @@ pub spec fn is_true_to(scene: Scene, look: Look) -> Bool {
         none => not is_in_sight(scene, look.in_view, number)
       }
     })
+    and are_reported(scene, look.reported)
     and (every door in look.shut_doors {
       0 <= door.0 < look.in_view.size
         and look.in_view[door.0]
@@ -117,6 +141,16 @@ pub spec fn is_true_to(scene: Scene, look: Look) -> Bool {
     and every door, since in scene.shut_since {
       if 0 <= door < look.in_view.size and look.in_view[door] { look.shut_doors.has((door, since)) }
     }
+}
+
+pub spec fn are_reported(scene: Scene, spots: [Cell?]) -> Bool {
+  spots.size == scene.people.size and every number, spot in spots {
+    match spot {
+      some(cell) =>
+        scene.people[number].reported_at is not none and cell == scene.people[number].cell
+      none => scene.people[number].reported_at is none
+    }
+  }
 }
 
 // The harm that rule 2 is there to prevent.
@@ -129,7 +163,7 @@ pub proof fn nobody_ever_stands_on_a_clear_cell(walk: Drill, time: Second, numbe
   spec scenes = walk.scenes[..time + 1]
   spec views = walk.views[..time + 1]
   prove are_exact(walk.plan.floor, scenes, views, walk.statuses[time])
-  if not was_seen(scenes, views, number, time) {
+  if not was_located(scenes, views, number, time) {
     doubt_follows_people(walk.plan, scenes, views, number, time)
   }
 }
@@ -144,13 +178,14 @@ proof fn doubt_follows_people(
   require is_a_history(plan, scenes) and views.size == scenes.size
   require 0 <= time < scenes.size and 0 <= number < plan.people.size
   require scenes[time].people[number].is_inside()
-  require every later in time..scenes.size { not was_seen(scenes, views, number, later) }
+  require every later in time..scenes.size { not was_located(scenes, views, number, later) }
   decreases time
 
   claim could_be_at(plan.floor, scenes, views, time, scenes[time].people[number].cell)
 
-  // A second earlier she saw them for the last time, or else the doubt had already reached them.
-  if time > 0 and not was_seen(scenes, views, number, time - 1) {
+  // A second earlier she located them for the last time, or else the doubt had already reached
+  // them.
+  if time > 0 and not was_located(scenes, views, number, time - 1) {
     doubt_follows_people(plan, scenes, views, number, time - 1)
   }
 }

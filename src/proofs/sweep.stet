@@ -43,15 +43,15 @@ proof fn trail_is_covered(sweep: Sweep, trail: [Cell], start: Int, time: Int) {
   if time > start { trail_is_covered(sweep, trail, start, time - 1) }
 }
 
-// The sweep never cries wolf: if a cell is doubtful, she can see someone on it, or someone could
-// have got there unnoticed.
+// The sweep never cries wolf: if a cell is doubtful, she can see someone unreported on it, or
+// someone could have got there unnoticed.
 pub proof fn doubt_has_a_cause(sweep: Sweep, cell: Cell) {
   require 0 <= cell < sweep.seen.size and sweep.evidence.checked.size > 0
 
   spec now = sweep.evidence.checked.size - 1
   claim (sweep.status(cell) is :doubtful)
     == (sweep.seen[cell]
-      and (was_last_seen(sweep.evidence.last_seen, now, cell)
+      and (has_unreported(sweep.evidence, now, cell)
         or could_hide_at(sweep.floor, sweep.evidence, now, cell)))
 
   hiding_is_exact(sweep, now)
@@ -59,12 +59,24 @@ pub proof fn doubt_has_a_cause(sweep: Sweep, cell: Cell) {
 
 pub spec fn is_status(sweep: Sweep, cell: Int, status: Status) -> Bool {
   now = sweep.evidence.checked.size - 1
-  is_in_doubt = was_last_seen(sweep.evidence.last_seen, now, cell)
+  is_occupied = was_last_seen(sweep.evidence.last_seen, now, cell)
+  is_in_doubt = has_unreported(sweep.evidence, now, cell)
     or could_hide_at(sweep.floor, sweep.evidence, now, cell)
   0 <= cell < sweep.seen.size and match status {
     :unseen => not sweep.seen[cell]
     :doubtful => sweep.seen[cell] and is_in_doubt
-    :clear => sweep.seen[cell] and not is_in_doubt
+    :reported => sweep.seen[cell] and not is_in_doubt and is_occupied
+    :clear => sweep.seen[cell] and not is_in_doubt and not is_occupied
+  }
+}
+
+pub spec fn has_unreported(evidence: Evidence, now: Int, cell: Int) -> Bool {
+  any person, sighting in evidence.last_seen {
+    sighting is some(last)
+      and last.time == now
+      and last.cell == cell
+      and person < evidence.reported.size
+      and evidence.reported[person] is none
   }
 }
 

@@ -95,17 +95,18 @@ fn reentries(walk: Drill, room: Room, since: Second) -> Text {
 
 data Visit { name: Text, time: Second }
 
-// Returns a visit for each person who has been in the room since this time, and for nobody else.
+// Returns a visit for each person who has gone into the room since this time, and for nobody else.
+// Someone who was reported may have been in it already.
 fn first_visits(walk: Drill, room: Room, since: Second) -> List<Visit> {
   claim every visit in result {
     any number, person in walk.plan.people {
-      person.name == visit.name and went_in_at(walk, room, number, since, visit.time)
+      person.name == visit.name and first_went_in(walk, room, number, since, visit.time)
     }
   }
 
   claim every number, person in walk.plan.people {
-    every time in since..walk.scenes.size {
-      if was_in(walk, room, number, time) {
+    every time in since + 1..walk.scenes.size {
+      if went_in(walk, room, number, time) {
         any visit in result { visit.name == person.name and visit.time <= time }
       }
     }
@@ -114,19 +115,26 @@ fn first_visits(walk: Drill, room: Room, since: Second) -> List<Visit> {
   var visits = List<Visit>()
   cells = Set.of(room.cells)
   for number, person in walk.plan.people {
-    if walk.scenes[since..].find_where(scene => cells.has(scene.people[number].cell))
-        is some(wait) {
-      visits.push(Visit { name: person.name, time: since + wait })
+    for time in since + 1..walk.scenes.size {
+      if cells.has(walk.scenes[time].people[number].cell)
+          and not cells.has(walk.scenes[time - 1].people[number].cell) {
+        visits.push(Visit { name: person.name, time })
+        break
+      }
     }
   }
 
   visits
 }
 
-spec fn went_in_at(walk: Drill, room: Room, person: Int, since: Int, time: Int) -> Bool {
-  since <= time
-    and was_in(walk, room, person, time)
-    and every earlier in since..time { not was_in(walk, room, person, earlier) }
+spec fn first_went_in(walk: Drill, room: Room, person: Int, since: Int, time: Int) -> Bool {
+  since < time
+    and went_in(walk, room, person, time)
+    and every earlier in since + 1..time { not went_in(walk, room, person, earlier) }
+}
+
+spec fn went_in(walk: Drill, room: Room, person: Int, time: Int) -> Bool {
+  was_in(walk, room, person, time) and not was_in(walk, room, person, time - 1)
 }
 
 spec fn was_in(walk: Drill, room: Room, person: Int, time: Int) -> Bool {
