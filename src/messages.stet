@@ -14,7 +14,8 @@ fn describe(plan: Plan, event: Event) -> Text {
     :directed(person, some(exit)) =>
       "You send {plan.people[person].name} to {plan.exits[exit].name}."
     :directed(person, none) => "There's no exit that {plan.people[person].name} can reach in time."
-    :sent_to_refuge(person, some(refuge)) => "You send {plan.people[person].name} to the refuge by {plan.exits[plan.refuges[refuge].exit].name}."
+    :sent_to_refuge(person, some(refuge)) =>
+      "You send {plan.people[person].name} to the refuge by {plan.exit_serving(refuge).name}."
     :sent_to_refuge(person, none) => "There's no refuge for {plan.people[person].name}."
     :refused_to_leave(person) => "{plan.people[person].name} refuses to leave."
     :reported(person, cell) => "You report {plan.people[person].name}, in {plan.place_name(cell)}."

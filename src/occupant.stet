@@ -135,7 +135,7 @@ pub fn Occupant.send_to_refuge(edit self, plan: Plan, time: Second) -> Size? {
 fn nearest_refuge(plan: Plan, from: Cell, time: Second) -> Size? {
   List<Size>
     .filled_by(plan.refuges.size, refuge => refuge)
-    .filter(refuge => radio.news_of(plan.exits[plan.refuges[refuge].exit], time) is :open)
+    .filter(refuge => radio.news_of(plan.exit_serving(refuge), time) is :open)
     .min_by(refuge => plan.refuges[refuge].steps_from(from))
 }
 

@@ -104,6 +104,8 @@ pub fn Plan.exit_at(self, cell: Cell) -> Size? { @exits.find_where(exit => exit.
 
 pub fn Plan.is_refuge(self, cell: Cell) -> Bool { @refuges.any(refuge => refuge.cell() == cell) }
 
+pub fn Plan.exit_serving(self, refuge: Size) -> read Exit { @exits[@refuges[refuge].exit] }
+
 // Names the room or the exit that a person at this cell is in.
 pub fn Plan.place_name(self, cell: Cell) -> Str {
   if @exit_at(cell) is some(exit) { return @exits[exit].name }

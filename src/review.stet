@@ -31,6 +31,8 @@ pub data Review {
   findings: List<Finding>,
   // For each second, whether she was without an open exit.
   flagged: List<Bool>,
+  // How many reports stood at the end.
+  reported: Size,
 }
 
 pub fn Review.of(walk: Drill) -> Review {
@@ -42,12 +44,18 @@ pub fn Review.of(walk: Drill) -> Review {
     + reentry_findings(walk)
     + door_findings(walk)
     + roll_call_findings(walk)
-  Review { findings, flagged }
+  Review { findings, flagged, reported: walk.now().people.count(person => person.is_reported()) }
 }
 
 pub fn Review.verdict(self) -> Text {
   faults = @findings.count(finding => finding.is_fault)
-  if faults == 0 { "a clean sweep" } else { "{faults.with_noun("thing", "things")} to work on" }
+  verdict: Text = if faults == 0 {
+    "a clean sweep"
+  } else {
+    "{faults.with_noun("thing", "things")} to work on"
+  }
+
+  if @reported == 0 { verdict } else { "{verdict}, with {@reported} reported inside" }
 }
 
 pub fn Review.report(self) -> Text {

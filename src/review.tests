@@ -1,4 +1,7 @@
-import ./helpers { after, long_kitchen, open_kitchen, perform, suite_cell, walk_on }
+import ./helpers {
+  after, closing_hall, long_kitchen, nias_hall, open_kitchen, perform, robs_kitchen, suite_cell,
+  walk_on,
+}
 import ./plan_file
 
 // She checks both rooms and shuts their doors. That's done at 0:16, three steps from an exit.
@@ -195,4 +198,52 @@ test "shutting a door can be the step that cuts her off" {
 test "a reported person isn't said to have gone into the room that they were in all along" {
   walk = after("dc>^^^s" + ".".repeat(20), "person @ refuses Rob")
   expect said(walk, :reentry) == ["! Hall was clear at 0:05, but could have been reentered."]
+}
+
+test "someone who refuses is no fault once they're reported" {
+  walk = walk_on(robs_kitchen, ">>dcs<<")
+  expect said(walk, :leaving) == ["✓ You left by Stairs at 0:07."]
+  expect said(walk, :roll_call)
+    == ["✓ Rob Hale was still in Kitchen, refusing. You reported them at 0:04."]
+  expect Review.of(walk).verdict() == "a clean sweep, with 1 reported inside"
+}
+
+test "someone who refuses and isn't reported is a fault, and casts doubt" {
+  expect faults(walk_on(robs_kitchen, ">>ds<<")) == [
+    "Kitchen was never all clear. Someone could have reached 3 of the cells that you'd seen.",
+    "Rob Hale was still in Kitchen, refusing. You last saw them at 0:03.",
+  ]
+}
+
+test "someone reported at a refuge is a fault only if its exit is blocked by the end" {
+  line = "Nia Cole was still in Hall, at a refuge. You reported them at 0:03."
+  (waits, expected) = each((40, "✓ {line}"), (41, "! {line} West stairs was blocked."))
+  walk = walk_on(nias_hall, "d.c" + ".".repeat(waits) + ">>>>>>")
+  expect said(walk, :roll_call) == [expected]
+  expect said(walk, :leaving) == [
+    "✓ You left by East stairs at 0:{waits + 9}.",
+    "! At 0:03 you should have left by West stairs. The whole floor was clear, and its doors were shut.",
+  ]
+}
+
+test "someone unreported at a refuge keeps the usual line, whether or not its exit is blocked" {
+  waits = each(10, 50)
+  expect said(walk_on(nias_hall, "d" + ".".repeat(waits)), :roll_call)
+    == ["! Nia Cole was still in Hall, at a refuge. You last saw them at 0:{waits + 1}."]
+}
+
+test "someone who is stranded is a fault, even if they're reported" {
+  walk = walk_on(closing_hall, "dc<<<<")
+  expect Review.of(walk).verdict() == "1 thing to work on, with 1 reported inside"
+  expect faults(walk) == ["Nia Cole was still in Hall, stranded. You reported them at 0:02."]
+}
+
+// She reports Nia Cole at the west refuge, and then sends her to the east one at 0:06.
+const move_nia = "d.c..d"
+
+test "a report that has lapsed counts for nothing" {
+  walk = walk_on(nias_hall, "{move_nia}>>>>>>")
+  expect Review.of(walk).reported == 0
+  expect said(walk, :roll_call)
+    == ["! Nia Cole was still in Hall, going to a refuge. You last saw them at 0:12."]
 }

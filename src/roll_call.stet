@@ -3,7 +3,7 @@ import ./drill { Drill }
 import ./floor { Cell }
 import ./plan { Second }
 
-pub type Whereabouts = safe(exit: Size, time: Second) | inside(Cell)
+pub type Whereabouts = safe(exit: Size, time: Second) | inside(cell: Cell, reported_at: Second?)
 
 pub data Answer { name: Text, whereabouts: Whereabouts }
 
@@ -13,8 +13,9 @@ pub fn call_roll(walk: Drill) -> List<Answer> {
   claim every number, answer in result {
     match answer.whereabouts {
       :safe(exit, time) => walk.now().people[number].activity == :out(exit, time)
-      :inside(cell) => walk.now().people[number].activity is not :out(_, _)
+      :inside(cell, reported_at) => walk.now().people[number].activity is not :out(_, _)
         and walk.now().people[number].cell == cell
+        and walk.now().people[number].reported_at == reported_at
     }
   }
 
@@ -31,7 +32,7 @@ pub fn call_roll(walk: Drill) -> List<Answer> {
       whereabouts: if occupant.activity is :out(exit, time) {
         :safe(exit, time)
       } else {
-        :inside(occupant.cell)
+        :inside(occupant.cell, occupant.reported_at)
       },
     }
   })

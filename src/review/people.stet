@@ -15,21 +15,29 @@ fn account_for(walk: Drill, number: Size, answer: Answer) -> Finding {
       time,
       cells: [walk.plan.exits[exit].cell()],
     }
-    :inside(cell) => Finding {
-      topic: :roll_call,
-      text: "{answer.name} {left_behind(walk, number)}",
-      time: walk.time(),
-      cells: [cell],
+    :inside(cell, reported_at) => {
+      activity = walk.now().people[number].activity
+      var text = "{answer.name} was still in {walk.plan.place_name(cell)}, {appearance(activity)}. {last_contact(walk, number, reported_at)}"
+      var is_fault = reported_at is none or activity is :stranded
+      if reported_at is not none and activity is :at_refuge(refuge) {
+        exit = walk.plan.exit_serving(refuge)
+        if not exit.is_open(walk.time()) {
+          text.add(" {exit.name} was blocked.")
+          is_fault = true
+        }
+      }
+
+      Finding { topic: :roll_call, text, is_fault, time: walk.time(), cells: [cell] }
     }
   }
 }
 
-fn left_behind(walk: Drill, number: Size) -> Text {
-  occupant = walk.now().people[number]
-  contact: Text = match walk.sweep.evidence.last_seen[number] {
+// A report only lapses after she has directed someone that she can see. So once it has, their last
+// sighting is a real one.
+fn last_contact(walk: Drill, number: Size, reported_at: Second?) -> Text {
+  if reported_at is some(time) { return "You reported them at {clock(time)}." }
+  match walk.sweep.evidence.last_seen[number] {
     some(sighting) => "You last saw them at {clock(sighting.time)}."
     none => "You never saw them."
   }
-
-  "was still in {walk.plan.place_name(occupant.cell)}, {appearance(occupant.activity)}. {contact}"
 }
