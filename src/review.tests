@@ -247,3 +247,37 @@ test "a report that has lapsed counts for nothing" {
   expect said(walk, :roll_call)
     == ["! Nia Cole was still in Hall, going to a refuge. You last saw them at 0:12."]
 }
+
+test "Reentry leaves out a room whose only doubt is someone that she sees at the end" {
+  expect faults(walk_on(robs_kitchen, ">><<")) == [
+    "1 door was left open: Hall.",
+    "Rob Hale was still in Kitchen, not leaving. You last saw them at 0:04.",
+  ]
+  expect Review.of(walk_on(nias_hall, "{move_nia}>>>>>>")).verdict() == "1 thing to work on"
+}
+
+test "once she has reported someone, staying on is staying too long" {
+  in_time = walk_on(robs_kitchen, ">>dcs" + ".".repeat(20) + "<<")
+  expect in_time.time() == 27 and faults(in_time).is_empty()
+  expect faults(walk_on(robs_kitchen, ">>dcs" + ".".repeat(21) + "<<")) == [
+    "At 0:05 you should have left by Stairs. The whole floor was clear, and its doors were shut.",
+  ]
+}
+
+test "she isn't blamed for the time that she took to move someone" {
+  walk = walk_on(nias_hall, "{move_nia}>>>>>..c" + ".".repeat(20) + ">")
+  expect walk.time() == 35 and Review.of(walk).verdict() == "a clean sweep, with 1 reported inside"
+  expect said(walk, :roll_call)
+    == ["✓ Nia Cole was still in Hall, at a refuge. You reported them at 0:14."]
+  expect faults(walk_on(nias_hall, "{move_nia}>>>>>..c" + ".".repeat(21) + ">")) == [
+    "At 0:14 you should have left by East stairs. The whole floor was clear, and its doors were shut.",
+  ]
+}
+
+test "nor is she blamed for it with a door open" {
+  // The door is two steps from the east refuge, so it takes 5 seconds.
+  plan = nias_hall.replace("@....", "@../.")
+  expect said(walk_on(plan, "{move_nia}>>>>>..c" + ".".repeat(25) + ">"), :leaving).size == 1
+  expect said(walk_on(plan, "{move_nia}>>>>>..c" + ".".repeat(26) + ">"), :leaving)[1]
+    == "! At 0:14 you should have shut 1 door and left by East stairs. The whole floor was clear."
+}

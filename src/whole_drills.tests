@@ -261,13 +261,26 @@ test "the rules hold for a careful warden who stays on" {
   }
 }
 
-// The review points out all the carpet that isn't clear, and nothing that is.
+// Whether the room's doubtful cells all hold people that she sees at the end.
+fn is_all_in_sight(walk: Drill, room: Room) -> Bool {
+  in_view = plain_sight.places_in_view(walk.plan.floor, walk.now())
+  room.cells
+    .filter(cell => walk.statuses[walk.time()][cell] is :doubtful)
+    .all(cell => in_view[cell] and walk.now().people.any(person => person.cell == cell))
+}
+
+// The review points out all the carpet that's unseen or doubtful and no other, but leaves out a
+// room's doubt if that's all in sight.
 fn check_cells_reviewed(walk: Drill, review: Review) {
   about_rooms = review.findings.filter(finding => finding.topic is :unseen | :reentry)
   pointed_out = Set.of(about_rooms.flat_map(finding => finding.cells))
+  excused =
+    Set.of(walk.plan.rooms.filter(room => is_all_in_sight(walk, room)).flat_map(room => room.cells))
   for cell, tile in walk.plan.floor.tiles {
     if tile is :carpet {
-      expect pointed_out.has(cell) == (walk.sweep.status(cell) is not :clear)
+      status = walk.sweep.status(cell)
+      expect pointed_out.has(cell)
+        == (status is :unseen or (status is :doubtful and not excused.has(cell)))
     }
   }
 }
@@ -293,7 +306,7 @@ fn expected_reentry(walk: Drill, room: Room) -> Text? {
   doubtful = room.cells.count(cell => statuses[cell] is :doubtful)
   was_looked_into =
     room.cells.any(cell => walk.plan.floor.tiles[cell] is :carpet and statuses[cell] is not :unseen)
-  if doubtful == 0 or not was_looked_into { return none }
+  if is_all_in_sight(walk, room) or not was_looked_into { return none }
   start = log
     else return "{room.name} was never all clear. Someone could have reached {doubtful} of the cells that you'd seen."
   start + arrivals.keys().sorted().map(number => arrivals[number]).join("")
@@ -370,7 +383,7 @@ fn is_deserved(walk: Drill, praise: Str) -> Bool {
     "You saw every corner." => not cells.any(cell => statuses[cell] is :unseen)
     "By the end, no room that you had checked was in doubt." => not rooms.any(room => {
       room.cells.any(cell => tiles[cell] is :carpet and statuses[cell] is not :unseen)
-        and room.cells.any(cell => statuses[cell] is :doubtful)
+        and not is_all_in_sight(walk, room)
     })
     "Every door was shut." => left_open.is_empty()
     "Every door was shut, except the one that you left by." =>

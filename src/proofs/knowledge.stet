@@ -92,10 +92,13 @@ pub spec fn was_last_seen_then(
 
 // She saw them, or their report stood, which is as good.
 pub spec fn was_located(scenes: [Scene], views: [List<Bool>], number: Int, time: Int) -> Bool {
-  was_seen(scenes, views, number, time)
-    or (0 <= time < scenes.size
-      and 0 <= number < scenes[time].people.size
-      and scenes[time].people[number].reported_at is not none)
+  was_seen(scenes, views, number, time) or was_reported(scenes, number, time)
+}
+
+pub spec fn was_reported(scenes: [Scene], number: Int, time: Int) -> Bool {
+  0 <= time < scenes.size
+    and 0 <= number < scenes[time].people.size
+    and scenes[time].people[number].reported_at is not none
 }
 
 pub spec fn was_seen(scenes: [Scene], views: [List<Bool>], number: Int, time: Int) -> Bool {

@@ -39,7 +39,34 @@ fn stayed_too_long(walk: Drill) -> Finding? {
     was_floor_clear(walk, finding.time) and can_be_out_by(walk, finding.time, walk.time() - 21)
   }
 
+  // Nor is she told to have left before she moved someone that she had reported.
+  claim if result is some(finding) {
+    every later in finding.time + 1..walk.scenes.size { not had_a_lapse(walk, later) }
+  }
+
   lingering(walk) else idling(walk)
+}
+
+// Returns the latest second in which a report lapsed, or else the alarm.
+fn latest_lapse(walk: Drill) -> Second {
+  claim result < walk.scenes.size and (result == 0 or had_a_lapse(walk, result))
+  claim every later in result + 1..walk.scenes.size { not had_a_lapse(walk, later) }
+
+  for time in reverse 1..walk.scenes.size {
+    for number, person in walk.scenes[time].people {
+      if walk.scenes[time - 1].people[number].is_reported() and not person.is_reported() {
+        return time
+      }
+    }
+  }
+
+  0
+}
+
+spec fn had_a_lapse(walk: Drill, time: Int) -> Bool {
+  0 < time < walk.scenes.size and any number in 0..walk.plan.people.size {
+    was_reported(walk.scenes, number, time - 1) and not was_reported(walk.scenes, number, time)
+  }
 }
 
 fn lingering(walk: Drill) -> Finding? {
@@ -50,16 +77,16 @@ fn lingering(walk: Drill) -> Finding? {
     if lingered_from(walk, time) { result is not none }
   }
 
-  time = try first_done(walk)
+  time = try first_done(walk, latest_lapse(walk))
   way = try escape.way_out(walk, time)
   if walk.time() <= time + way.steps + time_to_finish { return none }
   should_have_left(walk, time, "The whole floor was clear, and its doors were shut")
 }
 
 spec fn lingered_from(walk: Drill, time: Second) -> Bool {
-  time <= walk.last_second_inside()
+  latest_lapse(walk) <= time <= walk.last_second_inside()
     and was_done(walk, time)
-    and (every earlier in 0..time { not was_done(walk, earlier) })
+    and (every earlier in latest_lapse(walk)..time { not was_done(walk, earlier) })
     and can_be_out_by(walk, time, walk.time() - 21)
 }
 
@@ -77,13 +104,16 @@ spec fn was_every_door_shut(walk: Drill, time: Int) -> Bool {
   }
 }
 
-fn first_done(walk: Drill) -> Second? {
-  claim if result is some(time) { time <= walk.last_second_inside() and was_done(walk, time) }
-  claim every later in 0..=walk.last_second_inside() {
+fn first_done(walk: Drill, since: Second) -> Second? {
+  claim if result is some(time) {
+    since <= time <= walk.last_second_inside() and was_done(walk, time)
+  }
+
+  claim every later in since..=walk.last_second_inside() {
     if was_done(walk, later) { result is some(time) and time <= later }
   }
 
-  for time in 0..walk.last_second_inside() + 1 {
+  for time in since..walk.last_second_inside() + 1 {
     if has_clear_floor(walk, time) and open_doors(walk, time).is_empty() { return time }
   }
 
@@ -118,7 +148,7 @@ fn idling(walk: Drill) -> Finding? {
     if idled_from(walk, time, door_time(walk, time)) { result is not none }
   }
 
-  time = try first_clear(walk)
+  time = try first_clear(walk, latest_lapse(walk))
   doors = open_doors(walk, time)
   if doors.is_empty() { return none }
   delay = door_time(walk, time)
@@ -132,23 +162,23 @@ fn idling(walk: Drill) -> Finding? {
 }
 
 spec fn idled_from(walk: Drill, time: Second, delay: Int) -> Bool {
-  time <= walk.last_second_inside()
+  latest_lapse(walk) <= time <= walk.last_second_inside()
     and was_floor_clear(walk, time)
-    and (every earlier in 0..time { not was_floor_clear(walk, earlier) })
+    and (every earlier in latest_lapse(walk)..time { not was_floor_clear(walk, earlier) })
     and not was_every_door_shut(walk, time)
     and can_delay(walk, time, delay, walk.time() - 21)
 }
 
-fn first_clear(walk: Drill) -> Second? {
+fn first_clear(walk: Drill, since: Second) -> Second? {
   claim if result is some(time) {
-    time <= walk.last_second_inside() and was_floor_clear(walk, time)
+    since <= time <= walk.last_second_inside() and was_floor_clear(walk, time)
   }
 
-  claim every later in 0..=walk.last_second_inside() {
+  claim every later in since..=walk.last_second_inside() {
     if was_floor_clear(walk, later) { result is some(time) and time <= later }
   }
 
-  for time in 0..walk.last_second_inside() + 1 {
+  for time in since..walk.last_second_inside() + 1 {
     if has_clear_floor(walk, time) { return time }
   }
 

@@ -48,19 +48,22 @@ fn was_looked_into(walk: Drill, room: Room) -> Bool {
 }
 
 fn reentry_findings(walk: Drill) -> List<Finding> {
-  findings = rooms_by_name(walk).filter_map(room => doubtful_part(walk, room))
+  in_sight = walk.now().look(walk.plan.floor).people
+  findings = rooms_by_name(walk).filter_map(room => doubtful_part(walk, room, in_sight))
   or_praise(findings, walk, :reentry, "By the end, no room that you had checked was in doubt.")
 }
 
-fn doubtful_part(walk: Drill, room: Room) -> Finding? {
-  claim if was_looked_into(walk, room) {
+fn doubtful_part(walk: Drill, room: Room, in_sight: [Cell?]) -> Finding? {
+  proved require in_sight == walk.now().look(walk.plan.floor).people[..]
+
+  claim if was_looked_into(walk, room) and not sees_all_doubt(walk, room) {
     points_out(walk, room, :doubtful, result)
   } else {
     result is none
   }
 
   cells = walk.cells_with(room, :doubtful)
-  if cells.is_empty() or not was_looked_into(walk, room) { return none }
+  if cells.all(cell => in_sight.has(cell)) or not was_looked_into(walk, room) { return none }
 
   text: Text = match last_clear(walk, room) {
     some(time) => "{room.name} was clear at {clock(time)}, but could have been reentered.{reentries(walk, room, time)}"
@@ -68,6 +71,17 @@ fn doubtful_part(walk: Drill, room: Room) -> Finding? {
   }
 
   Finding { topic: :reentry, text, time: walk.time(), cells }
+}
+
+// Each doubtful cell that counts holds someone that she sees at the end.
+spec fn sees_all_doubt(walk: Drill, room: Room) -> Bool {
+  every cell in room.cells {
+    if has_status(walk, room, cell, :doubtful) {
+      any number, person in walk.now().people {
+        person.cell == cell and was_seen(walk.scenes, walk.views, number, walk.time())
+      }
+    }
+  }
 }
 
 fn last_clear(walk: Drill, room: Room) -> Second? {
