@@ -11,7 +11,13 @@ pub fn statuses(floor: Floor, scenes: [Scene], views: [List<Bool>]) -> List<Stat
   // Someone that she has never seen could have begun anywhere.
   places = List<Cell>.filled_by(floor.size(), cell => cell).filter(cell => is_ground(floor, cell))
   var doubtful = roam(floor, places.filter(cell => not watched[0][cell]), watched[1..])
-  for person in 0..scenes[0].people.size {
+  var reported = Set<Cell>()
+  for person, occupant in scenes[scenes.size - 1].people {
+    if occupant.reported_at is some(call) {
+      reported.add(scenes[call - 1].people[person].cell)
+      continue
+    }
+
     time = scenes.find_last_where(scene => is_seen(floor, scenes, views, person, scene.time))
       else continue
     cell = scenes[time].people[person].cell
@@ -20,7 +26,7 @@ pub fn statuses(floor: Floor, scenes: [Scene], views: [List<Bool>]) -> List<Stat
 
   List.filled_by(floor.size(), cell => {
     if not views[..scenes.size].any(view => view[cell]) { return :unseen }
-    if doubtful.has(cell) { :doubtful } else { :clear }
+    if doubtful.has(cell) { :doubtful } else if reported.has(cell) { :reported } else { :clear }
   })
 }
 

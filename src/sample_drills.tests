@@ -3,8 +3,9 @@ import random { Rng }
 import ./drill { Action, Drill }
 import ./floor { Direction }
 import ./generator
-import ./plan { Plan }
+import ./plan { Habit, Person, Plan, Refuge }
 import ./plan_file
+import ./routes { distances_to }
 
 const legend = """
   exit 1 Up
@@ -150,4 +151,63 @@ pub fn any_action(edit rng: Rng) -> Action {
     2 | 3 => :shut_door
     else => :step(Direction.all[rng.below(4)])
   }
+}
+
+// Gives each exit a refuge, anywhere at all, and has most people refuse or need help.
+pub fn with_refuges(take plan: Plan, seed: u32) -> Plan {
+  var rng = random.new(seed)
+  carpet = plan.rooms.flat_map(room => room.cells).filter(cell => plan.floor.tile(cell) is :carpet)
+  cells = rng.sample(carpet, plan.exits.size)
+  plan.refuges = List.filled_by(cells.size, exit => Refuge {
+    exit,
+    distances: distances_to(plan.floor, cells[exit]),
+  })
+
+  rng.shuffle(edit plan.refuges)
+  for edit person in plan.people {
+    if rng.chance(0.25) { continue }
+    person.habit = if rng.chance(0.3) { Habit.refuses } else { Habit.needs_help }
+    person.coat = none
+  }
+
+  plan
+}
+
+// A small floor with refuges, whose exits the radio mentions early or not at all.
+pub fn small_with_refuges(seed: u32) -> Plan {
+  var rng = random.new(seed)
+  var plan = match seed % 3 {
+    0 => jumbled(seed)
+    1 => warren(seed)
+    else => closets(seed)
+  }
+
+  if plan.people.is_empty() {
+    plan.people.push(Person { name: "Di", start: plan.start, habit: :waits })
+  }
+
+  for edit exit in plan.exits {
+    exit.blocked_at = if rng.chance(0.7) { Size(rng.between(20, 100)) } else { none }
+  }
+
+  with_refuges(plan, seed)
+}
+
+// She walks at random, and often directs people or calls, but never leaves. With fewer seconds,
+// it's the start of the same walk.
+pub fn fuss(take plan: Plan, seed: u32, seconds: Size) -> Drill {
+  var rng = random.new(seed), walk = Drill.new(plan, seed)
+  while walk.ending is none and walk.time() < seconds {
+    action: Action = match rng.below(6) {
+      0 => :direct
+      1 => :call
+      else => any_action(edit rng)
+    }
+
+    if not is_leaving(walk, action) {
+      walk.act(action) catch _ {}
+    }
+  }
+
+  walk
 }

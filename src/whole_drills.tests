@@ -3,13 +3,17 @@ import random
 import ./careful_warden
 import ./drill { Drill, Scene }
 import ./floor { Cell, Direction }
+import ./messages { appearance }
 import ./plain_doubt
 import ./plain_escape { earliest_exit, is_blocked, steps_to }
+import ./plain_reports
 import ./plain_sight
 import ./plan { Room, Second, clock }
 import ./plan_file
 import ./review { Finding, Review }
-import ./sample_drills { closets, dawdle, generated, jumbled, potter, walk_carelessly, warren }
+import ./sample_drills {
+  closets, dawdle, fuss, generated, jumbled, potter, small_with_refuges, walk_carelessly, warren,
+}
 
 const sample_plan: [u8] = embed "../plans/east-wing.plan"
 
@@ -44,21 +48,83 @@ test "the rules hold for a warden who potters about a warren" (seed: u32) {
   check_rules(potter(warren(seed), seed))
 }
 
+test "the rules hold for a warden who directs people and calls at random" (seed: u32) {
+  check_rules(fuss(small_with_refuges(seed), seed, each(15, 35, 60, 90)))
+}
+
+test "a call is refused just if there's nobody in sight to report" (seed: u32) {
+  var walk = fuss(small_with_refuges(seed), seed, each(0..30))
+  in_view = plain_sight.places_in_view(walk.plan.floor, walk.now())
+  if walk.now().people.any(
+    person => in_view[person.cell]
+      and person.reported_at is none
+      and plain_reports.is_staying_inside(appearance(person.activity))
+  ) {
+    walk.act(:call)
+  } else if walk.ending is none {
+    expect walk.act(:call) fails :nobody_to_report
+  }
+}
+
 fn check_rules(walk: Drill) {
   review = Review.of(walk)
+  views = walk.scenes.map(scene => plain_sight.places_in_view(walk.plan.floor, scene))
+  check_reports(walk, views)
+  check_refuges(walk)
   check_clear_cells(walk)
-  check_statuses(walk)
+  check_statuses(walk, views)
   check_flags(walk, review)
   check_moments(walk, review)
   check_cells_reviewed(walk, review)
   check_reentries(walk, review)
   check_doors(walk, review)
-  check_roll(walk, review)
+  check_roll(walk, review, views)
   check_praise(walk, review)
   check_trail(walk, walk.scenes.map(scene => scene.warden))
   for number in 0..walk.plan.people.size {
     check_trail(walk, walk.scenes.map(scene => scene.people[number].cell))
   }
+}
+
+fn check_reports(walk: Drill, views: [List<Bool>]) {
+  for time, reports in plain_reports.standing(walk, views) {
+    expect walk.scenes[time].people.map(person => person.reported_at) == reports
+    for number, person in walk.scenes[time].people {
+      expect walk.events.has((time, :reported(number, person.cell))) == (reports[number] == time)
+    }
+  }
+}
+
+// Whoever is sent to a refuge takes the right one, by the quickest way, until they're sent again.
+fn check_refuges(walk: Drill) {
+  for (time, event) in walk.events {
+    :sent_to_refuge(number, choice) = event else continue
+    from = Scene { ..walk.scenes[time - 1], warden: walk.scenes[time - 1].people[number].cell }
+    var choices = List<(Int, Size)>()
+    for listed, refuge in walk.plan.refuges {
+      is_mentioned =
+        walk.plan.exits[refuge.exit].blocked_at is some(blocked_at) and blocked_at - 45 <= from.time
+      if not is_mentioned {
+        choices.push((steps_to(walk.plan, from, refuge.cell()), listed))
+      }
+    }
+
+    expect choice == choices.min().map(((_, listed)) => listed)
+    (steps, refuge) = choices.min() else continue
+    for scene in walk.scenes[time..] {
+      if scene.time > time and was_sent_to_a_refuge(walk, number, scene.time) { break }
+      (person, has_arrived) = (scene.people[number], scene.time >= from.time + steps)
+      expect (person.cell == walk.plan.refuges[refuge].cell()) == has_arrived
+      expect person.activity
+        == if has_arrived { :at_refuge(refuge) } else { :going_to_refuge(refuge) }
+    }
+  }
+}
+
+fn was_sent_to_a_refuge(walk: Drill, number: Size, time: Second) -> Bool {
+  walk.events.any(
+    ((when, event)) => when == time and event is :sent_to_refuge(person, _) and person == number
+  )
 }
 
 fn check_clear_cells(walk: Drill) {
@@ -76,9 +142,8 @@ fn check_clear_cells(walk: Drill) {
 }
 
 // The plain version is slow, so on a large floor it's asked about only some of the seconds.
-fn check_statuses(walk: Drill) {
+fn check_statuses(walk: Drill, views: [List<Bool>]) {
   floor = walk.plan.floor
-  views = walk.scenes.map(scene => plain_sight.places_in_view(floor, scene))
   for time, scene in walk.scenes {
     look = scene.look(floor)
     expect views[time] == List.filled_by(
@@ -121,12 +186,14 @@ fn expected_moments(walk: Drill) -> List<Departure> {
   inside = walk.scenes.filter(scene => walk.plan.floor.tiles[scene.warden] is not :exit)
   exit_times = inside.map(scene => earliest_exit(walk.plan, scene))
   var moments = List<Departure>()
-  if inside.find_where(scene => is_clear(walk, scene) and open_doors(walk, scene).is_empty())
-        is some(time)
+  counted = inside[(inside.find_last_where(scene => has_a_lapse(walk, scene)) else 0)..]
+  if counted.first_where(
+    scene => is_clear(walk, scene) and open_doors(walk, scene).is_empty()
+  )?.time is some(time)
       and exit_times[time] is some(out)
       and walk.time() - out > 20 {
     moments.push(Departure { time, reason: "The whole floor was clear, and its doors were shut." })
-  } else if inside.first_where(scene => is_clear(walk, scene)) is some(scene) {
+  } else if counted.first_where(scene => is_clear(walk, scene)) is some(scene) {
     doors = open_doors(walk, scene)
     door_time = Size(doors.sum(door => 2 * steps_to(walk.plan, scene, door) + 1))
     if not doors.is_empty()
@@ -158,9 +225,20 @@ fn expected_moments(walk: Drill) -> List<Departure> {
   moments
 }
 
+// Whether someone who was reported has just moved.
+fn has_a_lapse(walk: Drill, scene: Scene) -> Bool {
+  for number, before in walk.scenes[max(scene.time - 1, 0)].people {
+    if before.reported_at is not none and before.cell != scene.people[number].cell { return true }
+  }
+
+  false
+}
+
 fn is_clear(walk: Drill, scene: Scene) -> Bool {
   for cell, tile in walk.plan.floor.tiles {
-    if tile is :carpet | :door and walk.statuses[scene.time][cell] is not :clear { return false }
+    if tile is :carpet | :door and walk.statuses[scene.time][cell] is :unseen | :doubtful {
+      return false
+    }
   }
 
   true
@@ -288,15 +366,18 @@ fn check_cells_reviewed(walk: Drill, review: Review) {
 // The plain version: live through the drill, and keep a log for the room that starts afresh
 // whenever it's clear.
 fn expected_reentry(walk: Drill, room: Room) -> Text? {
-  var log: Text? = none, arrivals = Map<Int, Text>()
+  var log: Text? = none, arrivals = Map<Int, Text>(), outside = Set<Int>()
   for time, scene in walk.scenes {
-    if room.cells.all(cell => walk.statuses[time][cell] is :clear) {
+    if room.cells.all(cell => walk.statuses[time][cell] is :clear | :reported) {
       log = "{room.name} was clear at {clock(time)}, but could have been reentered."
       arrivals.clear()
+      outside.clear()
     }
 
     for number, person in walk.plan.people {
-      if room.cells.has(scene.people[number].cell) and not arrivals.has(number) {
+      if not room.cells.has(scene.people[number].cell) {
+        outside.add(number)
+      } else if outside.has(number) and not arrivals.has(number) {
         arrivals[number] = " {person.name} did go in, at {clock(time)}."
       }
     }
@@ -349,7 +430,7 @@ test "a warden who shuts each door behind her is never blamed for one" (seed: u3
   expect not Review.of(walk).findings.any(finding => finding.topic is :doors and finding.is_fault)
 }
 
-fn check_roll(walk: Drill, review: Review) {
+fn check_roll(walk: Drill, review: Review, views: [List<Bool>]) {
   lines = review.findings.filter(finding => finding.topic is :roll_call)
   expect lines.size == walk.plan.people.size
   for number, person in walk.plan.people {
@@ -357,13 +438,43 @@ fn check_roll(walk: Drill, review: Review) {
     expect lines[number].text.starts_with(
       "{person.name} {if is_out { "left by" } else { "was still in" }}"
     )
-    expect lines[number].is_fault != is_out
+    if is_out {
+      expect not lines[number].is_fault and walk.now().people[number].reported_at is none
+    } else {
+      expect (lines[number].text, lines[number].is_fault) == expected_line(walk, views, number)
+    }
+
     if walk.scenes.first_where(scene => walk.plan.floor.tile(scene.people[number].cell) is :exit)
         is some(scene) {
       exit = walk.plan.place_name(scene.people[number].cell)
       expect lines[number].text == "{person.name} left by {exit} at {clock(scene.time)}."
     }
   }
+}
+
+// The plain version of the line for someone who is inside, and of whether it's a fault.
+fn expected_line(walk: Drill, views: [List<Bool>], number: Size) -> (Text, Bool) {
+  (plan, person) = (walk.plan, walk.now().people[number])
+  shown_as = appearance(person.activity)
+  start = "{plan.people[number].name} was still in {plan.place_name(person.cell)}, {shown_as}."
+  call = person.reported_at else {
+    seen = walk.scenes.find_last_where(
+      scene => plain_doubt.is_seen(plan.floor, walk.scenes, views, number, scene.time)
+    ) else return ("{start} You never saw them.", true)
+    return ("{start} You last saw them at {clock(seen)}.", true)
+  }
+
+  line = "{start} You reported them at {clock(call)}."
+  for refuge in plan.refuges {
+    exit = plan.exits[refuge.exit]
+    if shown_as == "at a refuge"
+        and refuge.cell() == person.cell
+        and is_blocked(plan, exit.cell(), walk.time()) {
+      return ("{line} {exit.name} was blocked.", true)
+    }
+  }
+
+  (line, shown_as == "stranded")
 }
 
 // Praise for the rooms and the doors has to be true just as it's worded.
@@ -433,4 +544,22 @@ test "the closets bring out each way of staying too long" {
   for part in parts {
     expect (part, reports.count(report => report.contains(part)) >= 5) == (part, true)
   }
+}
+
+test "the floors with refuges bring out each kind of report, and lapses" {
+  walks = List.filled_by(200, number => fuss(small_with_refuges(u32(number)), u32(number), 90))
+  reports = walks.map(walk => Review.of(walk).report())
+  parts: List<Text> = [
+    "refusing. You reported",
+    "refuge. You reported",
+    "stranded. You reported",
+    "Up was blocked.",
+    "could have been reentered",
+  ]
+  for part in parts {
+    expect (part, reports.count(report => report.contains(part)) >= 5) == (part, true)
+  }
+
+  with_lapses = walks.filter(walk => walk.scenes.any(scene => has_a_lapse(walk, scene)))
+  expect with_lapses.count(walk => Review.of(walk).report().contains("floor was clear")) >= 5
 }
