@@ -101,7 +101,8 @@ test "a plan may have a refuge that nobody needs" {
 test "with no plan, a floor is generated" {
   run_as_written()
   Env.arguments = []
-  Stdin.after(1s, "q")
+  Stdin.after(1s, "\r")
+  Stdin.after(2s, "?q")
   expect main() == 0 and Stdout.out.contains("Corridor")
 }
 

@@ -10,6 +10,7 @@ import ./sweep { Status }
 pub table Symbol | glyph: Str | ink: u8 | paper: u8 {
   warden         | "@ "       | 231     | 27
   person         | "Jo"       | 16      | 219
+  reported       | "?✓"       | 16      | 183
   unseen         | "░░"       | 240     | 233
   in_view        | "· "       | 157     | 28
   clear          | "· "       | 71      | 22
@@ -20,6 +21,7 @@ pub table Symbol | glyph: Str | ink: u8 | paper: u8 {
   desk           | "=="       | 252     | 239
   shut_door      | "++"       | 16      | 179
   open_door      | "/ "       | 222     | 236
+  refuge         | "⌂·"       | 231     | 22
   open_exit      | "EX"       | 16      | 46
   closing_exit   | "E!"       | 16      | 226
   blocked_exit   | "XX"       | 231     | 160
@@ -36,6 +38,8 @@ pub data Picture {
   focus: Cell,
   // Where to draw each of the plan's people, if anywhere.
   people: List<Cell?>,
+  // Where each of them is, if their report stands.
+  reported: List<Cell?>,
   shut_doors: Set<Cell>,
   in_view: List<Bool>,
   statuses: [Status],
@@ -57,15 +61,27 @@ pub fn draw(edit frame: Frame, plan: Plan, picture: Picture) {
   }
 
   for number, spot in picture.people {
-    if spot is some(cell) and cell != picture.warden {
+    if spot is some(cell) and cell != picture.warden and not picture.reported.has(cell) {
       (column, row) = plan.floor.position(cell)
       frame.put(
         (column - left) * 2,
         row - top,
-        badge(plan.people[number].name),
+        first_columns(plan.people[number].name, 2),
         Symbol.person.style(),
       )
     }
+  }
+
+  // A report takes half of its cell. Anyone else there is left out, or they'd seem to be reported.
+  for number, spot in picture.reported {
+    cell = spot else continue
+    (column, row) = plan.floor.position(cell)
+    style = Symbol.reported.style()
+    if picture.people[number] is not none and cell != picture.warden {
+      frame.put((column - left) * 2, row - top, first_columns(plan.people[number].name, 1), style)
+    }
+
+    frame.put((column - left) * 2 + 1, row - top, Symbol.reported.glyph[1..], style)
   }
 
   for room in plan.rooms {
@@ -77,7 +93,7 @@ pub fn draw(edit frame: Frame, plan: Plan, picture: Picture) {
 }
 
 // A door or an exit gives up half of its glyph to show that it's marked. An open doorway has to be
-// checked like any other cell, so it also shows its status there.
+// checked like any other cell, so it also shows its status there, and so does a refuge.
 fn appearance(symbol: Symbol, ground: Symbol) -> (Text, Style) {
   match (symbol, ground) {
     (:shut_door | :open_door | :open_exit | :closing_exit | :blocked_exit, :marked) =>
@@ -85,15 +101,17 @@ fn appearance(symbol: Symbol, ground: Symbol) -> (Text, Style) {
     (:open_door, :unseen) => ("/░", ground.style())
     (:open_door, :doubtful) => ("/?", ground.style())
     (:open_door, _) => (symbol.glyph, ground.style())
+    (:refuge, _) =>
+      (first_columns(symbol.glyph, 1) + first_columns(ground.glyph, 1), ground.style())
     else => (symbol.glyph, symbol.style())
   }
 }
 
-// As much of a name as fits in a cell.
-fn badge(name: Str) -> Text {
+// As much of a name or a glyph as fits in so many columns.
+fn first_columns(text: Str, columns: Size) -> Text {
   var letters = ""
-  for letter in name.chars {
-    if tui.display_width("{letters}{letter}") > 2 { break }
+  for letter in text.chars {
+    if tui.display_width("{letters}{letter}") > columns { break }
     letters.push_char(letter)
   }
 
@@ -151,7 +169,7 @@ fn symbol_at(plan: Plan, picture: Picture, cell: Cell) -> Symbol? {
     :wall => :wall
     :cabinet => :cabinet
     :desk => :desk
-    :carpet => picture.ground(cell)
+    :carpet => if plan.is_refuge(cell) { :refuge } else { picture.ground(cell) }
     :door => if picture.shut_doors.has(cell) { :shut_door } else { :open_door }
     :exit =>
       exit_symbol(plan.exits[plan.exit_at(cell) else panic("every exit is listed")], picture.time)

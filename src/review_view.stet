@@ -14,12 +14,21 @@ const long_jump = 10
 const pan_keys: List<(Char, Direction)> = [('h', :west), ('j', :south), ('k', :north), ('l', :east)]
 
 pub fn show(walk: Drill, edit debrief: Debrief) {
-  ui.label("Review of {walk.plan.title}: {debrief.review.verdict()}", style: Style { bold: true })
+  heading(walk.plan.title, debrief.review.verdict())
   if debrief.shows_map { replay_page(walk, edit debrief) } else { findings_page(edit debrief) }
   if ui.is_pressed(:enter) {
     debrief.shows_map = not debrief.shows_map
     debrief.select(debrief.selected)
   }
+}
+
+// A long title is cut short, so that the verdict is shown whole.
+fn heading(title: Str, verdict: Str) {
+  ui.with_size(height: :fixed(1), (columns, _) => {
+    ending = ": {verdict}"
+    start = tui.truncate("Review of {title}", max(columns - tui.display_width(ending), 0))
+    ui.label(start + ending, style: Style { bold: true })
+  })
 }
 
 fn findings_page(edit debrief: Debrief) {
@@ -108,6 +117,7 @@ fn picture(walk: Drill, debrief: Debrief) -> Picture {
     warden: scene.warden,
     focus: focus(walk, debrief),
     people: scene.people.map(person => person.spot(scene.time)),
+    reported: scene.reported(),
     shut_doors: scene.shut_doors(),
     in_view: scene.look(walk.plan.floor).in_view,
     statuses: walk.statuses[scene.time],

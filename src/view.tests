@@ -1,5 +1,5 @@
 // A Session runs the view with no terminal.
-import ./helpers { robs_kitchen, suite_with }
+import ./helpers { nias_hall, robs_kitchen, suite_with }
 import ./plan_file
 
 fn render(edit session: ui.Session, edit state: App) -> Text {
@@ -151,10 +151,54 @@ test "c calls the chief warden, once there's someone to report" {
     "0:02",
   ])
   expect_parts(screen_on(robs_kitchen, "llcd"), ["Rob Hale (refusing)", "1 of 2 areas clear"])
-  expect screen_on(robs_kitchen, "llcdc").contains("0:04 You report Rob Hale, in Kitchen.")
+  expect_parts(screen_on(robs_kitchen, "llcdc"), [
+    "0:04 You report Rob Hale, in Kitchen.",
+    "2 of 2 areas clear",
+  ])
 }
 
 test "the hints name c, and fit on the screen" {
   hints = screen_after("").lines()[23]
   expect hints.contains("c call") and hints.ends_with("q stop")
+}
+
+test "a refuge is marked beside its status" {
+  (keys, glyphs) = each(("", "++░░░░⌂░██"), ("ll", "/ · Ro⌂·██"), ("lls", "++? ? ⌂?██"))
+  expect screen_on("{robs_kitchen}\nrefuge k by 1", keys).contains(glyphs)
+}
+
+test "a reported person's cell is marked, in sight or not" {
+  expect screen_on(robs_kitchen, "lldc").contains("/ · R✓· ██")
+  expect screen_on(robs_kitchen, "lldcsh").contains("++· ?✓· ██")
+  expect screen_on(robs_kitchen, "lldclll").contains("/ · @✓· ██")
+  expect screen_on("{robs_kitchen}\nrefuge P by 1", "lldcsh").contains("++· ⌂✓· ██")
+  expect screen_on(robs_kitchen.replace("Rob Hale", "王芳"), "lldc").contains("/ · ?✓· ██")
+}
+
+test "someone who shares a reported person's cell isn't drawn as reported" {
+  plan = each("{nias_hall}\nperson W refuses Rob", "person W refuses Rob\n{nias_hall}")
+  expect screen_on(plan, "dc").contains("EXR✓· · @ ")
+}
+
+test "the replay marks a report only in the seconds that it stood" {
+  (time, glyphs) = each((2, "EXNi· "), (3, "EXN✓· "), (5, "E!N✓· "), (6, "E!⌂·Ni"))
+  screen = screen_on(nias_hall, "d c  dllllll\r" + "\x1b[D".repeat(12 - time))
+  expect_parts(screen, ["Replay 0:0{time}", glyphs, "⌂·EX"])
+}
+
+test "the verdict is shown whole, however long the title is" {
+  heading = screen_on("{robs_kitchen}\ntitle {"Annex ".repeat(each(1, 20))}", "lldcshh").lines()[0]
+  expect heading.starts_with("Review of Annex")
+  expect heading.ends_with(": a clean sweep, with 1 reported inside")
+}
+
+test "the briefing teaches refuges and calling, and has their marks" {
+  expect_parts(screen_after("?"), [
+    "refuse to go",
+    "report them anew.",
+    "call the chief warden",
+    "⌂· refuge",
+    "?✓ reported person",
+    "E! closing exit",
+  ])
 }

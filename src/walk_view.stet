@@ -2,7 +2,7 @@
 import extra/term_ui as ui
 import extra/tui { Key, Run, Style }
 import ./app { App }
-import ./drill { Action, Drill, are_as_last_seen, was_seen }
+import ./drill { Action, Drill, are_as_last_seen, are_reported, was_seen }
 import ./map_view { Picture }
 import ./messages { appearance }
 import ./plan { Second, clock }
@@ -115,7 +115,8 @@ fn wrapped(runs: [Run], columns: Size) -> List<List<Run>> {
 }
 
 fn picture(walk: Drill) -> Picture {
-  // The map is given the people that she can see, and the doors and the ground as she knows them.
+  // The map is given the people that she can see or has reported, and the doors and the ground as
+  // she knows them.
   claim result.people.size == walk.plan.people.size and every number, spot in result.people {
     match spot {
       some(cell) => was_seen(walk.scenes, walk.views, number, walk.time())
@@ -124,6 +125,7 @@ fn picture(walk: Drill) -> Picture {
     }
   }
 
+  claim are_reported(walk.now(), result.reported)
   claim are_as_last_seen(result.shut_doors, walk.scenes, walk.views)
   claim result.statuses == walk.statuses[walk.time()][..]
     and result.in_view == walk.views[walk.time()]
@@ -135,6 +137,7 @@ fn picture(walk: Drill) -> Picture {
     warden: walk.now().warden,
     focus: walk.now().warden,
     people: look.people,
+    reported: look.reported,
     shut_doors: walk.thought_shut,
     in_view: look.in_view,
     statuses: walk.statuses[walk.time()],

@@ -4,7 +4,7 @@ import ./floor { Cell }
 import ./plain_doubt { is_seen }
 import ./plain_sight { places_in_view }
 import ./plan { Habit, Person, Plan, Second }
-import ./sample_drills { generated, jumbled, warren }
+import ./sample_drills { generated, jumbled, warren, with_refuges }
 import ./view
 
 // A drill on a screen of its own, with the cells that have been in view in each second.
@@ -59,10 +59,10 @@ fn any_plan(seed: u32, edit rng: Rng) -> Plan {
   }
 
   for edit exit in plan.exits { exit.blocked_at = Size(rng.below(200)) }
-  plan
+  if rng.chance(0.5) { with_refuges(plan, seed) } else { plan }
 }
 
-fn any_key(edit rng: Rng) -> Text { "{Char("hjklhjkl    ssd".bytes[rng.below(15)])}" }
+fn any_key(edit rng: Rng) -> Text { "{Char("hjklhjkl    ssdc".bytes[rng.below(16)])}" }
 
 // Changes some of the things that she can't see at the alarm, and perhaps some that she can.
 fn varied(take plan: Plan, edit rng: Rng) -> Plan {
@@ -121,10 +121,45 @@ test "many such pairs stay alike for half a minute" {
   expect List.filled_by(100, number => compare_worlds(u32(number))).count(time => time >= 30) >= 10
 }
 
+// Rule 10.
+test "nothing shows who will refuse or needs help, until she directs one of them" (seed: u32) {
+  var rng = random.new(seed)
+  plan = with_refuges(any_plan(seed, edit rng), seed)
+  people = plan.people.map(person => if person.habit is :refuses | :needs_help {
+    Person { ..person, habit: :waits }
+  } else {
+    person
+  })
+
+  var one = World.new(plan, seed), other = World.new(Plan { ..plan, people }, seed), key = ""
+  for _ in 0..60 {
+    (screen, other_screen) = (one.press(key), other.press(key))
+    if other.state.walk.events.any(
+      ((_, event)) => event is :directed(number, _) and people[number] != plan.people[number]
+    ) {
+      break
+    }
+
+    expect screen.runs() == other_screen.runs()
+    key = any_key(edit rng)
+  }
+}
+
 // The plain version of the map: what should be drawn on a cell where someone could stand.
 fn World.expected_glyph(self, cell: Cell) -> Text {
   walk = @state.walk
-  if cell == walk.now().warden { return "@ " }
+  reported = walk.now().people
+    .find_last_where(person => person.cell == cell and person.reported_at is not none)
+  if cell == walk.now().warden {
+    return if reported is none { "@ " } else { "@✓" }
+  }
+
+  is_refuge = walk.plan.refuges.any(refuge => refuge.cell() == cell)
+  if reported is some(number) {
+    if @people_in_sight().has(number) { return "{walk.plan.people[number].name[..1]}✓" }
+    return if is_refuge { "⌂✓" } else if walk.plan.floor.tiles[cell] is :door { "/✓" } else { "?✓" }
+  }
+
   if @people_in_sight().last_where(number => walk.now().people[number].cell == cell)
       is some(number) {
     return walk.plan.people[number].name[..2]
@@ -141,9 +176,9 @@ fn World.expected_glyph(self, cell: Cell) -> Text {
   }
 
   match walk.statuses[walk.time()][cell] {
-    :unseen => "░░"
-    :doubtful | :reported => "? "
-    :clear => "· "
+    :unseen => if is_refuge { "⌂░" } else { "░░" }
+    :doubtful | :reported => if is_refuge { "⌂?" } else { "? " }
+    :clear => if is_refuge { "⌂·" } else { "· " }
   }
 }
 
