@@ -8,8 +8,8 @@ const width = 39
 const height = 17
 const narrowest_room = 5
 
-// A careful walk takes three or four minutes.
-const time_allowed = 300
+// A careful walk takes about four minutes, but can take over six if she has to check rooms again.
+const time_allowed = 420
 
 type Furniture = desks | big_table | shelves | cubicles
 
@@ -36,7 +36,7 @@ const names: List<Text> = [
   "Hugo Lima", "Ines Costa", "Jun Mori", "Kofi Addo", "Lena Novak", "Maeve Ryan", "Noor Haddad",
 ]
 
-// A drill takes the first five to eight of these.
+// A drill takes the first five to eight of these, besides the two people who stay inside.
 const habits: List<Habit> = [:leaves, :waits, :wanders, :waits, :leaves, :waits, :leaves, :wanders]
 
 // The inside of a room. Its front row is beside the corridor, and `inward` is 1 or -1.
@@ -46,7 +46,7 @@ fn Plot.cell(self, across: Int, back: Int) -> Int {
   (@front + back * @inward) * width + @left + across
 }
 
-data Sketch { rng: Rng, map: List<u8>, lines: List<Text> = [] }
+data Sketch { rng: Rng, map: List<u8>, lines: List<Text> = [], people: Map<Text, Habit> = Map() }
 
 pub fn plan_text(seed: u32) -> Text {
   var sketch = Sketch { rng: random.new(seed), map: List.filled(width * height, u8('#')) }
@@ -61,9 +61,13 @@ pub fn plan_text(seed: u32) -> Text {
   sketch.add_exits(corridor, lobby)
   sketch.add_people(offices)
   sketch.add_schedule()
+  sketch.add_people_who_stay(offices)
 
   rows = sketch.map.chunks(width).map(row => row.utf8_lossy())
-  "title Floor {seed}\n\nmap\n{rows.join("\n")}\nend\n\n{sketch.lines.join("\n")}\n"
+
+  // They're listed by name, so that their order on her screen says nothing about their habits.
+  people = sketch.people.map((name, habit) => "person {Char(name[0])} {habit.word} {name}").sorted()
+  "title Floor {seed}\n\nmap\n{rows.join("\n")}\nend\n\n{people.join("\n")}\n\n{sketch.lines.join("\n")}\n"
 }
 
 fn Sketch.add_corridor(edit self, row: Int) {
@@ -138,6 +142,9 @@ fn Sketch.add_exits(edit self, corridor: Int, lobby: Plot) {
   @map[corridor * width] = '1'
   @map[lobby.cell(lobby.width - 1, lobby.depth)] = '2'
   @map[(corridor + 2) * width - 1] = '3'
+  @place_refuge('X', (corridor + 1) * width + 1)
+  @place_refuge('Y', lobby.cell(lobby.width - 2, lobby.depth - 1))
+  @place_refuge('Z', (corridor + 1) * width - 3)
   side = if lobby.inward < 0 { "North" } else { "South" }
   @lines += [
     "room z Lobby",
@@ -145,23 +152,37 @@ fn Sketch.add_exits(edit self, corridor: Int, lobby: Plot) {
     "exit 1 West stairs",
     "exit 2 {side} stairs",
     "exit 3 East stairs",
+    "refuge X by 1",
+    "refuge Y by 2",
+    "refuge Z by 3",
     "",
   ]
 }
 
+// If the warden starts on that cell, the refuge is just east of it.
+fn Sketch.place_refuge(edit self, mark: u8, cell: Int) {
+  @map[if @map[cell] == '@' { cell + 1 } else { cell }] = mark
+}
+
 fn Sketch.add_people(edit self, plots: [Plot]) {
   people = @rng.sample(names, @rng.between(5, habits.size))
-  var lines = List<Text>()
-  for number, name in people {
-    @map[@free_cell(plots)] = name[0]
-    lines.push("person {Char(name[0])} {habits[number].name} {name}")
-  }
-
-  @lines += lines.sorted()
+  for number, name in people { @add_person(plots, name, habits[number]) }
 
   // The forgetful one either leaves unprompted, or is someone that she'll have sent out herself.
   forgetful = people[@rng.below(2)]
   @lines += ["coat {Char(forgetful[0])} at {Char(u8('a') + u8(@rng.below(plots.size)))}", ""]
+}
+
+// They're chosen last, so that they don't change the rest of what a seed gives.
+fn Sketch.add_people_who_stay(edit self, plots: [Plot]) {
+  pair = @rng.sample(names.filter(name => not @people.has(name)), 2)
+  @add_person(plots, pair[0], :refuses)
+  @add_person(plots, pair[1], :needs_help)
+}
+
+fn Sketch.add_person(edit self, plots: [Plot], name: Str, habit: Habit) {
+  @map[@free_cell(plots)] = name[0]
+  @people[name] = habit
 }
 
 fn Sketch.free_cell(edit self, plots: [Plot]) -> Int {

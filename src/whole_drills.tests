@@ -17,17 +17,11 @@ import ./sample_drills {
 
 const sample_plan: [u8] = embed "../plans/east-wing.plan"
 
-test "a careful warden can clear any generated floor, and nearly always in time" {
-  var late = List<u32>()
+test "a careful warden makes a clean sweep of a generated floor, in time" {
   for seed in u32(0)..100 {
     walk = careful_warden.play(Drill.new(generated(seed), seed))
-    faults = Review.of(walk).findings.filter(finding => finding.is_fault)
-    expect faults.all(fault => fault.text.ends_with("your last chance to be out by 5:00."))
-    if not faults.is_empty() { late.push(seed) }
+    expect (seed, Review.of(walk).verdict()) == (seed, "a clean sweep, with 2 reported inside")
   }
-
-  // She always goes to the nearest room, and never looks at the clock.
-  expect late == [9, 28, 33, 72]
 }
 
 test "the rules hold for a careful warden" {
