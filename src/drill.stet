@@ -1,7 +1,7 @@
 // One practice walk, a second at a time. Time passes only when the warden does something.
 import random { Rng }
 import ./floor { Cell, Direction, Floor, is_standable }
-import ./occupant { Occupant, is_in_place }
+import ./occupant { Occupant, is_in_character, is_in_place }
 import ./plan { Plan, Room, Second, is_lawful_move, is_sound }
 import ./sight
 import ./sweep {
@@ -9,7 +9,7 @@ import ./sweep {
   is_checked, was_last_seen, was_shut,
 }
 
-part proofs/drill, proofs/evidence, proofs/knowledge
+part proofs/drill, proofs/evidence, proofs/knowledge, proofs/reports
 
 // How many cells her voice carries over the alarm.
 pub const earshot = 5
@@ -63,6 +63,8 @@ pub fn Scene.view(self, floor: Floor) -> List<Bool> {
 
 // Where each person is, if their report stands.
 pub fn Scene.reported(self) -> List<Cell?> {
+  claim are_reported(self, result)
+
   @people.map(person => if person.is_reported() { person.cell } else { none })
 }
 
@@ -113,6 +115,8 @@ pub type Drill {
   }
   // Rule 6: a door that's opened out of her sight still looks shut.
   claim are_as_last_seen(@thought_shut, @scenes, @views)
+  // Rule 9: every report that stands is true.
+  claim are_reports_true(@scenes, @views)
 
 // The seed decides when people set off and where they wander.
 pub fn Drill.new(take plan: Plan, seed: u32) -> Drill {
@@ -217,6 +221,7 @@ fn ending_at(plan: Plan, warden: Cell, time: Second) -> Ending? {
 // Adds the next second, and what she learns from it.
 fn Drill.record(edit self, take scene: Scene) {
   proved require is_a_history(@plan, @scenes + [scene])
+  proved require has_true_reports(@scenes, @views, scene.time, scene.people)
   proved require @ending is none
 
   claim identical(@scenes[..], old @scenes + [scene])
@@ -285,10 +290,13 @@ fn Scene.shut_doors_beside_her(edit self, floor: Floor) {
 fn Scene.direct_people(edit self, plan: Plan) -> List<Event> {
   claim @people.size == (old @people).size and every number, person in @people {
     person.cell == (old @people)[number].cell
+      and person.reported_at == (old @people)[number].reported_at
       and person.is_inside() == (old @people)[number].is_inside()
       and (person.is_inside() or person == (old @people)[number])
       and if is_in_place(plan, @time, (old @people)[number]) { is_in_place(plan, @time, person) }
   }
+
+  claim if are_in_character(plan, old @people) { are_in_character(plan, @people) }
 
   var events = List<Event>()
   for number, spot in @look(plan.floor).people {
@@ -317,6 +325,20 @@ fn Scene.direct_people(edit self, plan: Plan) -> List<Event> {
 }
 
 fn Scene.report_people(edit self, floor: Floor) -> List<Event> {
+  // She reports just those in sight who are unreported, and refusing, at a refuge or stranded.
+  claim @people.size == (old @people).size and every number, person in @people {
+    before = (old @people)[number]
+    is_due = is_in_sight(old self, (old self).view(floor), number)
+      and before.reported_at is none
+      and before.activity is :refusing | :at_refuge(_) | :stranded
+    person == Occupant { ..before, reported_at: person.reported_at }
+      and if is_due {
+        person.reported_at is some(call) and call == @time + 1
+      } else {
+        person.reported_at == before.reported_at
+      }
+  }
+
   var events = List<Event>()
   for number, spot in @look(floor).people {
     edit person = @people[number]
@@ -344,6 +366,12 @@ fn Scene.advance(edit self, plan: Plan, edit rng: Rng) {
     is_in_place(plan, @time, person) and goes_on(plan, old @time, (old @people)[number], person)
   }
 
+  claim every number, person in @people {
+    before = (old @people)[number]
+    person.reported_at == if person.cell == before.cell { before.reported_at } else { none }
+  }
+
+  claim if are_in_character(plan, old @people) { are_in_character(plan, @people) }
   claim every person in @people { not @shut_since.has(person.cell) }
   claim every door, since in @shut_since { (old @shut_since).get(door) == since }
 

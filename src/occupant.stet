@@ -45,9 +45,22 @@ pub spec fn is_in_place(plan: Plan, time: Int, person: Occupant) -> Bool {
     }
 }
 
+// Rule 11: someone who refuses never moves, and someone who needs help never uses an exit.
+pub spec fn is_in_character(person: Person, occupant: Occupant) -> Bool {
+  match person.habit {
+    :leaves | :waits | :wanders => true
+    :refuses => occupant.activity is :staying | :refusing and occupant.cell == person.start
+    :needs_help => occupant.activity is :staying | :going_to_refuge(_) | :at_refuge(_) | :stranded
+  }
+}
+
 pub fn Occupant.new(person: Person, edit rng: Rng) -> Occupant {
   claim result.cell == person.start and result.forgotten_coat == person.coat
   claim result.activity is :staying | :packing(_) or result.activity == :wandering(person.start)
+  claim result.reported_at is none
+
+  // Rule 10: those who refuse or need help begin like someone who waits.
+  claim if person.habit is :waits | :refuses | :needs_help { result.activity is :staying }
 
   activity: Activity = match person.habit {
     :waits | :refuses | :needs_help => :staying
@@ -88,6 +101,11 @@ pub fn Occupant.advance(edit self, plan: Plan, time: Second, edit rng: Rng) {
       and since == time + 1
   }
 
+  // A report stands for just as long as they stay put.
+  claim @reported_at == if @cell == old @cell { old @reported_at } else { none }
+  claim if old @activity is :staying | :refusing | :at_refuge(_) | :stranded { self == old self }
+  claim if old @activity is :going_to_refuge(_) { @activity is :going_to_refuge(_) | :at_refuge(_) }
+
   from = @cell
   match @activity {
     :staying | :refusing | :at_refuge(_) | :stranded | :out(_, _) => {}
@@ -121,6 +139,9 @@ pub fn Occupant.send_to_exit(edit self, plan: Plan, time: Second) {
 // Returns the refuge that they take, if there's one to choose.
 pub fn Occupant.send_to_refuge(edit self, plan: Plan, time: Second) -> Size? {
   require @is_inside()
+
+  claim self == Occupant { ..old self, activity: @activity }
+  claim @activity is :going_to_refuge(_) | :at_refuge(_) | :stranded
 
   choice = nearest_refuge(plan, @cell, time)
   if choice is some(refuge) {

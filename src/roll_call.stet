@@ -25,6 +25,15 @@ pub fn call_roll(walk: Drill) -> List<Answer> {
       == (walk.plan.floor.tile(walk.now().people[number].cell) is :exit)
   }
 
+  // Rule 9: nobody reported is counted as out, and they're just where she saw them when she called.
+  claim every number, answer in result {
+    if walk.now().people[number].reported_at is some(call) {
+      call > 0
+        and call <= walk.time()
+        and answer.whereabouts == :inside(walk.scenes[call - 1].people[number].cell, call)
+    }
+  }
+
   List.filled_by(walk.plan.people.size, number => {
     occupant = walk.now().people[number]
     Answer {

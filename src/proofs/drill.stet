@@ -10,7 +10,7 @@ pub spec fn is_a_history(plan: Plan, scenes: [Scene]) -> Bool {
   }
 }
 
-// Nobody is missing, or in a wall, the furniture or a shut door.
+// Nobody is missing or out of character, or in a wall, the furniture or a shut door.
 pub spec fn is_possible(plan: Plan, scene: Scene) -> Bool {
   scene.people.size == plan.people.size
     and (is_standable(plan.floor, scene.warden)
@@ -19,9 +19,15 @@ pub spec fn is_possible(plan: Plan, scene: Scene) -> Bool {
     and (every person in scene.people {
       is_in_place(plan, scene.time, person) and not scene.shut_since.has(person.cell)
     })
+    and are_in_character(plan, scene.people)
     and every door, since in scene.shut_since {
       plan.floor.tile(door) is :door and since <= scene.time
     }
+}
+
+pub spec fn are_in_character(plan: Plan, people: [Occupant]) -> Bool {
+  people.size == plan.people.size
+    and every number, person in people { is_in_character(plan.people[number], person) }
 }
 
 // Everyone's move is lawful, and a door keeps its time for as long as it stays shut.

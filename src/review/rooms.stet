@@ -48,13 +48,13 @@ fn was_looked_into(walk: Drill, room: Room) -> Bool {
 }
 
 fn reentry_findings(walk: Drill) -> List<Finding> {
-  in_sight = walk.now().look(walk.plan.floor).people
+  in_sight = cells_of_people_in_sight(walk)
   findings = rooms_by_name(walk).filter_map(room => doubtful_part(walk, room, in_sight))
   or_praise(findings, walk, :reentry, "By the end, no room that you had checked was in doubt.")
 }
 
-fn doubtful_part(walk: Drill, room: Room, in_sight: [Cell?]) -> Finding? {
-  proved require in_sight == walk.now().look(walk.plan.floor).people[..]
+fn doubtful_part(walk: Drill, room: Room, in_sight: Set<Cell>) -> Finding? {
+  proved require every cell: Cell { in_sight.has(cell) == sees_someone_at(walk, cell) }
 
   claim if was_looked_into(walk, room) and not sees_all_doubt(walk, room) {
     points_out(walk, room, :doubtful, result)
@@ -76,12 +76,20 @@ fn doubtful_part(walk: Drill, room: Room, in_sight: [Cell?]) -> Finding? {
 // Each doubtful cell that counts holds someone that she sees at the end.
 spec fn sees_all_doubt(walk: Drill, room: Room) -> Bool {
   every cell in room.cells {
-    if has_status(walk, room, cell, :doubtful) {
-      any number, person in walk.now().people {
-        person.cell == cell and was_seen(walk.scenes, walk.views, number, walk.time())
-      }
-    }
+    if has_status(walk, room, cell, :doubtful) { sees_someone_at(walk, cell) }
   }
+}
+
+spec fn sees_someone_at(walk: Drill, cell: Cell) -> Bool {
+  any number, person in walk.now().people {
+    person.cell == cell and was_seen(walk.scenes, walk.views, number, walk.time())
+  }
+}
+
+fn cells_of_people_in_sight(walk: Drill) -> Set<Cell> {
+  claim every cell: Cell { result.has(cell) == sees_someone_at(walk, cell) }
+
+  Set.of(walk.now().look(walk.plan.floor).people.filter_map(spot => spot))
 }
 
 fn last_clear(walk: Drill, room: Room) -> Second? {
@@ -129,16 +137,28 @@ fn first_visits(walk: Drill, room: Room, since: Second) -> List<Visit> {
   var visits = List<Visit>()
   cells = Set.of(room.cells)
   for number, person in walk.plan.people {
-    for time in since + 1..walk.scenes.size {
-      if cells.has(walk.scenes[time].people[number].cell)
-          and not cells.has(walk.scenes[time - 1].people[number].cell) {
-        visits.push(Visit { name: person.name, time })
-        break
-      }
+    if first_entry(walk, room, cells, number, since) is some(time) {
+      visits.push(Visit { name: person.name, time })
     }
   }
 
   visits
+}
+
+fn first_entry(walk: Drill, room: Room, cells: Set<Cell>, person: Size, since: Second) -> Second? {
+  proved require every cell: Cell { cells.has(cell) == room.cells.has(cell) }
+
+  claim if result is some(time) { first_went_in(walk, room, person, since, time) }
+  claim every later in since + 1..walk.scenes.size {
+    if went_in(walk, room, person, later) { result is some(time) and time <= later }
+  }
+
+  for time in since + 1..walk.scenes.size {
+    (from, to) = (walk.scenes[time - 1].people[person].cell, walk.scenes[time].people[person].cell)
+    if cells.has(to) and not cells.has(from) { return time }
+  }
+
+  none
 }
 
 spec fn first_went_in(walk: Drill, room: Room, person: Int, since: Int, time: Int) -> Bool {
