@@ -165,7 +165,6 @@ pub proof fn nobody_ever_stands_on_a_clear_cell(walk: Drill, time: Second, numbe
 
   spec scenes = walk.scenes[..time + 1]
   spec views = walk.views[..time + 1]
-  prove are_exact(walk.plan.floor, scenes, views, walk.statuses[time])
   if not was_located(scenes, views, number, time) {
     doubt_follows_people(walk.plan, scenes, views, number, time)
   }
