@@ -24,6 +24,18 @@ fn large_plan() -> Text {
   plan + "exit 1 Stairs\nroom {mark(rooms_per_side - 1)} Far end\n"
 }
 
+// The same, with a refuge at the far end of the corridor, and 100 more people along it who stay.
+fn crowded_plan() -> Text {
+  marks = List.filled_by(100, number => mark(rooms_per_side * 2 + number))
+  crowd = marks.map(each => "{each}.").join("")
+  var plan = large_plan().replace("@" + ".".repeat(298), "@{crowd}{".".repeat(97)}R")
+  for number, person in marks {
+    plan.add("person {person} {["refuses", "needs-help"][number % 2]} Guest {number}\n")
+  }
+
+  plan + "refuge R by 1\n"
+}
+
 fn main() {
   steps: List<(Text, Text)> = [
     ("\r" + "l".repeat(298), "4:58"),
@@ -31,4 +43,7 @@ fn main() {
     ("\r" + "l".repeat(53) + "kkk", "██Far end"),
   ]
   screen.play(large_plan(), steps)
+
+  keys = "\r" + "dllll".repeat(49) + "d" + " ".repeat(300) + "c" + "h".repeat(197)
+  screen.play(crowded_plan(), [(keys, "with 100 reported inside")])
 }
