@@ -49,6 +49,8 @@
 - The review lists only the rooms that are in doubt at the end, and so not one that was reentered and then cleared again. It also leaves out a room whose doubtful cells, of those that count, all hold people that she sees at the end.
 - A reported person who was already in a room when it was last clear isn't said to have gone in, unless they went out and came back.
 - The review lists each door that's open at the end, unless she stepped from it straight through an exit, and so couldn't shut it.
+- A refuge is drawn as `⌂` beside its status, unless someone is drawn on it. A standing report puts `✓` in the right half of its cell, which is always doubtful. The left half is the warden if she's there, or else that person's initial if they're drawn. Nobody unreported is drawn on that cell.
+- The review's heading cuts a long title short, to show the verdict whole.
 - While the replay moves through time, its view stays where it was at the finding's own second. Findings under "Your way out", and those that mark no cells, follow the warden.
 - In the replay, `h` `j` `k` `l` move the view by five cells, and stop at the floor's edge. On a screen that shows fewer than five, they move it by as many as it shows, so that no cell is skipped. Once moved, the view stays put through time until she chooses a finding. A key that can't move it does nothing.
 - A door between two rooms counts as part of the smaller one.

@@ -13,24 +13,30 @@ A practice walk for volunteer fire wardens, in a full-screen terminal of 80 by 2
 | Key | Does |
 |-|-|
 | arrows, or `h` `j` `k` `l` | walk, open the door in your way, or leave by an exit |
-| `d` | direct everyone you can see within five cells to an exit |
+| `d` | direct everyone you can see within five cells to an exit or a refuge |
+| `c` | call the chief warden, to report everyone you can see who is refusing, at a refuge or stranded |
 | `s` | shut the door beside you |
 | space | wait and watch |
 | `?`, `q` | show the briefing, stop |
 
 Each action takes one second, and time stands still in between. A cell is unseen (`░`), clear (`·`) or doubtful (`?`), and an open doorway (`/`) has to be checked too. People open doors but never shut them, so shut each door behind you: if it's still shut at your last look, nobody went in.
 
+Some people refuse to leave, and some can't use the stairs, which you only learn by directing them. Those who need help go to the nearest refuge (`⌂`) whose exit the radio hasn't mentioned. Report both kinds with `c`, and leave them. Until they move, their cell is marked `✓`, they spread no doubt, and they don't count against their room. If the radio then mentions their refuge's exit, direct them again and report them anew. The roll call blames you for anyone inside who is unreported, stranded, or at a refuge whose exit is blocked by the end.
+
 In the review, Enter shows a finding on the map, with `*` on its cells. There, Left and Right replay the walk with everyone where they really were, and `[` and `]` jump ten seconds. If the floor is larger than the screen, `h` `j` `k` `l` move the view, and choosing a finding puts it back. If you quit from the review, it's printed. Walking again discards it.
 
 ## Writing a plan
 
-[plans/east-wing.plan](plans/east-wing.plan) has one of everything. The map goes between the lines `map` and `end`. It's drawn with `#` for a wall, `.` carpet, `=` a desk, `%` a tall cabinet, `+` a shut door, `/` an open door, a space for the outside and `@` the warden. Any other character is a *mark*, which names one cell for these lines, as `@` can too:
+[plans/east-wing.plan](plans/east-wing.plan) is a short example, and a generated plan has every kind of line. The map goes between the lines `map` and `end`. It's drawn with `#` for a wall, `.` carpet, `=` a desk, `%` a tall cabinet, `+` a shut door, `/` an open door, a space for the outside and `@` the warden. Any other character is a *mark*, which names one cell for these lines, as `@` can too:
 
 | Line | Means |
 |-|-|
 | `exit 1 West stairs` | `1` is an exit. A plan needs at least one. |
 | `room k Kitchen` | The room that `k` is in has this name. |
 | `person P waits Priya Nair` | She starts at `P`, and `waits` or `wanders` until directed, or `leaves` by herself. |
+| `person R refuses Rob Hale` | He never moves, and can't have a coat. |
+| `person N needs-help Nia Cole` | She goes to a refuge when directed, so the plan needs one. She can't have a coat. |
+| `refuge W by 1` | The carpet at `W` is a refuge, served by exit `1`. No two share a cell or an exit. |
 | `coat P at k` | When she gets to an exit, she goes back to `k`. |
 | `block 1 at 0:40` | That exit is blocked from then on. At least one has to be open at 0:00. |
 | `time 2:30` | The warden should be out by then. |
@@ -44,13 +50,14 @@ Stand tall things against a wall. Someone could circle a free-standing one for e
 These hold for every second of every drill, on any plan that's accepted. They don't rule out a crash. They start from the plan as it was read, and that this is what the trainer wrote is only tested.
 
 - **The start.** An exit is open at the alarm, though you may be too far away to reach it in time.
-- **Clear cells.** A cell is unseen until it has been in view. After that it's doubtful exactly when you see someone on it, or someone who walks a cell each second could have got there unnoticed, allowing for the doors that stayed shut. So no occupant ever stands on a clear cell. Which cells are in view is only tested.
-- **Moves.** Everyone moves one cell a second at most. Nobody is ever in a wall, a desk, a cabinet or a shut door, or leaves by a blocked exit. That you go the way you pressed, that people go where they should, and that the drill ends when every exit is blocked, are only tested.
+- **Clear cells.** A cell is unseen until it has been in view. After that it's doubtful exactly when you see someone on it, a reported person is on it, or someone unreported who walks a cell each second could have got there unnoticed, allowing for the doors that stayed shut. So no occupant, reported or not, ever stands on a clear cell. A room counts as clear exactly when each of its cells is clear, or doubtful only because a reported person is on it. Which cells are in view is only tested.
+- **Moves.** Everyone moves one cell a second at most. Nobody is ever in a wall, a desk, a cabinet or a shut door, or leaves by a blocked exit. Someone who refuses never moves, and someone who needs help never uses an exit. That you go the way you pressed, that people go where they should, and that the drill ends when every exit is blocked, are only tested.
+- **Reports.** Anyone whose report stands is just where you saw them when you called, and the roll call never counts them as out. A call reports exactly those in view who are unreported, and refusing, at a refuge or stranded. A report lapses when that person moves. When a call is refused, and which reports the review calls faults, are only tested.
 - **Flagged steps.** A step is flagged exactly when no walk gets you through an exit before that's blocked, either from there or from anywhere you stood later. A shut door on the way costs a second.
-- **When you should have left.** The review finds your last chance to be out in time, and whether you stayed over 20 seconds too long on a clear floor, either with every door shut or after your time for shutting the open ones. It never says that you stayed too long unless you could have been out over 20 seconds sooner. The last chance that it gives you to get out at all is one that you really had. That this is the second before the first flag, how much time the open doors are allowed, and the route and the doors that it marks, are only tested.
-- **Rooms.** A room's findings mark exactly its unseen cells, and its doubtful ones if you looked in. The review finds the last second that the room was all clear, everyone who went in after that, and when each first did. That every cell belongs to a room, and that every room is reviewed, are only tested.
+- **When you should have left.** The review finds your last chance to be out in time, and whether you stayed over 20 seconds too long on a clear floor, either with every door shut or after your time for shutting the open ones. It never says that you stayed too long unless you could have been out over 20 seconds sooner, and for this it ignores the seconds before a report last lapsed. The last chance that it gives you to get out at all is one that you really had. That this is the second before the first flag, how much time the open doors are allowed, and the route and the doors that it marks, are only tested.
+- **Rooms.** A room's findings mark exactly its unseen cells, and, if you looked in, the doubtful ones that count against it, unless those all hold people you see at the end. The review finds the last second that the room counted as clear, everyone who went in after that, and when each first did. That every cell belongs to a room, and that every room is reviewed, are only tested.
 - **The roll call** has one answer for each of the plan's people, under their name, and calls them safe exactly when they have left by an exit.
-- **The map** is given only the people who are in view, each door as you last saw it (or as it was at the alarm), and the statuses above. The radio has no news of an exit until 45 seconds before it's blocked.
+- **The map** is given only the people who are in view, the cells of those whose reports stand, each door as you last saw it (or as it was at the alarm), and the statuses above. The radio has no news of an exit until 45 seconds before it's blocked.
 - **The replay's view.** Along a row or a column, a move goes toward any cell that's out of sight that way, and never past it. That each key makes the right move, and that the screen shows it, are only tested.
 
 The proofs stop before these answers are gathered into a list, put into words or drawn.
@@ -58,8 +65,8 @@ The proofs stop before these answers are gathered into a list, put into words or
 ## What's only tested
 
 - Sight is compared with straight lines on every kind of tile, and never gets into a sealed space.
-- On whole drills, on generated, jumbled and tiny floors, the statuses, the flags, the moments to leave and the reentry findings are compared with plain versions. The review has to leave nothing out, and a warden who leaves when and how it says has to get out in time. Praise for rooms and doors has to be true as it's worded, and a warden who shuts each door behind her is never blamed for one.
-- Two drills that differ only in what you can't see or hear are given the same keys, and have to show the same screen, colors and all. The map's glyphs are checked cell by cell, and so are a finding's marks. Each message has to reach the screen whole. After any keys in the replay, a small screen has to show the right part of the floor.
-- Generated floors can be cleared by a careful warden. Every line of a plan that's accepted has to have an effect. What each line means, directing people and the rest of the review's screens have examples.
+- On whole drills, on generated, jumbled and tiny floors, the statuses, the flags, the moments to leave, the reentry findings, the choice of refuge, the reports and the roll call's lines are compared with plain versions. The review has to leave nothing out, and a warden who leaves when and how it says has to get out in time. Praise for rooms and doors has to be true as it's worded, apart from the doubt that Reentry leaves out, and a warden who shuts each door behind her is never blamed for one.
+- Two drills that differ only in what you can't see or hear are given the same keys, and have to show the same screen, colors and all. That includes who will refuse or needs help, until you direct them. The map's glyphs are checked cell by cell, and so are a finding's marks. Each message has to reach the screen whole. After any keys in the replay, a small screen has to show the right part of the floor.
+- A careful warden makes a clean sweep of each of 100 generated floors, within the 7:00 that they allow. Every line of a plan that's accepted has to have an effect. What each line means, directing people and the rest of the review's screens have examples.
 
-Memory grows by about three bytes for each cell and second. A ten-minute walk past 100 rooms and 100 people took 33 MB, and 2 ms for a typical key.
+Memory grows by about three bytes for each cell and second. A ten-minute walk past 100 rooms and 100 people took 34 MB, and 2 ms for a typical key.
