@@ -1,8 +1,7 @@
 # Notes
 
 ## Open questions about the spec
-- **Should Reentry's praise mention people who are still inside?** It says "By the end, no room that you had checked was in doubt." even if someone who is reported or in sight is in one, on a doubtful cell. The ticket gives no other words, and the roll call names them.
-- **Should she be excused a door that a stranded person is standing in?** She can't shut it, but it counts in "Doors" and, once they're reported, in her door time.
+- **Is it right that `w` goes by what she knows?** The ticket reckons her way out "as in the review", but the review has hindsight: it knows of doors that were opened out of her sight, and of blocks that the radio hasn't mentioned yet. Showing those would break rule 6, so `w` leaves them out. It can then give a longer time than the review, another exit or none, and on a walk of over 46 seconds it can name an exit that turns out to be blocked first.
 
 ## Rules that must always hold
 1. A cell counts as clear only after I've seen it.
@@ -16,6 +15,8 @@
 9. Anyone shown as reported is exactly where I saw them when I called, and is never counted as out.
 10. Nothing tells me who will refuse or needs help before I direct them.
 11. Someone who refuses never moves, and someone who needs help never uses an exit.
+12. Asking for my way out changes nothing in the drill or its review.
+13. The route that's marked when I ask is unbroken, from where I stand to the exit that's named.
 
 ## Other rules
 - The warden sees all around her, at any distance. Walls, cabinets, exits and shut doors block her view, even where two touch only at a corner. Desks and people don't.
@@ -39,6 +40,8 @@
 - The roll call is taken at that second. She should be the last out, so anyone who is still on the way counts as inside.
 - Someone inside whose report stands is a fault only if they're stranded, or their refuge's exit is blocked by the end. The verdict counts every report that stands, fault or not.
 - She's "without an open exit" when every exit is blocked, and earlier, when none that's still open can be reached before it's blocked. Each door that's shut in her way costs her a second. We don't count on anyone opening it for her, but if someone did and she had a way out again, the steps before that aren't flagged.
+- `w` gives the quickest walk, setting off now, through an exit before that's blocked, and the first exit listed on a tie. It takes each door as she last saw it, and an exit that the radio hasn't mentioned as staying open. Each shut door costs a second.
+- The answer to `w` takes the place of the latest messages, as a refusal does. It and its marks go at any key, even one that does nothing. The view stays on her, so a long route may run off the screen.
 - She "should have left" at her last chance to be out in time if she was late, at her last chance to get out at all if she missed it, and when she stayed too long on a clear floor. The review judges these, and the flagged steps, with hindsight of when exits closed.
 - Two rules say that she stayed too long, and she's told by the first that applies. Both ignore the seconds before the latest lapse of a report:
   - Take the first second that she was inside with the floor clear and every door shut. The walk ended over 20 seconds later than her shortest way out from there.
@@ -47,8 +50,10 @@
 - She has stayed too long even if she set off at once, if she just missed an exit that was closing and the way round to another got her out over 20 seconds later.
 - Any action counts as a step, including a wait.
 - The review lists only the rooms that are in doubt at the end, and so not one that was reentered and then cleared again. It also leaves out a room whose doubtful cells, of those that count, all hold people that she sees at the end.
+- If Reentry has no fault, but a room that she looked into has a doubtful cell, even a reported person's, its praise ends "apart from the people that you could see or had reported."
 - A reported person who was already in a room when it was last clear isn't said to have gone in, unless they went out and came back.
 - The review lists each door that's open at the end, unless she stepped from it straight through an exit, and so couldn't shut it.
+- A door that a stranded person is standing in counts against her, though she can't shut it: in "Doors" and, once they're reported, in her door time.
 - A refuge is drawn as `⌂` beside its status, unless someone is drawn on it. A standing report puts `✓` in the right half of its cell, which is always doubtful. The left half is the warden if she's there, or else that person's initial if they're drawn. Nobody unreported is drawn on that cell.
 - The review's heading cuts a long title short, to show the verdict whole.
 - While the replay moves through time, its view stays where it was at the finding's own second. Findings under "Your way out", and those that mark no cells, follow the warden.
