@@ -65,7 +65,7 @@ The proofs stop before these answers are gathered into a list, put into words or
 ## What's only tested
 
 - Sight is compared with straight lines on every kind of tile, and never gets into a sealed space.
-- On whole drills, on generated, jumbled and tiny floors, the statuses, the flags, the moments to leave, the reentry findings, the choice of refuge, the reports and the roll call's lines are compared with plain versions. The review has to leave nothing out, and a warden who leaves when and how it says has to get out in time. Praise for rooms and doors has to be true as it's worded, apart from the doubt that Reentry leaves out, and a warden who shuts each door behind her is never blamed for one.
+- On whole drills, on generated, jumbled and tiny floors, the statuses, the flags, the moments to leave, the reentry findings, the choice of refuge, the reports and the roll call's lines are compared with plain versions. The review has to leave nothing out, and a warden who leaves when and how it says has to get out in time. Praise for rooms and doors has to be true as it's worded, and a warden who shuts each door behind her is never blamed for one.
 - Two drills that differ only in what you can't see or hear are given the same keys, and have to show the same screen, colors and all. That includes who will refuse or needs help, until you direct them. The map's glyphs are checked cell by cell, and so are a finding's marks. Each message has to reach the screen whole. After any keys in the replay, a small screen has to show the right part of the floor.
 - A careful warden makes a clean sweep of each of 100 generated floors, within the 7:00 that they allow. Every line of a plan that's accepted has to have an effect. What each line means, directing people and the rest of the review's screens have examples.
 

@@ -58,6 +58,19 @@ pub const robs_kitchen = """
   person P refuses Rob Hale
   """
 
+// She's four steps from the west stairs, which are blocked at 0:10, and six from the east.
+pub const two_way_hall = """
+  map
+  ###########
+  1...@.....2
+  ###########
+  end
+  exit 1 West stairs
+  exit 2 East stairs
+  room @ Hall
+  block 1 at 0:10
+  """
+
 // Nia Cole is two steps from the west refuge, whose exit the radio mentions at 0:05.
 pub const nias_hall = """
   map

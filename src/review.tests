@@ -1,6 +1,6 @@
 import ./helpers {
   after, closing_hall, long_kitchen, nias_hall, open_kitchen, perform, robs_kitchen, suite_cell,
-  walk_on,
+  two_way_hall, walk_on,
 }
 import ./plan_file
 
@@ -254,6 +254,21 @@ test "Reentry leaves out a room whose only doubt is someone that she sees at the
     "Rob Hale was still in Kitchen, not leaving. You last saw them at 0:04.",
   ]
   expect Review.of(walk_on(nias_hall, "{move_nia}>>>>>>")).verdict() == "1 thing to work on"
+}
+
+test "Reentry's praise makes an exception of the people that she sees or has reported" {
+  (keys, verdict) =
+    each((">><<", "2 things to work on"), (">>dcs<<", "a clean sweep, with 1 reported inside"))
+  walk = walk_on(robs_kitchen, keys)
+  expect said(walk, :reentry) == [
+    "✓ By the end, no room that you had checked was in doubt, apart from the people that you could see or had reported.",
+  ]
+  expect Review.of(walk).verdict() == verdict
+}
+
+test "it makes no exception if no room that she looked into has a doubtful cell" {
+  expect said(walk_on(two_way_hall, "<<<<"), :reentry)
+    == ["✓ By the end, no room that you had checked was in doubt."]
 }
 
 test "once she has reported someone, staying on is staying too long" {

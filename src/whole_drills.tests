@@ -483,18 +483,30 @@ fn check_praise(walk: Drill, review: Review) {
 fn is_deserved(walk: Drill, praise: Str) -> Bool {
   (rooms, tiles, statuses) = (walk.plan.rooms, walk.plan.floor.tiles, walk.statuses[walk.time()])
   cells = rooms.flat_map(room => room.cells)
+  in_doubt = rooms
+    .filter(
+      room => room.cells.any(cell => tiles[cell] is :carpet and statuses[cell] is not :unseen)
+    )
+    .flat_map(room => room.cells)
+    .filter(cell => statuses[cell] is :doubtful | :reported)
   left_open = open_doors(walk, walk.now())
   match praise {
     "You saw every corner." => not cells.any(cell => statuses[cell] is :unseen)
-    "By the end, no room that you had checked was in doubt." => not rooms.any(room => {
-      room.cells.any(cell => tiles[cell] is :carpet and statuses[cell] is not :unseen)
-        and not is_all_in_sight(walk, room)
-    })
+    "By the end, no room that you had checked was in doubt." => in_doubt.is_empty()
+    "By the end, no room that you had checked was in doubt, apart from the people that you could see or had reported." =>
+      not in_doubt.is_empty() and in_doubt.all(cell => holds_someone_known(walk, cell))
     "Every door was shut." => left_open.is_empty()
     "Every door was shut, except the one that you left by." =>
       left_open is [door] and left_from(walk, door)
     else => panic("say here what this praise means")
   }
+}
+
+// Whether someone is on this cell at the end, whom she sees or has reported.
+fn holds_someone_known(walk: Drill, cell: Cell) -> Bool {
+  is_in_view = plain_sight.places_in_view(walk.plan.floor, walk.now())[cell]
+  walk.now().people
+    .any(person => person.cell == cell and (is_in_view or person.reported_at is not none))
 }
 
 // Nobody jumps, or goes through a wall, a shut door or a blocked exit.
@@ -549,6 +561,7 @@ test "the floors with refuges bring out each kind of report, and lapses" {
     "stranded. You reported",
     "Up was blocked.",
     "could have been reentered",
+    "could see or had reported",
   ]
   for part in parts {
     expect (part, reports.count(report => report.contains(part)) >= 5) == (part, true)

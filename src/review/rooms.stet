@@ -50,7 +50,22 @@ fn was_looked_into(walk: Drill, room: Room) -> Bool {
 fn reentry_findings(walk: Drill) -> List<Finding> {
   in_sight = cells_of_people_in_sight(walk)
   findings = rooms_by_name(walk).filter_map(room => doubtful_part(walk, room, in_sight))
-  or_praise(findings, walk, :reentry, "By the end, no room that you had checked was in doubt.")
+  exception = if has_doubt_in_a_checked_room(walk) {
+    ", apart from the people that you could see or had reported"
+  } else {
+    ""
+  }
+
+  praise = "By the end, no room that you had checked was in doubt{exception}."
+  or_praise(findings, walk, :reentry, praise)
+}
+
+// This counts the doubt that's no fault, too.
+fn has_doubt_in_a_checked_room(walk: Drill) -> Bool {
+  walk.plan.rooms.any(room => {
+    was_looked_into(walk, room)
+      and room.cells.any(cell => walk.statuses[walk.time()][cell] is :doubtful | :reported)
+  })
 }
 
 fn doubtful_part(walk: Drill, room: Room, in_sight: Set<Cell>) -> Finding? {
