@@ -238,6 +238,18 @@ test "someone who is stranded is a fault, even if they're reported" {
   expect faults(walk) == ["Nia Cole was still in Hall, stranded. You reported them at 0:02."]
 }
 
+test "a door that a stranded person is standing in counts against her" {
+  // Nia Cole has got as far as the door when the radio mentions her refuge's exit.
+  plan = "map\n#######\n1W@./N#\n#######\nend\nexit 1 Stairs\nroom N Store\nrefuge W by 1\nperson N needs-help Nia Cole\nblock 1 at 0:46"
+  expect walk_on(plan, "ddc>s") fails :doorway_in_use
+  expect said(walk_on(plan, "ddc<<"), :doors) == ["! 1 door was left open: Store."]
+
+  // It's two steps away, so it gives her 5 seconds of door time.
+  expect said(walk_on(plan, "ddc" + ".".repeat(25) + "<<"), :leaving).size == 1
+  expect said(walk_on(plan, "ddc" + ".".repeat(26) + "<<"), :leaving)[1]
+    == "! At 0:03 you should have shut 1 door and left by Stairs. The whole floor was clear."
+}
+
 // She reports Nia Cole at the west refuge, and then sends her to the east one at 0:06.
 const move_nia = "d.c..d"
 
