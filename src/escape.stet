@@ -1,8 +1,10 @@
-// Whether the warden could still have got out, judged with hindsight of when each exit was blocked.
-// She has to open each door that was shut when she set off, which takes her a step.
+// Whether the warden could still have got out, and which way. She has to open each door that was
+// shut when she set off, which takes her a step. The review judges that with hindsight, but the
+// advice that she gets while she walks goes by what she knows.
 import ./drill { Drill }
 import ./floor { Cell }
 import ./plan { Exit, Second }
+import ./radio
 import ./routes { Distances, can_reach, distances_are_exact, distances_to }
 
 // Whether a walk that she begins at this time gets through this exit, before it's blocked, in at
@@ -76,9 +78,14 @@ pub fn way_out(walk: Drill, time: Second, delay: Size = 0) -> WayOut? {
     }
   }
 
+  nearest_exit(walk.plan.exits, exit => steps_to_use(walk, exit, time, delay))
+}
+
+// On a tie, this takes the first that's listed.
+fn nearest_exit(exits: [Exit], steps_to: fn(Exit) -> Size?) -> WayOut? {
   var nearest: WayOut? = none
-  for number, exit in walk.plan.exits {
-    steps = steps_to_use(walk, exit, time, delay) else continue
+  for number, exit in exits {
+    steps = steps_to(exit) else continue
     if nearest is some(way) and way.steps <= steps { continue }
     nearest = WayOut { exit: number, steps }
   }
@@ -113,13 +120,7 @@ fn her_distances(walk: Drill, exit: Exit, time: Second) -> Distances {
 
 // Returns the cells of her quickest walk to this exit, from where she was at this time.
 pub fn route(walk: Drill, exit: Exit, time: Second) -> List<Cell> {
-  distances = her_distances(walk, exit, time)
-  var cells: List<Cell> = [walk.scenes[time].warden]
-  while distances.next_step(walk.plan.floor, cells[cells.size - 1]) is some(next) {
-    cells.push(next)
-  }
-
-  cells
+  her_distances(walk, exit, time).route(walk.plan.floor, walk.scenes[time].warden)
 }
 
 // Returns the last time that she could have set off and been out by the deadline.
@@ -137,4 +138,25 @@ pub fn last_chance(walk: Drill, deadline: Second) -> Second? {
   }
 
   none
+}
+
+// What she's told if she asks for her way out. With no way out, the route is empty.
+pub data Advice { way: WayOut?, route: List<Cell> }
+
+// Rule 6: this takes each door as she last saw it, and allows only for the blocks that the radio
+// has mentioned.
+pub fn advice(walk: Drill) -> Advice {
+  way = nearest_exit(walk.plan.exits, exit => expected_steps(walk, exit))
+    else return Advice { way: none, route: [] }
+  distances = expected_distances(walk, walk.plan.exits[way.exit])
+  Advice { way, route: distances.route(walk.plan.floor, walk.now().warden) }
+}
+
+fn expected_steps(walk: Drill, exit: Exit) -> Size? {
+  steps = try expected_distances(walk, exit).from(walk.now().warden)
+  if radio.rules_out(exit, walk.time(), steps) { none } else { steps }
+}
+
+fn expected_distances(walk: Drill, exit: Exit) -> Distances {
+  distances_to(walk.plan.floor, exit.cell(), walk.thought_shut)
 }

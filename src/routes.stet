@@ -24,6 +24,13 @@ pub fn Distances.next_step(self, floor: Floor, cell: Cell) -> Cell? {
   none
 }
 
+// Returns the cells of a quickest walk to the goal, with both of its ends.
+pub fn Distances.route(self, floor: Floor, start: Cell) -> List<Cell> {
+  var cells: List<Cell> = [start]
+  while @next_step(floor, cells[cells.size - 1]) is some(next) { cells.push(next) }
+  cells
+}
+
 // It takes a step to open a door, and another to go through it. Most searches are an occupant's,
 // and it's much quicker for those to skip the lookup.
 inline fn steps_to_cross(shut_doors: Set<Cell>, cell: Cell) -> Size {

@@ -2,13 +2,14 @@
 import random
 import ./careful_warden
 import ./drill { Drill, Scene }
+import ./escape
 import ./floor { Cell, Direction }
 import ./messages { appearance }
 import ./plain_doubt
 import ./plain_escape { earliest_exit, is_blocked, steps_to }
 import ./plain_reports
 import ./plain_sight
-import ./plan { Room, Second, clock }
+import ./plan { Exit, Plan, Room, Second, clock }
 import ./plan_file
 import ./review { Finding, Review }
 import ./sample_drills {
@@ -320,6 +321,78 @@ test "if she's told that she stayed too long, she could have been out over 20 se
     follow(edit walk, route_in(whole, finding))
     expect walk.ending is some(:left(_)) and whole.time() - walk.time() > 20
   }
+}
+
+// The plain version of her advice: try each exit by itself, on the floor as she knows it.
+fn expected_way(walk: Drill) -> escape.WayOut? {
+  scene = Scene {
+    ..walk.now(),
+    shut_since: Map.of(walk.thought_shut.keys(), door => (door, Second(0))),
+  }
+
+  var ways = List<(Int, Size)>()
+  for number, exit in walk.plan.exits {
+    exits = walk.plan.exits.map(each => Exit {
+      ..each,
+      blocked_at: if each.cell() != exit.cell() {
+        0
+      } else if exit.blocked_at is some(time) and time <= scene.time + 45 {
+        time
+      } else {
+        none
+      },
+    })
+
+    if earliest_exit(Plan { ..walk.plan, exits }, scene) is some(out) {
+      ways.push((out - scene.time, number))
+    }
+  }
+
+  ways.min().map(((steps, exit)) => escape.WayOut { exit, steps: Size(steps) })
+}
+
+// A drill that's cut short at any second. On a generated floor, she may be far from an exit.
+fn unfinished_walk(seed: u32) -> Drill {
+  plan = match seed % 3 {
+    0 => generated(seed)
+    1 => jumbled(seed)
+    else => warren(seed)
+  }
+
+  potter(plan, seed, Size(each(0, 5, 15, 30, 45)))
+}
+
+test "her advice is the quickest way out that she knows of" (seed: u32) {
+  walk = unfinished_walk(seed)
+  if walk.ending is not none { return }
+  advice = escape.advice(walk)
+  expect advice.way == expected_way(walk)
+  expect advice.route.is_empty() == (advice.way is none)
+}
+
+test "if she follows her advice, she's out by that exit within the time that it gives" (seed: u32) {
+  var walk = unfinished_walk(seed)
+  if walk.ending is not none { return }
+  (advice, start) = (escape.advice(walk), walk.time())
+  way = advice.way else return
+  expect advice.route[0] == walk.now().warden
+  expect way.steps
+    == advice.route.size - 1 + advice.route.count(cell => walk.thought_shut.has(cell))
+
+  // On a longer walk than this, the radio may have news for her on the way.
+  if way.steps > 46 { return }
+  follow(edit walk, advice.route)
+  expect walk.ending == :left(way.exit) and walk.time() <= start + way.steps
+}
+
+test "her advice is the review's, unless that rests on something that she couldn't know" (
+  seed: u32,
+) {
+  walk = unfinished_walk(seed)
+  (advice, time) = (escape.advice(walk), walk.time())
+  if walk.ending is not none or walk.thought_shut != walk.now().shut_doors() { return }
+  if advice.way is some(way) and way.steps > 46 { return }
+  expect advice.way == escape.way_out(walk, time)
 }
 
 test "the rules hold for a careful warden who stays on" {
