@@ -1,5 +1,6 @@
 // The state of the interface.
 import ./drill { Action, Drill, Refusal }
+import ./escape { Advice }
 import ./floor { Cell }
 import ./plan { Plan, Second, is_sound }
 import ./review { Finding, Review }
@@ -34,6 +35,8 @@ pub data App {
   seed: u32,
   // Why the last key did nothing.
   refusal: Refusal? = none,
+  // Her way out, if the last key asked for it.
+  advice: Advice? = none,
   dialog: Dialog? = :briefing,
   // This is none until the walk is over.
   debrief: Debrief? = none,
@@ -49,6 +52,11 @@ pub fn App.act(edit self, action: Action) {
   @refusal = none
   @walk.act(action) catch refusal { @refusal = refusal }
   if @walk.ending is not none { @start_review() }
+}
+
+pub fn App.ask_way_out(edit self) {
+  @refusal = none
+  @advice = escape.advice(@walk)
 }
 
 pub fn App.start_review(edit self) {

@@ -1,5 +1,6 @@
 // What the warden hears and notices, in words.
 import ./drill { Drill, Event }
+import ./escape { WayOut }
 import ./plan { Plan, Second }
 import ./radio
 import ./occupant { Activity }
@@ -21,6 +22,11 @@ fn describe(plan: Plan, event: Event) -> Text {
     :reported(person, cell) => "You report {plan.people[person].name}, in {plan.place_name(cell)}."
     :found_open(door) => "Someone has opened a door of {plan.place_name(door)}."
   }
+}
+
+pub fn way_out(plan: Plan, answer: WayOut?) -> Text {
+  way = answer else return "You can't reach any exit in time."
+  "Your way out is {plan.exits[way.exit].name}, {way.steps.with_noun("second", "seconds")} away."
 }
 
 pub table appearance(activity: Activity) -> Str {

@@ -1,5 +1,5 @@
 // A Session runs the view with no terminal.
-import ./helpers { nias_hall, robs_kitchen, suite_with }
+import ./helpers { nias_hall, robs_kitchen, suite_with, two_way_hall }
 import ./plan_file
 
 fn render(edit session: ui.Session, edit state: App) -> Text {
@@ -201,4 +201,74 @@ test "the briefing teaches refuges and calling, and has their marks" {
     "?✓ reported person",
     "E! closing exit",
   ])
+}
+
+// The row of the map that she's on, in a plan that's one corridor.
+fn her_row(screen: Str) -> Text {
+  (screen.lines().first_where(line => line.contains("@")) else panic("she isn't drawn")).trim()
+}
+
+test "w says her way out and marks it, and takes no time" {
+  at_once = screen_on(robs_kitchen, "w")
+  expect_parts(at_once, ["Your way out is Stairs, 1 second away.", "0:00"])
+  expect her_row(at_once) == "E*@ · ++░░░░░░██"
+
+  shut_in = screen_on(robs_kitchen, "wllllsw")
+  expect_parts(shut_in, ["Your way out is Stairs, 5 seconds away.", "0:05"])
+  expect her_row(shut_in) == "E*****+*@ Ro· ██"
+
+  review = screen_on(robs_kitchen, "wllllswhhhhh")
+  expect review.contains("You left by Stairs at 0:10.")
+  expect review == screen_on(robs_kitchen, "llllshhhhh")
+}
+
+test "her way out changes once she can't reach an exit before it's blocked" {
+  (waits, words, row) = each(
+    (0, "West stairs, 4 seconds", "E*******@ · · · · · EX"),
+    (6, "West stairs, 4 seconds", "E*******@ · · · · · EX"),
+    (7, "East stairs, 6 seconds", "E!· · · @ **********E*"),
+  )
+  screen = screen_on(two_way_hall, "w ".repeat(waits) + "w")
+  expect screen.contains("Your way out is {words} away.") and her_row(screen) == row
+}
+
+test "the words and the marks go at her next key, whatever that does" {
+  key = each(" ", "l", "k", "s", "x", "\r", "\t", "?", "?\r", "q", "qn", "qy")
+  expect screen_on(two_way_hall, "w{key}") == screen_on(two_way_hall, key)
+}
+
+test "w can be pressed twice, and takes the place of a refusal" {
+  expect screen_on(two_way_hall, each("ww", "sw")) == screen_on(two_way_hall, "w")
+  expect screen_on(two_way_hall, "swx") == screen_on(two_way_hall, "")
+}
+
+test "on a tie, her way out is the exit that's listed first" {
+  (west, east) = ("exit 1 West stairs", "exit 2 East stairs")
+  swapped = two_way_hall.replace("{west}\n{east}", "{east}\n{west}")
+  expect screen_on(two_way_hall, "lw").contains("Your way out is West stairs, 5 seconds away.")
+  expect screen_on(swapped, "lw").contains("Your way out is East stairs, 5 seconds away.")
+}
+
+test "with no way out, w says so and marks nothing" {
+  screen = screen_on("{two_way_hall}\nblock 2 at 0:12", "       w")
+  expect screen.contains("You can't reach any exit in time.") and not screen.contains("*")
+  expect screen.lines()[0].ends_with("0:07")
+}
+
+test "each shut door makes her way out a second longer" {
+  plan = two_way_hall.replace("1...@.....2", "1+.+@....2#").replace("block 1 at 0:10", "")
+  expect screen_on(plan, "w").contains("Your way out is East stairs, 5 seconds away.")
+  expect screen_on(plan, "hw").contains("Your way out is West stairs, 5 seconds away.")
+}
+
+test "w does nothing in a dialog or the review" {
+  (before, after) = each(("?", "\r"), ("q", "n"), ("hhhh", "r"), ("hhhh\r", "r"))
+  keys = each("", after)
+  expect screen_on(two_way_hall, "{before}w{keys}") == screen_on(two_way_hall, before + keys)
+}
+
+test "a long exit name is shown whole in her way out" {
+  name = "The stairs{" past the lifts".repeat(12)}"
+  screen = screen_on(two_way_hall.replace("West stairs", name), "w")
+  expect screen.words().list().join(" ").contains("Your way out is {name}, 4 seconds away.")
 }

@@ -3,6 +3,8 @@ import extra/term_ui as ui
 import extra/tui { Key, Run, Style }
 import ./app { App }
 import ./drill { Action, Drill, are_as_last_seen, are_reported, was_seen }
+import ./escape { Advice }
+import ./floor { Cell }
 import ./map_view { Picture }
 import ./messages { appearance }
 import ./plan { Second, clock }
@@ -28,12 +30,20 @@ const bindings: List<(Key, Action)> = [
 ]
 
 pub fn show(edit state: App) {
+  // The advice goes at her next key, even one that does nothing else.
+  ui.intercept_keys(_ => {
+    state.advice = none
+    false
+  })
+
   for (key, action) in bindings {
     if ui.is_pressed(key) { state.act(action) }
   }
 
+  if ui.is_pressed(:char('w')) { state.ask_way_out() }
+
   heading(state.walk)
-  known = picture(state.walk)
+  known = picture(state.walk, state.advice)
   ui.canvas((edit frame) => map_view.draw(edit frame, state.walk.plan, known))
   exit_list(state.walk)
   ui.column(height: :fixed(people_rows), () => people_in_sight(state.walk, known))
@@ -89,9 +99,7 @@ fn people_in_sight(walk: Drill, known: Picture) {
 fn message_list(state: App) {
   var earlier = List<Run>(), fresh = paragraphs(state.walk, state.walk.time())
   for time in 0..state.walk.time() { earlier += paragraphs(state.walk, time) }
-  if state.refusal is some(refusal) {
-    earlier += replace(edit fresh, [Run { text: refusal.message, style: Style { color: :yellow } }])
-  }
+  if reply(state) is some(run) { earlier += replace(edit fresh, [run]) }
 
   ui.with_size(height: :fit, (columns, _) => {
     fresh_rows = wrapped(fresh, columns)
@@ -101,6 +109,18 @@ fn message_list(state: App) {
       for row in rows.last_items(height) { ui.styled_text(row, wraps: false) }
     })
   })
+}
+
+// The answer to a key that took no time.
+fn reply(state: App) -> Run? {
+  if state.advice is some(advice) {
+    return Run {
+      text: messages.way_out(state.walk.plan, advice.way),
+      style: Style { color: :cyan },
+    }
+  }
+
+  state.refusal.map(refusal => Run { text: refusal.message, style: Style { color: :yellow } })
 }
 
 // Each message has a row of its own, unless there are too many in this second.
@@ -114,7 +134,7 @@ fn wrapped(runs: [Run], columns: Size) -> List<List<Run>> {
   runs.flat_map(run => tui.wrap([run], columns))
 }
 
-fn picture(walk: Drill) -> Picture {
+fn picture(walk: Drill, advice: Advice?) -> Picture {
   // The map is given the people that she can see or has reported, and the doors and the ground as
   // she knows them.
   claim result.people.size == walk.plan.people.size and every number, spot in result.people {
@@ -129,7 +149,11 @@ fn picture(walk: Drill) -> Picture {
   claim are_as_last_seen(result.shut_doors, walk.scenes, walk.views)
   claim result.statuses == walk.statuses[walk.time()][..]
     and result.in_view == walk.views[walk.time()]
-  claim result.marked.is_empty()
+
+  // Nothing is marked but the route that she has asked for.
+  claim every cell: Cell {
+    result.marked.has(cell) == (advice is some(given) and given.route.has(cell))
+  }
 
   look = walk.now().look(walk.plan.floor)
   Picture {
@@ -141,5 +165,6 @@ fn picture(walk: Drill) -> Picture {
     shut_doors: walk.thought_shut,
     in_view: look.in_view,
     statuses: walk.statuses[walk.time()],
+    marked: if advice is some(given) { Set.of(given.route) } else { Set() },
   }
 }
