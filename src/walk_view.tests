@@ -107,6 +107,7 @@ fn compare_worlds(seed: u32) -> Second {
     if one.senses() != other.senses() { break }
     expect screen.text() == other_screen.text()
     expect screen.runs() == other_screen.runs()
+    expect one.press("w").runs() == other.press("w").runs()
     key = any_key(edit rng)
   }
 
@@ -118,6 +119,7 @@ test "two drills that she can't tell apart have the same screen, colors and all"
 }
 
 test "many such pairs stay alike for half a minute" {
+  set_time_limit(120s)
   expect List.filled_by(100, number => compare_worlds(u32(number))).count(time => time >= 30) >= 10
 }
 
@@ -182,25 +184,34 @@ fn World.expected_glyph(self, cell: Cell) -> Text {
   }
 }
 
+// Reads the ground and the exits off the screen. The map is placed by finding her on it.
+fn World.glyphs(self, screen: Str) -> Map<Cell, Text> {
+  rows = screen.lines().map(line => line.pad_end(240).char_list())
+  floor = @state.walk.plan.floor
+  (her_column, her_row) = floor.position(@state.walk.now().warden)
+  top = rows.find_where(row => row.has('@')) else panic("she isn't drawn")
+  left = rows[top].find('@') else panic("she isn't drawn")
+  var glyphs = Map<Cell, Text>()
+  for cell, tile in floor.tiles {
+    if tile is not :carpet | :door | :exit { continue }
+    (column, row) = floor.position(cell)
+    glyph = rows[top + row - her_row][left + (column - her_column) * 2..]
+    glyphs[cell] = "{glyph[0]}{glyph[1]}"
+  }
+
+  glyphs
+}
+
 test "the map has each cell's status, each door as she last saw it, and those in sight" (
   seed: u32,
 ) {
   var rng = random.new(seed)
   var world = World.new(any_plan(seed, edit rng), seed), key = ""
   for _ in 0..60 {
-    rows = world.press(key).text().lines().map(line => line.pad_end(240).char_list())
+    screen = world.press(key).text()
     if world.state.debrief is not none { break }
-
-    // The map is placed by finding her on it.
-    floor = world.state.walk.plan.floor
-    (her_column, her_row) = floor.position(world.state.walk.now().warden)
-    top = rows.find_where(row => row.has('@')) else panic("she isn't drawn")
-    left = rows[top].find('@') else panic("she isn't drawn")
-    for cell in 0..floor.size() {
-      if not floor.can_stand(cell) { continue }
-      (column, row) = floor.position(cell)
-      glyph = rows[top + row - her_row][left + (column - her_column) * 2..]
-      expect "{glyph[0]}{glyph[1]}" == world.expected_glyph(cell)
+    for cell, glyph in world.glyphs(screen) {
+      if world.state.walk.plan.floor.can_stand(cell) { expect glyph == world.expected_glyph(cell) }
     }
 
     key = any_key(edit rng)
@@ -237,5 +248,49 @@ test "every message is on the screen, whole, in the second that she gets it" (se
     }
 
     key = any_key(edit rng)
+  }
+}
+
+// Rule 12.
+test "asking for her way out changes nothing in the drill or its review" (seed: u32) {
+  var rng = random.new(seed)
+  plan = any_plan(seed, edit rng)
+  var asking = World.new(plan, seed), other = World.new(plan, seed)
+  for _ in 0..40 {
+    key = any_key(edit rng)
+    expect asking.press("w{key}").runs() == other.press(key).runs()
+    expect asking.state.walk.scenes == other.state.walk.scenes
+    if other.state.debrief is not none { break }
+  }
+
+  if other.state.debrief is none { _ = (asking.press("wqy"), other.press("qy")) }
+  expect other.state.debrief is not none and asking.state.debrief == other.state.debrief
+}
+
+// Rule 13. With nobody else in, no mark is hidden.
+test "the marks on the screen lead from her to the exit that's named" (seed: u32) {
+  var rng = random.new(seed)
+  var world = World.new(Plan { ..any_plan(seed, edit rng), people: [] }, seed)
+  for _ in 0..40 {
+    screen = world.press("{any_key(edit rng)}w").text()
+    if world.state.debrief is not none { break }
+
+    (plan, warden) = (world.state.walk.plan, world.state.walk.now().warden)
+    marked = world.glyphs(screen)
+      .filter_map((cell, glyph) => if glyph.ends_with("*") { cell } else { none })
+    exit = plan.exits.first_where(each => screen.contains("Your way out is {each.name},")) else {
+      expect screen.contains("You can't reach any exit in time.") and marked.is_empty()
+      continue
+    }
+
+    // There's never a choice of marks to step to, and none is left over.
+    var trail: List<Cell> = [warden]
+    while trail.last() is some(cell) and cell != exit.cell() {
+      ahead = plan.floor.neighbors(cell).filter(next => marked.has(next) and not trail.has(next))
+      expect ahead.size == 1
+      trail += ahead
+    }
+
+    expect trail[1..].sorted() == marked
   }
 }
