@@ -5,7 +5,7 @@ import ./drill { earshot }
 import ./map_view { Symbol }
 
 const duties = """
-  Check that this floor is empty, and then leave before your time is up or the last exit is blocked. Each thing that you do takes one second.
+  Check that this floor is empty, and then leave before your time is up or the last exit is blocked. Each thing that you do takes one second, except w.
 
   A cell is clear once you've seen it, and doubtful again if someone could have reached it unseen. People open doors but never shut them. So shut each door behind you: if it's still shut at your last look, nobody went in.
 
@@ -13,7 +13,7 @@ const duties = """
   """
 
 const keys = """
-  arrows or h j k l  walk, or open the door in your way
+  arrows or h j k l  walk, or open a shut door    w      show your way out
   d  direct everyone you can see within {earshot} cells   c      call the chief warden
   s  shut the door beside you                     space  wait and watch
   """

@@ -157,9 +157,9 @@ test "c calls the chief warden, once there's someone to report" {
   ])
 }
 
-test "the hints name c, and fit on the screen" {
+test "the hints name c and w, and fit on the screen" {
   hints = screen_after("").lines()[23]
-  expect hints.contains("c call") and hints.ends_with("q stop")
+  expect hints.contains("c call") and hints.contains("w route") and hints.ends_with("q stop")
 }
 
 test "a refuge is marked beside its status" {
@@ -271,4 +271,10 @@ test "a long exit name is shown whole in her way out" {
   name = "The stairs{" past the lifts".repeat(12)}"
   screen = screen_on(two_way_hall.replace("West stairs", name), "w")
   expect screen.words().list().join(" ").contains("Your way out is {name}, 4 seconds away.")
+}
+
+test "the briefing names w, and still fits" {
+  screen = screen_after("?")
+  expect_parts(screen, ["Check that", "w      show your way out", "XX blocked exit", "quit"])
+  expect not screen.contains("…")
 }

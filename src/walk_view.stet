@@ -48,9 +48,10 @@ pub fn show(edit state: App) {
   exit_list(state.walk)
   ui.column(height: :fixed(people_rows), () => people_in_sight(state.walk, known))
   message_list(state)
-  ui.label("arrows walk  d direct  c call  s shut door  space wait  ? help  q stop", style: Style {
-    dim: true,
-  })
+  ui.label(
+    "arrows walk  d direct  c call  s shut door  w route  space wait  ? help  q stop",
+    style: Style { dim: true },
+  )
 }
 
 fn heading(walk: Drill) {
