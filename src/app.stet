@@ -55,6 +55,9 @@ pub fn App.act(edit self, action: Action) {
 }
 
 pub fn App.ask_way_out(edit self) {
+  // Rule 12: the drill is left as it was, and the review is made from that alone.
+  claim identical(self, App { ..old self, refusal: none, advice: escape.advice(old @walk) })
+
   @refusal = none
   @advice = escape.advice(@walk)
 }

@@ -5,7 +5,7 @@ import ./drill { Drill }
 import ./floor { Cell }
 import ./plan { Exit, Second }
 import ./radio
-import ./routes { Distances, can_reach, distances_are_exact, distances_to }
+import ./routes { Distances, can_reach, distances_are_exact, distances_to, is_unbroken }
 
 // Whether a walk that she begins at this time gets through this exit, before it's blocked, in at
 // most so many steps. With a delay she sets off that much later, from the same cell and with the
@@ -78,19 +78,29 @@ pub fn way_out(walk: Drill, time: Second, delay: Size = 0) -> WayOut? {
     }
   }
 
-  nearest_exit(walk.plan.exits, exit => steps_to_use(walk, exit, time, delay))
+  nearest_exit(walk.plan.exits.map(exit => steps_to_use(walk, exit, time, delay)))
 }
 
-// On a tie, this takes the first that's listed.
-fn nearest_exit(exits: [Exit], steps_to: fn(Exit) -> Size?) -> WayOut? {
+// Takes the steps to each exit that's of use. On a tie, it returns the first that's listed.
+fn nearest_exit(steps_to: [Size?]) -> WayOut? {
+  claim if result is some(way) { way.exit < steps_to.size and steps_to[way.exit] == way.steps }
+  claim every number, usable in steps_to {
+    if usable is some(steps) { is_no_worse(result, number, steps) }
+  }
+
   var nearest: WayOut? = none
-  for number, exit in exits {
-    steps = steps_to(exit) else continue
+  for number, usable in steps_to {
+    steps = usable else continue
     if nearest is some(way) and way.steps <= steps { continue }
     nearest = WayOut { exit: number, steps }
   }
 
   nearest
+}
+
+// The choice is nearer than this exit, or is as near and isn't listed after it.
+spec fn is_no_worse(choice: WayOut?, exit: Int, steps: Int) -> Bool {
+  choice is some(way) and (way.steps < steps or (way.steps == steps and way.exit <= exit))
 }
 
 fn steps_to_use(walk: Drill, exit: Exit, time: Second, delay: Size) -> Size? {
@@ -146,14 +156,57 @@ pub data Advice { way: WayOut?, route: List<Cell> }
 // Rule 6: this takes each door as she last saw it, and allows only for the blocks that the radio
 // has mentioned.
 pub fn advice(walk: Drill) -> Advice {
-  way = nearest_exit(walk.plan.exits, exit => expected_steps(walk, exit))
+  claim if result.way is some(way) {
+    way.exit < walk.plan.exits.size and seems_usable(walk, walk.plan.exits[way.exit], way.steps)
+  }
+
+  // No exit is nearer, and none that's listed earlier is as near.
+  claim every number, exit in walk.plan.exits {
+    every steps: Size {
+      if seems_usable(walk, exit, steps) { is_no_worse(result.way, number, steps) }
+    }
+  }
+
+  // Rule 13.
+  claim match result.way {
+    some(way) => is_unbroken(
+      walk.plan.floor,
+      result.route,
+      walk.now().warden,
+      walk.plan.exits[way.exit].cell(),
+    )
+    none => result.route.is_empty()
+  }
+
+  way = nearest_exit(walk.plan.exits.map(exit => expected_steps(walk, exit)))
     else return Advice { way: none, route: [] }
   distances = expected_distances(walk, walk.plan.exits[way.exit])
   Advice { way, route: distances.route(walk.plan.floor, walk.now().warden) }
 }
 
+// Whether, for all that she knows, a walk of at most so many steps gets her through this exit.
+pub spec fn seems_usable(walk: Drill, exit: Exit, steps: Int) -> Bool {
+  (if exit.blocked_at is some(blocked_at) and blocked_at <= walk.time() + 45 {
+    walk.time() + steps <= blocked_at
+  })
+    and can_reach(walk.plan.floor, walk.thought_shut, walk.now().warden, exit.distances.goal, steps)
+}
+
 fn expected_steps(walk: Drill, exit: Exit) -> Size? {
-  steps = try expected_distances(walk, exit).from(walk.now().warden)
+  claim if result is some(steps) { seems_usable(walk, exit, steps) }
+  claim every limit: Size {
+    if seems_usable(walk, exit, limit) { result is some(steps) and steps <= limit }
+  }
+
+  distances = expected_distances(walk, exit)
+  prove every limit: Size {
+    routes.is_within(distances.steps, walk.now().warden, limit)
+      == can_reach(walk.plan.floor, walk.thought_shut, walk.now().warden, exit.cell(), limit)
+  } by {
+    distances_are_exact(walk.plan.floor, distances, walk.now().warden, limit)
+  }
+
+  steps = try distances.from(walk.now().warden)
   if radio.rules_out(exit, walk.time(), steps) { none } else { steps }
 }
 

@@ -14,6 +14,10 @@ pub fn Distances.next_step(self, floor: Floor, cell: Cell) -> Cell? {
     next == @goal or is_standable(floor, next)
   }
 
+  claim if are_shortest(floor, self) and @from(cell) is not none {
+    if result is some(next) { @from(next) is not none } else { cell == @goal }
+  }
+
   here = try @from(cell)
   for next in floor.neighbors(cell) {
     if @from(next) is some(there) and there + steps_to_cross(@shut_doors, cell) <= here {
@@ -26,9 +30,32 @@ pub fn Distances.next_step(self, floor: Floor, cell: Cell) -> Cell? {
 
 // Returns the cells of a quickest walk to the goal, with both of its ends.
 pub fn Distances.route(self, floor: Floor, start: Cell) -> List<Cell> {
+  claim if are_shortest(floor, self) and @from(start) is not none {
+    is_unbroken(floor, result, start, @goal)
+  }
+
   var cells: List<Cell> = [start]
-  while @next_step(floor, cells[cells.size - 1]) is some(next) { cells.push(next) }
+  while @next_step(floor, cells[cells.size - 1]) is some(next) {
+    invariant cells.size > 0
+    invariant if are_shortest(floor, self) and @from(start) is not none {
+      is_unbroken(floor, cells, start, cells[cells.size - 1])
+        and @from(cells[cells.size - 1]) is not none
+    }
+
+    cells.push(next)
+  }
+
   cells
+}
+
+// Each step is from the ground to a cell beside it.
+pub spec fn is_unbroken(floor: Floor, route: [Cell], start: Cell, goal: Cell) -> Bool {
+  route.size > 0
+    and route[0] == start
+    and route[route.size - 1] == goal
+    and every i in 1..route.size {
+      is_standable(floor, route[i - 1]) and are_adjacent(floor, route[i - 1], route[i])
+    }
 }
 
 // It takes a step to open a door, and another to go through it. Most searches are an occupant's,
