@@ -39,6 +39,7 @@ fn crowded_plan() -> Text {
 fn main() {
   steps: List<(Text, Text)> = [
     ("\r" + "l".repeat(298), "4:58"),
+    ("w", "Your way out is Stairs, 299 seconds away."),
     ("h".repeat(299), "You left by Stairs at 9:57."),
     ("\r" + "l".repeat(53) + "kkk", "██Far end"),
   ]
