@@ -17,11 +17,14 @@ A practice walk for volunteer fire wardens, in a full-screen terminal of 80 by 2
 | `c` | call the chief warden, to report everyone you can see who is refusing, at a refuge or stranded |
 | `s` | shut the door beside you |
 | space | wait and watch |
+| `w` | say your way out, and mark it with `*` until your next key |
 | `?`, `q` | show the briefing, stop |
 
-Each action takes one second, and time stands still in between. A cell is unseen (`░`), clear (`·`) or doubtful (`?`), and an open doorway (`/`) has to be checked too. People open doors but never shut them, so shut each door behind you: if it's still shut at your last look, nobody went in.
+Each action but `w` takes one second, and time stands still in between. A cell is unseen (`░`), clear (`·`) or doubtful (`?`), and an open doorway (`/`) has to be checked too. People open doors but never shut them, so shut each door behind you: if it's still shut at your last look, nobody went in.
 
 Some people refuse to leave, and some can't use the stairs, which you only learn by directing them. Those who need help go to the nearest refuge (`⌂`) whose exit the radio hasn't mentioned. Report both kinds with `c`, and leave them. Until they move, their cell is marked `✓`, they spread no doubt, and they don't count against their room. If the radio then mentions their refuge's exit, direct them again and report them anew. The roll call blames you for anyone inside who is unreported, stranded, or at a refuge whose exit is blocked by the end.
+
+Your way out is the quickest walk that gets you through an exit before that's blocked, and each shut door on it costs a second. `w` goes by what you know: each door as you last saw it, and only the blocks that the radio has mentioned. The review has hindsight, so the two can differ.
 
 In the review, Enter shows a finding on the map, with `*` on its cells. There, Left and Right replay the walk with everyone where they really were, and `[` and `]` jump ten seconds. If the floor is larger than the screen, `h` `j` `k` `l` move the view, and choosing a finding puts it back. If you quit from the review, it's printed. Walking again discards it.
 
@@ -53,11 +56,12 @@ These hold for every second of every drill, on any plan that's accepted. They do
 - **Clear cells.** A cell is unseen until it has been in view. After that it's doubtful exactly when you see someone on it, a reported person is on it, or someone unreported who walks a cell each second could have got there unnoticed, allowing for the doors that stayed shut. So no occupant, reported or not, ever stands on a clear cell. A room counts as clear exactly when each of its cells is clear, or doubtful only because a reported person is on it. Which cells are in view is only tested.
 - **Moves.** Everyone moves one cell a second at most. Nobody is ever in a wall, a desk, a cabinet or a shut door, or leaves by a blocked exit. Someone who refuses never moves, and someone who needs help never uses an exit. That you go the way you pressed, that people go where they should, and that the drill ends when every exit is blocked, are only tested.
 - **Reports.** Anyone whose report stands is just where you saw them when you called, and the roll call never counts them as out. A call reports exactly those in view who are unreported, and refusing, at a refuge or stranded. A report lapses when that person moves. When a call is refused, and which reports the review calls faults, are only tested.
+- **Your way out.** `w` finds the nearest exit that you can get through in time, the first listed on a tie, and how many seconds away it is. It finds none only if there's none. That goes by the doors as you last saw them and the blocks that the radio has mentioned. Its route is unbroken, from where you stand to that exit, and asking leaves the drill as it was. That the route takes just that many seconds, and that the key does nothing else, are only tested.
 - **Flagged steps.** A step is flagged exactly when no walk gets you through an exit before that's blocked, either from there or from anywhere you stood later. A shut door on the way costs a second.
 - **When you should have left.** The review finds your last chance to be out in time, and whether you stayed over 20 seconds too long on a clear floor, either with every door shut or after your time for shutting the open ones. It never says that you stayed too long unless you could have been out over 20 seconds sooner, and for this it ignores the seconds before a report last lapsed. The last chance that it gives you to get out at all is one that you really had. That this is the second before the first flag, how much time the open doors are allowed, and the route and the doors that it marks, are only tested.
 - **Rooms.** A room's findings mark exactly its unseen cells, and, if you looked in, the doubtful ones that count against it, unless those all hold people you see at the end. The review finds the last second that the room counted as clear, everyone who went in after that, and when each first did. That every cell belongs to a room, and that every room is reviewed, are only tested.
 - **The roll call** has one answer for each of the plan's people, under their name, and calls them safe exactly when they have left by an exit.
-- **The map** is given only the people who are in view, the cells of those whose reports stand, each door as you last saw it (or as it was at the alarm), and the statuses above. The radio has no news of an exit until 45 seconds before it's blocked.
+- **The map** is given only the people who are in view, the cells of those whose reports stand, each door as you last saw it (or as it was at the alarm), the statuses above, and no marks but your way out. The radio has no news of an exit until 45 seconds before it's blocked.
 - **The replay's view.** Along a row or a column, a move goes toward any cell that's out of sight that way, and never past it. That each key makes the right move, and that the screen shows it, are only tested.
 
 The proofs stop before these answers are gathered into a list, put into words or drawn.
@@ -66,7 +70,8 @@ The proofs stop before these answers are gathered into a list, put into words or
 
 - Sight is compared with straight lines on every kind of tile, and never gets into a sealed space.
 - On whole drills, on generated, jumbled and tiny floors, the statuses, the flags, the moments to leave, the reentry findings, the choice of refuge, the reports and the roll call's lines are compared with plain versions. The review has to leave nothing out, and a warden who leaves when and how it says has to get out in time. Praise for rooms and doors has to be true as it's worded, and a warden who shuts each door behind her is never blamed for one.
-- Two drills that differ only in what you can't see or hear are given the same keys, and have to show the same screen, colors and all. That includes who will refuse or needs help, until you direct them. The map's glyphs are checked cell by cell, and so are a finding's marks. Each message has to reach the screen whole. After any keys in the replay, a small screen has to show the right part of the floor.
+- Your way out is compared with a plain version, and with the review's wherever hindsight adds nothing. A warden who follows a route of up to 46 seconds has to be out by that exit within the time given. The marks on the screen have to lead from you to the exit that's named, and a drill with `w` before every key has to match one without.
+- Two drills that differ only in what you can't see or hear are given the same keys, and have to show the same screen, colors and all, before and after `w`. That includes who will refuse or needs help, until you direct them. The map's glyphs are checked cell by cell, and so are a finding's marks. Each message has to reach the screen whole. After any keys in the replay, a small screen has to show the right part of the floor.
 - A careful warden makes a clean sweep of each of 100 generated floors, within the 7:00 that they allow. Every line of a plan that's accepted has to have an effect. What each line means, directing people and the rest of the review's screens have examples.
 
 Memory grows by about three bytes for each cell and second. A ten-minute walk past 100 rooms and 100 people took 34 MB, and 2 ms for a typical key.
