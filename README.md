@@ -50,21 +50,27 @@ Stand tall things against a wall. Someone could circle a free-standing one for e
 
 ## What's proved
 
-These hold for every second of every drill, on any plan that's accepted. They don't rule out a crash. They start from the plan as it was read, and that this is what the trainer wrote is only tested.
+These hold for every second of every drill, on any plan that's accepted. They don't rule out a crash. They're about the answers that the program works out, and for all of them, these jobs are only tested:
+
+- reading the plan as the trainer wrote it, and putting every cell in a room
+- working out which cells are in view
+- making each key do its own job, and nothing else
+- gathering the answers into the review, putting them into words and drawing them
+
+The rules:
 
 - **The start.** An exit is open at the alarm, though you may be too far away to reach it in time.
-- **Clear cells.** A cell is unseen until it has been in view. After that it's doubtful exactly when you see someone on it, a reported person is on it, or someone unreported who walks a cell each second could have got there unnoticed, allowing for the doors that stayed shut. So no occupant, reported or not, ever stands on a clear cell. A room counts as clear exactly when each of its cells is clear, or doubtful only because a reported person is on it. Which cells are in view is only tested.
-- **Moves.** Everyone moves one cell a second at most. Nobody is ever in a wall, a desk, a cabinet or a shut door, or leaves by a blocked exit. Someone who refuses never moves, and someone who needs help never uses an exit. That you go the way you pressed, that people go where they should, and that the drill ends when every exit is blocked, are only tested.
-- **Reports.** Anyone whose report stands is just where you saw them when you called, and the roll call never counts them as out. A call reports exactly those in view who are unreported, and refusing, at a refuge or stranded. A report lapses when that person moves. When a call is refused, and which reports the review calls faults, are only tested.
-- **Your way out.** `w` finds the nearest exit that you can get through in time, the first listed on a tie, and how many seconds away it is. It finds none only if there's none. That goes by the doors as you last saw them and the blocks that the radio has mentioned. Its route is unbroken, from where you stand to that exit, and asking leaves the drill as it was. That the route takes just that many seconds, and that the key does nothing else, are only tested.
+- **Clear cells.** A cell is unseen until it has been in view. After that it's doubtful exactly when you see someone on it, a reported person is on it, or someone unreported could have got there unnoticed. That allows them a cell each second, but not through a door that you found still shut. So no occupant ever stands on a clear cell. A room counts as clear exactly when each of its cells is clear, or doubtful only because a reported person is on it.
+- **Moves.** Everyone moves one cell a second at most. Nobody is ever in a wall, a desk, a cabinet or a shut door, or leaves by a blocked exit. Someone who refuses never moves, and someone who needs help never uses an exit. It's only tested that people go where they should, and that the drill ends when every exit is blocked.
+- **Reports.** A call reports exactly those in view who are unreported, and refusing, at a refuge or stranded. A report lapses when that person moves. Until then they're just where you saw them, and the roll call never counts them as out. It's only tested when a call is refused, and which reports the review calls faults.
+- **Your way out.** `w` goes by what you know: the doors as you last saw them, and the blocks that the radio has mentioned. On that knowledge, it finds the nearest exit that you can get through in time, the first listed on a tie, and how many seconds away it is. It finds none only if you know of none. Its route is unbroken, from where you stand to that exit, and asking leaves the drill as it was. It's only tested that the route is a quickest one.
 - **Flagged steps.** A step is flagged exactly when no walk gets you through an exit before that's blocked, either from there or from anywhere you stood later. A shut door on the way costs a second.
-- **When you should have left.** The review finds your last chance to be out in time, and whether you stayed over 20 seconds too long on a clear floor, either with every door shut or after your time for shutting the open ones. It never says that you stayed too long unless you could have been out over 20 seconds sooner, and for this it ignores the seconds before a report last lapsed. The last chance that it gives you to get out at all is one that you really had. That this is the second before the first flag, how much time the open doors are allowed, and the route and the doors that it marks, are only tested.
-- **Rooms.** A room's findings mark exactly its unseen cells, and, if you looked in, the doubtful ones that count against it, unless those all hold people you see at the end. The review finds the last second that the room counted as clear, everyone who went in after that, and when each first did. That every cell belongs to a room, and that every room is reviewed, are only tested.
+- **Your last chance.** If you were late, the review finds your last chance to be out in time. When it gives a last chance to get out at all, it checks each time that you had a way out then. It's only tested that this one was the last.
+- **Staying too long.** The review finds whether you stayed over 20 seconds too long once the floor was clear, after allowing time to shut any open doors. It ignores the seconds before a report last lapsed. It never says that you stayed too long unless you could have been out over 20 seconds sooner. The time allowed for doors is only tested. So are the exit that's named and the cells that are marked, here and for a last chance.
+- **Rooms.** A room's findings mark exactly its unseen cells. If you looked in, they also mark the doubtful cells that count against it, unless those all hold people you see at the end. For a room in doubt, the review finds the last second that it counted as clear. It also finds who went in after a given second, and when each first did. It's only tested that those two seconds are the same.
 - **The roll call** has one answer for each of the plan's people, under their name, and calls them safe exactly when they have left by an exit.
-- **The map** is given only the people who are in view, the cells of those whose reports stand, each door as you last saw it (or as it was at the alarm), the statuses above, and no marks but your way out. The radio has no news of an exit until 45 seconds before it's blocked.
-- **The replay's view.** Along a row or a column, a move goes toward any cell that's out of sight that way, and never past it. That each key makes the right move, and that the screen shows it, are only tested.
-
-The proofs stop before these answers are gathered into a list, put into words or drawn.
+- **The map, while you walk,** places only the people who are in view or whose reports stand. It has each door as you last saw it (or as it was at the alarm), each cell's status as above, and no marks but a route from `w`. The radio has no news of an exit until 45 seconds before it's blocked. It's only tested that the route goes at your next key, and that the screen gives nothing else away, such as who will refuse.
+- **The replay's view.** If some of the floor is off the screen in one direction, moving the view that way goes toward it, and skips no row or column.
 
 ## What's only tested
 
