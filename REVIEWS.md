@@ -51,3 +51,43 @@ README.md or NOTES.md names each of these, and I saw each happen.
 4. **So does a free-standing cabinet.** Three laps of one in a room of 5 by 3 still get "Hall was never all clear." The trainer gets no warning of this plan or the last one.
 5. **Ignoring the radio about a refuge can be a clean sweep.** Take the row `1W.N@....E2`, with a refuge by each exit, where `N` `needs-help` and exit 1 is blocked at 0:50. After `d`, a wait, `c` and four waits, the radio names her refuge's exit, so the briefing says to move her. Leaving by `hhhh` gets "a clean sweep, with 1 reported inside", since the block hasn't come yet.
 6. **One `r` discards a review without asking.** It can't be brought back, and quitting the new walk prints nothing.
+
+## 2027-01-08, a second look, at 9399e3b
+
+One more small bug. Again I found no break of SPEC.md's three rules, and no panic. The code hasn't changed, so the bugs and gaps above are still open, and the numbers go on from theirs.
+
+**Tried,** on the built program in a terminal, apart from the last:
+- 40 drills of random keys, typed one at a time and then sent all at once. Each pair gave the same review.
+- Ctrl-Z and `fg`, Ctrl-C and four signals in the review, redirected input and output, bad options, and names with joiners, accents or emoji.
+- The review's list and replay: a finding that's taller than the screen, and a second review after `r`.
+- A drill of two hours, which took 3 s. Ten minutes on a floor of 300 by 300, with 12 exits and 20 wanderers, took 13 s and 194 MB with its review.
+- The tests' careful warden on seeds 100 to 2099, in a scratch copy. She swept 1,996 cleanly. She left a door open on 663 and 1847, and stayed too long on a clear floor on 1504 and 1800.
+
+Keys are given as above. A plan that's given as one row has a wall above and below it.
+
+### Bug 3: the replay doesn't point out someone who was left inside
+
+    map
+    #######
+    1@+A.B#
+    #######
+    end
+    exit 1 Stairs
+    room A Sales
+    person A waits Maria Ruiz
+    person B waits Mark Ward
+
+- **Keys:** `h`, End and Enter show "Mark Ward was still in Sales". Up then shows Maria Ruiz's line.
+- **Right answer:** each finding picks out its own person's cell. README.md says "Enter shows a finding on the map, with `*` on its cells."
+- **What it did:** both draw `@ · ++Ma░░Ma██`, in the same colors and with no `*`, so she can't tell who was where. It happens on generated floors too, though initials differ there. The test of a finding's marks leaves out cells with someone on them, but neither README.md nor NOTES.md makes that exception.
+
+### More gaps that could hurt a learner, for the owner to decide
+
+I saw each happen. NOTES.md's rules give 7 to 10. Neither it nor README.md mentions 11 or 12.
+
+7. **Going back as the briefing says can be a fault.** Take the row `1..............@N#`, where `N` `needs-help` and starts on the only refuge, and the exit is blocked at 1:01. After `d`, `c` and 14 `h`, the radio names that exit, so the briefing says to direct her again. Ten `l`, `d` and 11 `h` get "At 0:02 you should have left by Stairs.", since Nia had nowhere to move to. Ignoring the radio is a clean sweep. This is the other side of gap 5.
+8. **A second `d` can strand someone a step from a refuge.** Take `1W..N@P#`, with the refuge at `W`, where `N` `needs-help`, `P` `refuses` and the exit is blocked at 0:47. `d`, two waits, `c` and five `h` are a clean sweep. With `d` for the second wait, as if to ask Rob again, Nia is stranded for good, and that's a fault.
+9. **One second's pause can be staying too long.** In a straight hall, West stairs is a step away and blocked at 0:01, and East stairs is 24 away. A wait and 24 `l` get "At 0:00 you should have left by West stairs."
+10. **A report can hide someone else for good.** Take `1P@.R#`, where `P` `waits` and has a coat at `R`, who `refuses`. After `d`, `c` and four waits, the map shows only `R✓`, though "In sight" names both. Priya isn't on the replay of her own finding either.
+11. **`s` also shuts the door ahead of her, which can trap her.** Take `1././@#`, with the exit blocked at 0:06. After `h` `h`, she has just the time to shut the door behind her and leave. But `s` shuts both doors, and is flagged as the step that cut her off. README.md and the briefing say "the door beside you".
+12. **A comment at the end of a line becomes part of the name.** `person R refuses Rob Hale // he refuses` is accepted, and at 0:00 she reads "In sight: Rob Hale // he refuses (not leaving)".
