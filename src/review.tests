@@ -308,3 +308,44 @@ test "nor is she blamed for it with a door open" {
   expect said(walk_on(plan, "{move_nia}>>>>>..c" + ".".repeat(26) + ">"), :leaving)[1]
     == "! At 0:14 you should have shut 1 door and left by East stairs. The whole floor was clear."
 }
+
+// Nia Cole starts on the only refuge, whose exit the radio mentions at 0:16.
+const last_refuge = """
+  map
+  ##################
+  1..............@N#
+  ##################
+  end
+  exit 1 Stairs
+  refuge N by 1
+  person N needs-help Nia Cole
+  block 1 at 1:01
+  """
+
+// She reports Nia Cole, walks off until 0:16, and has gone back and directed her again by 0:27.
+const go_back = "dc" + "<".repeat(14) + ">".repeat(10) + "d"
+const go_out = "<".repeat(11)
+
+fn lingered_at(time: Str) -> Text {
+  "At {time} you should have left by Stairs. The whole floor was clear, and its doors were shut."
+}
+
+test "she isn't blamed for going back to someone who has no other refuge" {
+  waits = each(0, 20)
+  walk = walk_on(last_refuge, go_back + ".".repeat(waits) + go_out)
+  expect walk.time() == 38 + waits
+  expect Review.of(walk).verdict() == "a clean sweep, with 1 reported inside"
+  expect said(walk, :roll_call)
+    == ["✓ Nia Cole was still in Unnamed room 1, at a refuge. You reported them at 0:02."]
+}
+
+test "her time runs from her return, and directing that person again buys no more" {
+  walk = walk_on(last_refuge, go_back + each(".", "d").repeat(21) + go_out)
+  expect walk.time() == 59 and faults(walk) == [lingered_at("0:27")]
+}
+
+test "going back is a return only if the radio had named that exit before she pressed d" {
+  (block, is_blamed) = each(("", true), ("block 1 at 1:12", true), ("block 1 at 1:11", false))
+  walk = walk_on(last_refuge.replace("block 1 at 1:01", block), go_back + go_out)
+  expect faults(walk) == if is_blamed { [lingered_at("0:02")] } else { [] }
+}
