@@ -193,6 +193,26 @@ pub fn small_with_refuges(seed: u32) -> Plan {
   with_refuges(plan, seed)
 }
 
+const refuge_hall_text = """
+  map
+  #########
+  1.A.@.B.2
+  ####/####
+  #########
+  end
+  exit 1 Up
+  exit 2 Down
+  person A waits Al
+  person B waits Bo
+  """
+
+// A hall that's soon clear. The radio names both exits early, so people run out of refuges.
+pub fn refuge_hall(seed: u32) -> Plan {
+  var rng = random.new(seed), plan = plan_file.parse(refuge_hall_text)
+  for edit exit in plan.exits { exit.blocked_at = Size(rng.between(45, 85)) }
+  with_refuges(plan, seed)
+}
+
 // She walks at random, and often directs people or calls, but never leaves. With fewer seconds,
 // it's the start of the same walk.
 pub fn fuss(take plan: Plan, seed: u32, seconds: Size) -> Drill {

@@ -1,7 +1,7 @@
 // The rules in NOTES.md, checked on whole drills on generated floors.
 import random
 import ./careful_warden
-import ./drill { Drill, Scene }
+import ./drill { Drill, Scene, is_in_earshot }
 import ./escape
 import ./floor { Cell, Direction }
 import ./messages { appearance }
@@ -13,7 +13,8 @@ import ./plan { Exit, Plan, Room, Second, clock }
 import ./plan_file
 import ./review { Finding, Review }
 import ./sample_drills {
-  closets, dawdle, fuss, generated, jumbled, potter, small_with_refuges, walk_carelessly, warren,
+  closets, dawdle, fuss, generated, jumbled, potter, refuge_hall, small_with_refuges,
+  walk_carelessly, warren,
 }
 
 const sample_plan: [u8] = embed "../plans/east-wing.plan"
@@ -181,7 +182,9 @@ fn expected_moments(walk: Drill) -> List<Departure> {
   inside = walk.scenes.filter(scene => walk.plan.floor.tiles[scene.warden] is not :exit)
   exit_times = inside.map(scene => earliest_exit(walk.plan, scene))
   var moments = List<Departure>()
-  counted = inside[(inside.find_last_where(scene => has_a_lapse(walk, scene)) else 0)..]
+  returns = return_times(walk)
+  restart = inside.find_last_where(scene => has_a_lapse(walk, scene) or returns.has(scene.time))
+  counted = inside[(restart else 0)..]
   if counted.first_where(
     scene => is_clear(walk, scene) and open_doors(walk, scene).is_empty()
   )?.time is some(time)
@@ -227,6 +230,35 @@ fn has_a_lapse(walk: Drill, scene: Scene) -> Bool {
   }
 
   false
+}
+
+// The plain version of her returns, worked out from when she pressed d and who could hear it.
+fn return_times(walk: Drill) -> List<Second> {
+  plan = walk.plan
+  var times = List<Second>()
+  for number in 0..plan.people.size {
+    for refuge in plan.refuges {
+      blocked_at = plan.exits[refuge.exit].blocked_at else continue
+      first = walk.scenes.first_where(
+        scene => scene.time >= blocked_at - 45
+          and scene.people[number].cell == refuge.cell()
+          and appearance(scene.people[number].activity) == "at a refuge"
+          and pressed_d(walk, scene.time)
+          and is_in_earshot(plan.floor, scene.warden, refuge.cell())
+          and plain_sight.places_in_view(plan.floor, scene)[refuge.cell()]
+      ) else continue
+      times.push(first.time + 1)
+    }
+  }
+
+  times
+}
+
+fn pressed_d(walk: Drill, time: Second) -> Bool {
+  walk.events.any(
+    ((end, event)) => end == time + 1
+      and event is :directed(_, _) | :sent_to_refuge(_, _) | :refused_to_leave(_)
+  )
 }
 
 fn is_clear(walk: Drill, scene: Scene) -> Bool {
@@ -287,6 +319,11 @@ test "whenever she stops, she's told that she stayed too long just if a rule say
     walk = dawdle(plan, seed, Size(seconds))
     check_moments(walk, Review.of(walk))
   }
+}
+
+test "the same holds if she goes back to people at refuges, however often" (seed: u32) {
+  walk = fuss(refuge_hall(seed), seed, each(25, 35, 45, 55, 65))
+  check_moments(walk, Review.of(walk))
 }
 
 // Walks on from here along a route, with the keys that she would press.
@@ -642,4 +679,21 @@ test "the floors with refuges bring out each kind of report, and lapses" {
 
   with_lapses = walks.filter(walk => walk.scenes.any(scene => has_a_lapse(walk, scene)))
   expect with_lapses.count(walk => Review.of(walk).report().contains("floor was clear")) >= 5
+}
+
+test "the hall with refuges brings out returns that move nobody, under both rules" {
+  var reports = List<Text>()
+  for seed in u32(0)..200 {
+    walk = fuss(refuge_hall(seed), seed, 65)
+    if return_times(walk).max() is some(time) and not has_a_lapse(walk, walk.scenes[time]) {
+      reports += moments_in(Review.of(walk))
+        .filter(each => each.time == time)
+        .map(each => each.text)
+    }
+  }
+
+  parts: List<Text> = ["its doors were shut", "shut 1 door and"]
+  for part in parts {
+    expect (part, reports.count(report => report.contains(part)) >= 5) == (part, true)
+  }
 }

@@ -39,9 +39,12 @@ fn stayed_too_long(walk: Drill) -> Finding? {
     was_floor_clear(walk, finding.time) and can_be_out_by(walk, finding.time, walk.time() - 21)
   }
 
-  // Nor is she told to have left before she moved someone that she had reported.
+  // Nor is she told to have left before she moved someone that she had reported, or went back to
+  // someone as the briefing says.
   claim if result is some(finding) {
-    every later in finding.time + 1..walk.scenes.size { not had_a_lapse(walk, later) }
+    every later in finding.time + 1..walk.scenes.size {
+      not had_a_lapse(walk, later) and not had_a_return(walk, later)
+    }
   }
 
   lingering(walk) else idling(walk)
@@ -67,6 +70,30 @@ spec fn had_a_lapse(walk: Drill, time: Int) -> Bool {
   0 < time < walk.scenes.size and any number in 0..walk.plan.people.size {
     was_reported(walk.scenes, number, time - 1) and not was_reported(walk.scenes, number, time)
   }
+}
+
+spec fn had_a_return(walk: Drill, time: Int) -> Bool {
+  any person in 0..walk.plan.people.size {
+    any refuge in 0..walk.plan.refuges.size {
+      went_back_to(walk, person, refuge, time)
+        and every earlier in 0..time { not went_back_to(walk, person, refuge, earlier) }
+    }
+  }
+}
+
+// A `d` that ended at this time reached them at this refuge, whose exit the radio had named.
+spec fn went_back_to(walk: Drill, person: Int, refuge: Int, time: Int) -> Bool {
+  0 < time < walk.scenes.size
+    and 0 <= person < walk.scenes[time - 1].people.size
+    and walk.scenes[time - 1].people[person].activity is :at_refuge(theirs)
+    and theirs == refuge
+    and walk.plan.refuges.get(theirs) is some(place)
+    and walk.plan.exits.get(place.exit) is some(exit)
+    and exit.blocked_at is some(blocked_at)
+    and blocked_at - 45 < time
+    and any noticed in walk.events {
+      noticed.0 == time and noticed.1 is :sent_to_refuge(sent, _) and sent == person
+    }
 }
 
 fn lingering(walk: Drill) -> Finding? {
