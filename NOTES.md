@@ -43,9 +43,10 @@
 - `w` gives the quickest walk, setting off now, through an exit before that's blocked, and the first exit listed on a tie. It takes each door as she last saw it, and an exit that the radio hasn't mentioned as staying open. Each shut door costs a second.
 - The answer to `w` takes the place of the latest messages, as a refusal does. It and its marks go at any key, even one that does nothing. The view stays on her, so a long route may run off the screen.
 - She "should have left" at her last chance to be out in time if she was late, at her last chance to get out at all if she missed it, and when she stayed too long on a clear floor. The review judges these, and the flagged steps, with hindsight of when exits closed.
-- Two rules say that she stayed too long, and she's told by the first that applies. Both ignore the seconds before the latest lapse of a report:
+- Two rules say that she stayed too long, and she's told by the first that applies. Both ignore the seconds before the latest lapse of a report, and those before her latest return:
   - Take the first second that she was inside with the floor clear and every door shut. The walk ended over 20 seconds later than her shortest way out from there.
   - Take the first second that she was inside with the floor clear, if a door was open then. The walk ended over 20 seconds later than her door time and her way out together. Each open door adds to her door time twice her steps to its doorway, counted as if every door were open, and one second more. Her way out is the shortest from the same cell, with the doors as they stood, if she set off once the door time had passed. If there's none, there's no finding. The finding marks those doors and that way out.
+- A return is the end of a `d` that reaches someone at a refuge whose exit the radio had named before she pressed it, whether or not they then move. Only the first counts for each person at each refuge.
 - A door right in front of her exit counts in her door time, though she can't shut it behind her.
 - She has stayed too long even if she set off at once, if she just missed an exit that was closing and the way round to another got her out over 20 seconds later.
 - Any action counts as a step, including a wait.

@@ -66,7 +66,7 @@ The rules:
 - **Your way out.** `w` goes by what you know: the doors as you last saw them, and the blocks that the radio has mentioned. On that knowledge, it finds the nearest exit that you can get through in time, the first listed on a tie, and how many seconds away it is. It finds none only if you know of none. Its route is unbroken, from where you stand to that exit, and asking leaves the drill as it was. It's only tested that the route is a quickest one.
 - **Flagged steps.** A step is flagged exactly when no walk gets you through an exit before that's blocked, either from there or from anywhere you stood later. A shut door on the way costs a second.
 - **Your last chance.** If you were late, the review finds your last chance to be out in time. When it gives a last chance to get out at all, it checks each time that you had a way out then. It's only tested that this one was the last.
-- **Staying too long.** The review finds whether you stayed over 20 seconds too long once the floor was clear, after allowing time to shut any open doors. It ignores the seconds before a report last lapsed. It never says that you stayed too long unless you could have been out over 20 seconds sooner. The time allowed for doors is only tested. So are the exit that's named and the cells that are marked, here and for a last chance.
+- **Staying too long.** The review finds whether you stayed over 20 seconds too long once the floor was clear, after allowing time to shut any open doors. It ignores the seconds before a report last lapsed, and those before your latest return. A return is the first time that you direct someone at a refuge after the radio has named its exit, whether or not they move. It's only tested that the drill records whom each `d` reached. The review never says that you stayed too long unless you could have been out over 20 seconds sooner. The time allowed for doors is only tested. So are the exit that's named and the cells that are marked, here and for a last chance.
 - **Rooms.** A room's findings mark exactly its unseen cells. If you looked in, they also mark the doubtful cells that count against it, unless those all hold people you see at the end. For a room in doubt, the review finds the last second that it counted as clear. It also finds who went in after a given second, and when each first did. It's only tested that those two seconds are the same.
 - **The roll call** has one answer for each of the plan's people, under their name, and calls them safe exactly when they have left by an exit.
 - **The map, while you walk,** places only the people who are in view or whose reports stand. It has each door as you last saw it (or as it was at the alarm), each cell's status as above, and no marks but a route from `w`. The radio has no news of an exit until 45 seconds before it's blocked. It's only tested that the route goes at your next key, and that the screen gives nothing else away, such as who will refuse.

@@ -4,6 +4,7 @@ import ./escape { can_be_out_by, can_delay, can_leave }
 import ./floor { Cell }
 import ./messages { appearance }
 import ./plan { Room, Second, clock }
+import ./radio
 import ./roll_call { Answer, call_roll }
 import ./routes { distances_to }
 import ./sweep { Status }

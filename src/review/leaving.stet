@@ -50,6 +50,16 @@ fn stayed_too_long(walk: Drill) -> Finding? {
   lingering(walk) else idling(walk)
 }
 
+// Both rules ignore the seconds before this one.
+fn first_counted(walk: Drill) -> Second {
+  claim result == 0 or had_a_lapse(walk, result) or had_a_return(walk, result)
+  claim every later in result + 1..walk.scenes.size {
+    not had_a_lapse(walk, later) and not had_a_return(walk, later)
+  }
+
+  max(latest_lapse(walk), latest_return(walk))
+}
+
 // Returns the latest second in which a report lapsed, or else the alarm.
 fn latest_lapse(walk: Drill) -> Second {
   claim result < walk.scenes.size and (result == 0 or had_a_lapse(walk, result))
@@ -72,28 +82,60 @@ spec fn had_a_lapse(walk: Drill, time: Int) -> Bool {
   }
 }
 
-spec fn had_a_return(walk: Drill, time: Int) -> Bool {
-  any person in 0..walk.plan.people.size {
-    any refuge in 0..walk.plan.refuges.size {
-      went_back_to(walk, person, refuge, time)
-        and every earlier in 0..time { not went_back_to(walk, person, refuge, earlier) }
+// Returns the time of her latest return, or else the alarm. Only the first counts for each person
+// at each refuge, so that repeating `d` buys no time.
+fn latest_return(walk: Drill) -> Second {
+  claim result == 0 or had_a_return(walk, result)
+  claim every later in result + 1..walk.scenes.size { not had_a_return(walk, later) }
+
+  var times = Map<Stay, Second>()
+  for at, (time, event) in walk.events {
+    invariant every stay, first in times { went_back_to(walk, stay, first) }
+    invariant every done in 0..at {
+      every stay: Stay {
+        if walk.events[done].1 is :sent_to_refuge(sent, _)
+            and sent == stay.person
+            and was_at_risk(walk, stay, walk.events[done].0 - 1) {
+          times.get(stay) is some(first) and first <= walk.events[done].0
+        }
+      }
     }
+
+    :sent_to_refuge(person, _) = event else continue
+    :at_refuge(refuge) = walk.scenes[time - 1].people[person].activity else continue
+    if radio.news_of(walk.plan.exit_serving(refuge), time - 1) is :open { continue }
+    stay = Stay { person, refuge }
+    times[stay] = min(times.get(stay) else time, time)
+  }
+
+  times.values().max() else 0
+}
+
+// A person, and the refuge that they're at.
+data Stay { person: Size, refuge: Size }
+
+spec fn had_a_return(walk: Drill, time: Int) -> Bool {
+  any stay: Stay {
+    went_back_to(walk, stay, time)
+      and every earlier in 0..time { not went_back_to(walk, stay, earlier) }
   }
 }
 
-// A `d` that ended at this time reached them at this refuge, whose exit the radio had named.
-spec fn went_back_to(walk: Drill, person: Int, refuge: Int, time: Int) -> Bool {
-  0 < time < walk.scenes.size
-    and 0 <= person < walk.scenes[time - 1].people.size
-    and walk.scenes[time - 1].people[person].activity is :at_refuge(theirs)
-    and theirs == refuge
-    and walk.plan.refuges.get(theirs) is some(place)
-    and walk.plan.exits.get(place.exit) is some(exit)
+// A `d` that ended at this time reached them there, after the radio had named that refuge's exit.
+spec fn went_back_to(walk: Drill, stay: Stay, time: Int) -> Bool {
+  was_at_risk(walk, stay, time - 1) and any noticed in walk.events {
+    noticed.0 == time and noticed.1 is :sent_to_refuge(person, _) and person == stay.person
+  }
+}
+
+spec fn was_at_risk(walk: Drill, stay: Stay, time: Int) -> Bool {
+  walk.scenes.get(time) is some(scene)
+    and scene.people.get(stay.person) is some(person)
+    and person.activity == :at_refuge(stay.refuge)
+    and walk.plan.refuges.get(stay.refuge) is some(refuge)
+    and walk.plan.exits.get(refuge.exit) is some(exit)
     and exit.blocked_at is some(blocked_at)
-    and blocked_at - 45 < time
-    and any noticed in walk.events {
-      noticed.0 == time and noticed.1 is :sent_to_refuge(sent, _) and sent == person
-    }
+    and blocked_at <= time + 45
 }
 
 fn lingering(walk: Drill) -> Finding? {
@@ -104,16 +146,16 @@ fn lingering(walk: Drill) -> Finding? {
     if lingered_from(walk, time) { result is not none }
   }
 
-  time = try first_done(walk, latest_lapse(walk))
+  time = try first_done(walk, first_counted(walk))
   way = try escape.way_out(walk, time)
   if walk.time() <= time + way.steps + time_to_finish { return none }
   should_have_left(walk, time, "The whole floor was clear, and its doors were shut")
 }
 
 spec fn lingered_from(walk: Drill, time: Second) -> Bool {
-  latest_lapse(walk) <= time <= walk.last_second_inside()
+  first_counted(walk) <= time <= walk.last_second_inside()
     and was_done(walk, time)
-    and (every earlier in latest_lapse(walk)..time { not was_done(walk, earlier) })
+    and (every earlier in first_counted(walk)..time { not was_done(walk, earlier) })
     and can_be_out_by(walk, time, walk.time() - 21)
 }
 
@@ -175,7 +217,7 @@ fn idling(walk: Drill) -> Finding? {
     if idled_from(walk, time, door_time(walk, time)) { result is not none }
   }
 
-  time = try first_clear(walk, latest_lapse(walk))
+  time = try first_clear(walk, first_counted(walk))
   doors = open_doors(walk, time)
   if doors.is_empty() { return none }
   delay = door_time(walk, time)
@@ -189,9 +231,9 @@ fn idling(walk: Drill) -> Finding? {
 }
 
 spec fn idled_from(walk: Drill, time: Second, delay: Int) -> Bool {
-  latest_lapse(walk) <= time <= walk.last_second_inside()
+  first_counted(walk) <= time <= walk.last_second_inside()
     and was_floor_clear(walk, time)
-    and (every earlier in latest_lapse(walk)..time { not was_floor_clear(walk, earlier) })
+    and (every earlier in first_counted(walk)..time { not was_floor_clear(walk, earlier) })
     and not was_every_door_shut(walk, time)
     and can_delay(walk, time, delay, walk.time() - 21)
 }
