@@ -1,4 +1,4 @@
-import ./helpers { after, nias_hall, perform, robs_kitchen, suite_cell, walk_on }
+import ./helpers { after, nias_hall, perform, robs_kitchen, suite_cell, two_doors, walk_on }
 import ./plan_file
 
 const three_rooms = """
@@ -27,6 +27,16 @@ test "one step opens a door, and the next goes through it" {
 test "a door is shut from beside it" {
   expect after(">^s").now().shut_since.get(suite_cell(2, 3)) == 3
   expect after(each(">s", ">^^s", ">^>s")) fails :no_open_door
+}
+
+test "s shuts only the door behind her, even after a wait, and another s shuts the next" {
+  expect walk_on(two_doors, "<<s").now().shut_since == Map.of_pairs([(11, 3)])
+  var walk = walk_on(two_doors, "<<.s")
+  expect walk.now().shut_since == Map.of_pairs([(11, 4)])
+  walk.act(:shut_door)
+  expect walk.now().shut_since == Map.of_pairs([(11, 4), (9, 5)])
+  expect walk.act(:shut_door) fails :no_open_door
+  expect walk.time() == 5
 }
 
 test "stepping onto an exit ends the drill" {

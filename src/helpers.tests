@@ -90,6 +90,16 @@ pub const nias_hall = """
 // The same, but the radio mentions both exits at the alarm.
 pub const closing_hall = nias_hall.replace("0:50", "0:45") + "\nblock 2 at 0:45"
 
+// Two steps put her between two open doors, at cells 9 and 11.
+pub const two_doors = """
+  map
+  #######
+  1././@#
+  #######
+  end
+  exit 1 Stairs
+  """
+
 table action_for(key: Char) -> Action {
   '^'  => :step(:north)
   '>'  => :step(:east)

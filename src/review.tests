@@ -1,6 +1,6 @@
 import ./helpers {
   after, closing_hall, long_kitchen, nias_hall, open_kitchen, perform, robs_kitchen, suite_cell,
-  two_way_hall, walk_on,
+  two_doors, two_way_hall, walk_on,
 }
 import ./plan_file
 
@@ -193,6 +193,13 @@ test "a shut door in her way costs her a second" {
 test "shutting a door can be the step that cuts her off" {
   expect said(after(shut_in, "block 1 at 0:09\nblock 2 at 0:00"), :leaving)
     .has("! Your step at 0:05 left you without an open exit that you could reach.")
+}
+
+test "shutting the door behind her doesn't cut her off from the one ahead" {
+  walk = walk_on("{two_doors}\nblock 1 at 0:06", "<<s<<<")
+  expect said(walk, :leaving) == ["✓ You left by Stairs at 0:06."]
+  expect not Review.of(walk).flagged.has(true)
+  expect said(walk, :doors) == ["! {left_open}"]
 }
 
 test "a reported person isn't said to have gone into the room that they were in all along" {
