@@ -1,4 +1,6 @@
-import ./helpers { after, nias_hall, perform, robs_kitchen, suite_cell, two_doors, walk_on }
+import ./helpers {
+  after, facing_doors, nias_hall, perform, robs_kitchen, suite_cell, two_doors, walk_on,
+}
 import ./plan_file
 
 const three_rooms = """
@@ -79,6 +81,17 @@ test "a door can't be shut on someone" {
   var walk = after(">", "person k leaves Ann")
   while walk.now().people[0].cell != suite_cell(2, 3) { walk.act(:wait) }
   expect walk.act(:shut_door) fails :doorway_in_use
+}
+
+test "someone in one doorway doesn't stop her shutting another" {
+  var walk = walk_on(facing_doors, "ddcs")
+  expect walk.now().shut_since == Map.of_pairs([(30, 4)])
+  expect walk.act(:shut_door) fails :doorway_in_use
+  expect walk.time() == 4
+}
+
+test "before she has moved, s shuts only the north door" {
+  expect walk_on(facing_doors, "s").now().shut_since.keys() == [16]
 }
 
 test "she can direct only those she can see, within five cells" {

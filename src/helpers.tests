@@ -100,6 +100,26 @@ pub const two_doors = """
   exit 1 Stairs
   """
 
+// She's between two open doors, at cells 16 and 30. A second `d` strands Nia Cole in the first.
+pub const facing_doors = """
+  map
+  #######
+  #.N..k#
+  ##/####
+  1.@..W#
+  ##/####
+  #....s#
+  #######
+  end
+  exit 1 Stairs
+  room @ Hall
+  room k Kitchen
+  room s Store
+  refuge W by 1
+  person N needs-help Nia Cole
+  block 1 at 0:46
+  """
+
 table action_for(key: Char) -> Action {
   '^'  => :step(:north)
   '>'  => :step(:east)

@@ -1,6 +1,6 @@
 import ./helpers {
-  after, closing_hall, long_kitchen, nias_hall, open_kitchen, perform, robs_kitchen, suite_cell,
-  two_doors, two_way_hall, walk_on,
+  after, closing_hall, facing_doors, long_kitchen, nias_hall, open_kitchen, perform, robs_kitchen,
+  suite_cell, two_doors, two_way_hall, walk_on,
 }
 import ./plan_file
 
@@ -255,6 +255,10 @@ test "a door that a stranded person is standing in counts against her" {
   expect said(walk_on(plan, "ddc" + ".".repeat(25) + "<<"), :leaving).size == 1
   expect said(walk_on(plan, "ddc" + ".".repeat(26) + "<<"), :leaving)[1]
     == "! At 0:03 you should have shut 1 door and left by Stairs. The whole floor was clear."
+}
+
+test "the door across the hall from a stranded person needn't count too" {
+  expect said(walk_on(facing_doors, "ddcs<<"), :doors) == ["! 1 door was left open: Kitchen."]
 }
 
 // She reports Nia Cole at the west refuge, and then sends her to the east one at 0:06.
