@@ -1,6 +1,6 @@
 // One practice walk, a second at a time. Time passes only when the warden does something.
 import random { Rng }
-import ./floor { Cell, Direction, Floor, is_standable }
+import ./floor { Cell, Direction, Floor, are_adjacent, is_standable }
 import ./occupant { Occupant, is_in_character, is_in_place }
 import ./plan { Plan, Room, Second, is_lawful_move, is_sound }
 import ./sight
@@ -9,7 +9,7 @@ import ./sweep {
   is_checked, was_last_seen, was_shut,
 }
 
-part proofs/drill, proofs/evidence, proofs/knowledge, proofs/reports
+part proofs/doors, proofs/drill, proofs/evidence, proofs/knowledge, proofs/reports
 
 // How many cells her voice carries over the alarm.
 pub const earshot = 5
@@ -197,6 +197,24 @@ pub fn Drill.act(edit self, action: Action) {
   claim if fails { identical(self, old self) }
   claim if succeeds {
     @scenes.size == old @scenes.size + 1 and identical(@scenes[..@scenes.size - 1], old @scenes[..])
+  }
+
+  // Rule 14: she shuts at most one door, and is refused only if there's none that she could shut.
+  claim every one: Cell, other: Cell {
+    if was_just_shut(old self, self, one) and was_just_shut(old self, self, other) { one == other }
+  }
+
+  claim if action is :shut_door and old @ending is none {
+    succeeds == any door: Cell { could_shut(old self, door) }
+  }
+
+  // It's the right door, and it ends the second shut unless someone has stepped into it.
+  claim every door: Cell {
+    was_just_shut(old self, self, door)
+      == (succeeds
+        and action is :shut_door
+        and is_first_choice(old self, door)
+        and not is_occupied(latest(self), door))
   }
 
   if @ending is not none { fail Refusal.over }

@@ -41,6 +41,19 @@ test "s shuts only the door behind her, even after a wait, and another s shuts t
   expect walk.time() == 5
 }
 
+test "among four open doors, s takes the one that she came out of, and then goes clockwise" {
+  (north, east, south, west) = (7, 13, 17, 11)
+  (keys, order) = each(
+    ("", [north, east, south, west]),
+    ("><", [east, north, south, west]),
+    ("><v^", [south, north, east, west]),
+    ("<>s<", [west, north, east, south]),
+  )
+  walk = walk_on("map\n#####\n##/##\n1/@/#\n##/##\n#####\nend\nexit 1 Stairs", "{keys}ssss")
+  shut_since = walk.now().shut_since
+  expect shut_since.keys().sorted_by(door => shut_since[door]) == order
+}
+
 test "stepping onto an exit ends the drill" {
   expect after("<").ending == :left(0)
   expect after("<.") fails :over
