@@ -24,7 +24,7 @@
 - What she sees from an exit counts. So if an exit is in the wall between two rooms, her last step can clear a room that she never went into.
 - The "someone" who could have reached a cell is anyone at all. She isn't told how many people are in, so any cell that she hasn't seen may hold a person.
 - A shut door doesn't keep people out. Occupants open doors, but never shut them. So a door that she finds still shut shows that nobody came through it, and any doubt that depended on it is lifted without her going back in.
-- A step toward a shut door only opens it. An action that's refused takes no time, and a door can't be shut on someone.
+- A step toward a shut door only opens it. An action that's refused takes no time, and a door can't be shut on someone. If they step into it as she shuts it, it stays open.
 - People may share a cell. Seeing someone again lifts the doubt that they cast by going out of sight.
 - The radio warns her 45 seconds before an exit is blocked. Occupants only learn of it at the exit, or from her.
 - Whatever she's told in a second is shown whole. If that needs more than two rows, it takes them from the map until her next key.

@@ -15,12 +15,14 @@ A practice walk for volunteer fire wardens, in a full-screen terminal of 80 by 2
 | arrows, or `h` `j` `k` `l` | walk, open the door in your way, or leave by an exit |
 | `d` | direct everyone you can see within five cells to an exit or a refuge |
 | `c` | call the chief warden, to report everyone you can see who is refusing, at a refuge or stranded |
-| `s` | shut the door beside you |
+| `s` | shut one door beside you |
 | space | wait and watch |
 | `w` | say your way out, and mark it with `*` until your next key |
 | `?`, `q` | show the briefing, stop |
 
 Each action but `w` takes one second, and time stands still in between. A cell is unseen (`░`), clear (`·`) or doubtful (`?`), and an open doorway (`/`) has to be checked too. People open doors but never shut them, so shut each door behind you: if it's still shut at your last look, nobody went in.
+
+`s` chooses among the open doors beside you that have nobody in them. If your latest move was out of one of those, it shuts that one, even if you have waited since. Otherwise it takes the first of north, east, south and west.
 
 Some people refuse to leave, and some can't use the stairs, which you only learn by directing them. Those who need help go to the nearest refuge (`⌂`) whose exit the radio hasn't mentioned. Report both kinds with `c`, and leave them. Until they move, their cell is marked `✓`, they spread no doubt, and they don't count against their room. If the radio then mentions their refuge's exit, direct them again and report them anew. The roll call blames you for anyone inside who is unreported, stranded, or at a refuge whose exit is blocked by the end.
 
@@ -62,6 +64,7 @@ The rules:
 - **The start.** An exit is open at the alarm, though you may be too far away to reach it in time.
 - **Clear cells.** A cell is unseen until it has been in view. After that it's doubtful exactly when you see someone on it, a reported person is on it, or someone unreported could have got there unnoticed. That allows them a cell each second, but not through a door that you found still shut. So no occupant ever stands on a clear cell. A room counts as clear exactly when each of its cells is clear, or doubtful only because a reported person is on it.
 - **Moves.** Everyone moves one cell a second at most. Nobody is ever in a wall, a desk, a cabinet or a shut door, or leaves by a blocked exit. Someone who refuses never moves, and someone who needs help never uses an exit. It's only tested that people go where they should, and that the drill ends when every exit is blocked.
+- **Shutting doors.** `s` shuts just the door that's described above, unless someone steps into it in that second, and no other action shuts any. It's refused only if no empty open door is beside you. The words of a refusal are only tested.
 - **Reports.** A call reports exactly those in view who are unreported, and refusing, at a refuge or stranded. A report lapses when that person moves. Until then they're just where you saw them, and the roll call never counts them as out. It's only tested when a call is refused, and which reports the review calls faults.
 - **Your way out.** `w` goes by what you know: the doors as you last saw them, and the blocks that the radio has mentioned. On that knowledge, it finds the nearest exit that you can get through in time, the first listed on a tie, and how many seconds away it is. It finds none only if you know of none. Its route is unbroken, from where you stand to that exit, and asking leaves the drill as it was. It's only tested that the route is a quickest one.
 - **Flagged steps.** A step is flagged exactly when no walk gets you through an exit before that's blocked, either from there or from anywhere you stood later. A shut door on the way costs a second.

@@ -222,13 +222,41 @@ pub fn Drill.act(edit self, action: Action) {
   match action {
     :step(direction) => next.step(@plan, direction)
     :wait => {}
-    :shut_door => next.shut_doors_beside_her(@plan.floor)
+    :shut_door => next.shut_since[@door_to_shut()] = next.time + 1
     :direct => for event in next.direct_people(@plan) { @events.push((next.time + 1, event)) }
     :call => for event in next.report_people(@plan.floor) { @events.push((next.time + 1, event)) }
   }
 
   next.advance(@plan, edit @rng)
   @record(next)
+}
+
+// She takes the door behind her if she can, and otherwise the first of north, east, south and west.
+fn Drill.door_to_shut(self) -> Cell {
+  claim if succeeds { is_first_choice(self, result) }
+  claim every door: Cell {
+    if could_shut(self, door) { succeeds }
+  }
+
+  claim every door: Cell {
+    if succeeds and is_first_choice(self, door) { result == door }
+  }
+
+  floor = @plan.floor
+  scene = @now()
+  doors = floor.neighbors(scene.warden)
+    .filter(cell => floor.tile(cell) is :door and not scene.shut_since.has(cell))
+  if doors.is_empty() { fail Refusal.no_open_door }
+  empty = doors.filter(door => not scene.people.any(person => person.cell == door))
+  if @cell_behind_her() is some(behind) and empty.has(behind) { return behind }
+  empty.first() else fail Refusal.doorway_in_use
+}
+
+// Returns the cell that her latest move was out of.
+fn Drill.cell_behind_her(self) -> Cell? {
+  claim every cell: Cell { (result == cell) == came_from(self, cell) }
+
+  @scenes.last_where(scene => scene.warden != @now().warden)?.warden
 }
 
 fn ending_at(plan: Plan, warden: Cell, time: Second) -> Ending? {
@@ -287,22 +315,6 @@ fn Scene.step(edit self, plan: Plan, direction: Direction) {
   }
 
   if @shut_since.swap_remove(target) is none { @warden = target }
-}
-
-fn Scene.shut_doors_beside_her(edit self, floor: Floor) {
-  claim every door, since in @shut_since {
-    if (old @shut_since).has(door) {
-      (old @shut_since)[door] == since
-    } else {
-      since == @time + 1 and floor.tile(door) is :door and door != @warden
-    }
-  }
-
-  doors =
-    floor.neighbors(@warden).filter(cell => floor.tile(cell) is :door and not @shut_since.has(cell))
-  if doors.is_empty() { fail Refusal.no_open_door }
-  if @people.any(person => doors.has(person.cell)) { fail Refusal.doorway_in_use }
-  for door in doors { @shut_since[door] = @time + 1 }
 }
 
 fn Scene.direct_people(edit self, plan: Plan) -> List<Event> {
@@ -392,6 +404,7 @@ fn Scene.advance(edit self, plan: Plan, edit rng: Rng) {
   claim if are_in_character(plan, old @people) { are_in_character(plan, @people) }
   claim every person in @people { not @shut_since.has(person.cell) }
   claim every door, since in @shut_since { (old @shut_since).get(door) == since }
+  claim every door, _ in old @shut_since { @shut_since.has(door) or is_occupied(self, door) }
 
   for edit person in @people { person.advance(plan, @time, edit rng) }
   @shut_since.retain((door, _) => not @people.any(person => person.cell == door))
