@@ -208,6 +208,41 @@ fn her_row(screen: Str) -> Text {
   (screen.lines().first_where(line => line.contains("@")) else panic("she isn't drawn")).trim()
 }
 
+// Both people are drawn as "Ma".
+const sales = """
+  map
+  #######
+  1@+A.B#
+  #######
+  end
+  exit 1 Stairs
+  room A Sales
+  person A waits Maria Ruiz
+  person B waits Mark Ward
+  """
+
+test "a finding marks the cells of people who were left inside" {
+  (ups, words, row) = each(
+    (0, "Mark Ward was still in Sales", "@ · ++Ma░░M*██"),
+    (1, "Maria Ruiz was still in Sales", "@ · ++M*░░Ma██"),
+    (4, "You never looked into Sales.", "@ · ++M***M*██"),
+  )
+  screen = screen_on(sales, "h\x1b[F\r" + "\x1b[A".repeat(ups))
+  expect screen.contains(words) and her_row(screen) == row
+}
+
+test "a mark takes the place of a report's tick, but only for a finding about that cell" {
+  plan = "map\n########\n1.//.@R#\n########\nend\nexit 1 Stairs\nperson R refuses Rob Hale"
+  expect screen_on(plan, "dc").contains("R✓██")
+  expect_parts(screen_on(plan, "dchhhhh\x1b[F\r"), ["Rob Hale was still in", "R*██"])
+  expect_parts(screen_on(plan, "dchhhhh\r"), ["You left by Stairs at 0:07.", "R✓██"])
+}
+
+test "an initial that's too wide to share its cell gives way to the mark" {
+  screen = screen_on(sales.replace("Mark Ward", "王芳"), "h\x1b[F\r")
+  expect her_row(screen) == "@ · ++Ma░░**██"
+}
+
 test "w says her way out and marks it, and takes no time" {
   at_once = screen_on(robs_kitchen, "w")
   expect_parts(at_once, ["Your way out is Stairs, 1 second away.", "0:00"])
