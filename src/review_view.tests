@@ -1,45 +1,63 @@
 import random
 import ./app { App }
 import ./helpers { walk_on }
-import ./sample_drills { generated, jumbled, potter, warren }
+import ./sample_drills { fuss, generated, jumbled, potter, warren, with_refuges }
 import ./view
 
-// Returns the cells that have a * on them, and those that have someone on them.
-fn read_map(screen: Str, walk: Drill, time: Size) -> (Set<Cell>, Set<Cell>) {
-  (floor, scene) = (walk.plan.floor, walk.scenes[time])
-  rows = screen.lines().map(line => line.pad_end(240).char_list())
+// Returns the two halves of each cell. A wide letter fills both.
+fn read_map(screen: Str, walk: Drill, time: Size) -> List<(Char, Char)> {
+  floor = walk.plan.floor
+  rows = screen.replace("王", "王王").lines().map(line => line.pad_end(240).char_list())
 
   // The map is placed by finding her on it.
-  (her_column, her_row) = floor.position(scene.warden)
+  (her_column, her_row) = floor.position(walk.scenes[time].warden)
   top = rows.find_where(row => row.has('@')) else panic("she isn't drawn")
   left = rows[top].find('@') else panic("she isn't drawn")
-  var starred = Set<Cell>()
-  for cell in 0..floor.size() {
+  List.filled_by(floor.size(), cell => {
     (column, row) = floor.position(cell)
-    if rows[top + row - her_row][left + (column - her_column) * 2 + 1] == '*' {
-      _ = starred.add(cell)
-    }
-  }
-
-  (starred, Set.of(scene.people.filter_map(person => person.spot(time)) + [scene.warden]))
+    glyph = rows[top + row - her_row][left + (column - her_column) * 2..]
+    (glyph[0], glyph[1])
+  })
 }
 
-test "the map marks just a finding's cells, whatever they are, with no need of color" (seed: u32) {
-  plan = match seed % 3 {
+// The plain version of who is shown beside the mark on this cell, if anyone.
+fn expected_initial(walk: Drill, time: Size, cell: Cell) -> Char? {
+  scene = walk.scenes[time]
+  if scene.warden == cell { return '@' }
+  var initial: Char? = none
+  for number, person in scene.people {
+    letter = walk.plan.people[number].name.char_list()[0]
+    is_drawn = person.is_reported() or not scene.reported().has(cell)
+    if person.spot(time) == cell and is_drawn and letter != '王' { initial = letter }
+  }
+
+  initial
+}
+
+test "the map marks just a finding's cells, whoever is on them, with no need of color" (seed: u32) {
+  var plan = match seed % 3 {
     0 => generated(seed)
     1 => jumbled(seed)
     else => warren(seed)
   }
 
-  var state = App { walk: potter(plan, seed), seed }, session = ui.Session.new((80, 24))
-  state.start_review()
-  session.send_keys("\r")
-  for finding in review.Review.of(state.walk).findings {
-    frame =
-      session.render((edit provider) => with ui.View = edit provider { view.show(edit state) })
-    (starred, occupied) = read_map(frame.text(), state.walk, finding.time)
-    expect starred == Set.of(finding.cells).difference(occupied)
-    session.send_keys("\x1b[B")
+  plan.people[Int(seed / 3) % plan.people.size].name = "王芳"
+  walk = if each(true, false) {
+    potter(plan, seed)
+  } else {
+    fuss(with_refuges(plan, seed), seed, 60)
+  }
+
+  var viewer = Viewer.new(walk), key = "\r"
+  for finding in review.Review.of(walk).findings {
+    for cell, (left, right) in read_map(viewer.press(key), walk, finding.time) {
+      expect (cell, right == '*') == (cell, finding.cells.has(cell))
+      if right == '*' and expected_initial(walk, finding.time, cell) is some(initial) {
+        expect left == initial
+      }
+    }
+
+    key = down
   }
 }
 

@@ -257,6 +257,11 @@ test "w says her way out and marks it, and takes no time" {
   expect review == screen_on(robs_kitchen, "llllshhhhh")
 }
 
+test "while she walks, people and reports are drawn whole over her way out" {
+  expect her_row(screen_on(robs_kitchen, "llllllw")) == "E*****/***Ro@ ██"
+  expect her_row(screen_on(robs_kitchen, "lldcllllw")) == "E*****/***R✓@ ██"
+}
+
 test "her way out changes once she can't reach an exit before it's blocked" {
   (waits, words, row) = each(
     (0, "West stairs, 4 seconds", "E*******@ · · · · · EX"),
