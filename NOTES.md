@@ -58,6 +58,7 @@
 - The review lists each door that's open at the end, unless she stepped from it straight through an exit, and so couldn't shut it.
 - A door that a stranded person is standing in counts against her, though she can't shut it: in "Doors" and, once they're reported, in her door time.
 - A refuge is drawn as `⌂` beside its status, unless someone is drawn on it. A standing report puts `✓` in the right half of its cell, which is always doubtful. The left half is the warden if she's there, or else that person's initial if they're drawn. Nobody unreported is drawn on that cell.
+- In the replay, a finding's `*` takes the right half of an occupied cell, even from a `✓`. The left half is the warden's `@` if she's there, or else the initial of the person who is drawn there, if it fits. While she walks, people and reports hide the marks of her route.
 - The review's heading cuts a long title short, to show the verdict whole.
 - While the replay moves through time, its view stays where it was at the finding's own second. Findings under "Your way out", and those that mark no cells, follow the warden.
 - In the replay, `h` `j` `k` `l` move the view by five cells, and stop at the floor's edge. On a screen that shows fewer than five, they move it by as many as it shows, so that no cell is skipped. Once moved, the view stays put through time until she chooses a finding. A key that can't move it does nothing.

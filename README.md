@@ -28,7 +28,7 @@ Some people refuse to leave, and some can't use the stairs, which you only learn
 
 Your way out is the quickest walk that gets you through an exit before that's blocked, and each shut door on it costs a second. `w` goes by what you know: each door as you last saw it, and only the blocks that the radio has mentioned. The review has hindsight, so the two can differ.
 
-In the review, Enter shows a finding on the map, with `*` on its cells. There, Left and Right replay the walk with everyone where they really were, and `[` and `]` jump ten seconds. If the floor is larger than the screen, `h` `j` `k` `l` move the view, and choosing a finding puts it back. If you quit from the review, it's printed. Walking again discards it.
+In the review, Enter shows a finding on the map, with `*` on each of its cells, whoever is on them. There, Left and Right replay the walk with everyone where they really were, and `[` and `]` jump ten seconds. If the floor is larger than the screen, `h` `j` `k` `l` move the view, and choosing a finding puts it back. If you quit from the review, it's printed. Walking again discards it.
 
 ## Writing a plan
 

@@ -44,6 +44,8 @@ pub data Picture {
   in_view: List<Bool>,
   statuses: [Status],
   marked: Set<Cell> = Set(),
+  // Whether a mark takes the right half of its cell from anyone who is on it.
+  has_marks_on_top: Bool = false,
 }
 
 // A floor that's too large for the frame scrolls to keep the focus in the middle.
@@ -63,10 +65,11 @@ pub fn draw(edit frame: Frame, plan: Plan, picture: Picture) {
   for number, spot in picture.people {
     if spot is some(cell) and cell != picture.warden and not picture.reported.has(cell) {
       (column, row) = plan.floor.position(cell)
+      is_halved = picture.has_marks_on_top and picture.marked.has(cell)
       frame.put(
         (column - left) * 2,
         row - top,
-        first_columns(plan.people[number].name, 2),
+        first_columns(plan.people[number].name, if is_halved { 1 } else { 2 }),
         Symbol.person.style(),
       )
     }
@@ -82,6 +85,13 @@ pub fn draw(edit frame: Frame, plan: Plan, picture: Picture) {
     }
 
     frame.put((column - left) * 2 + 1, row - top, Symbol.reported.glyph[1..], style)
+  }
+
+  if picture.has_marks_on_top {
+    for cell in picture.marked {
+      (column, row) = plan.floor.position(cell)
+      frame.put((column - left) * 2 + 1, row - top, "*", Symbol.marked.style())
+    }
   }
 
   for room in plan.rooms {

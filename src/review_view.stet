@@ -122,5 +122,6 @@ fn picture(walk: Drill, debrief: Debrief) -> Picture {
     in_view: scene.look(walk.plan.floor).in_view,
     statuses: walk.statuses[scene.time],
     marked: Set.of(marked),
+    has_marks_on_top: true,
   }
 }

@@ -95,7 +95,7 @@ test "no time passes while she's asked whether to stop" {
 }
 
 test "a finding's cells are marked on the map, with the people that she missed" {
-  expect screen_after("h\x1b[B\r", "person k waits Bo").contains("██Bo******██░░░░▓▓░░██")
+  expect screen_after("h\x1b[B\r", "person k waits Bo").contains("██B*******██░░░░▓▓░░██")
   expect screen_after("h\r\x1b[B\x1b[B").contains("██░░░░░░░░██****▓▓**██")
 }
 
