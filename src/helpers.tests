@@ -120,6 +120,18 @@ pub const facing_doors = """
   block 1 at 0:46
   """
 
+pub const commented = """
+  map // the floor
+  ########
+  1.//.@R#
+  ########
+  end // of the floor
+  exit 1 Stairs // the only one
+  room @ Sales//North
+  person R refuses Rob Hale // he refuses
+  block 1 at 0:40 // early
+  """
+
 table action_for(key: Char) -> Action {
   '^'  => :step(:north)
   '>'  => :step(:east)

@@ -37,6 +37,12 @@ test "a plan that was saved on Windows reads the same" {
   expect parse("\u{feff}" + annex.replace("\n", "\r\n")) == parse(annex)
 }
 
+test "a comment is no part of a name" {
+  plan = parse(annex + "\nperson k refuses Rob Hale // he refuses")
+  expect plan.people[0].name == "Rob Hale"
+  expect problem_with("room @ // later") == "line 9: expected a name after @"
+}
+
 test "a plan that lacks a part is refused" {
   expect problem_after(annex, "") == "the plan has no map"
   expect problem_after("end", "") == "line 2: the map has no `end` line"

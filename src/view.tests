@@ -1,5 +1,5 @@
 // A Session runs the view with no terminal.
-import ./helpers { nias_hall, robs_kitchen, suite_with, two_way_hall }
+import ./helpers { commented, nias_hall, robs_kitchen, suite_with, two_way_hall }
 import ./plan_file
 
 fn render(edit session: ui.Session, edit state: App) -> Text {
@@ -232,15 +232,20 @@ test "a finding marks the cells of people who were left inside" {
 }
 
 test "a mark takes the place of a report's tick, but only for a finding about that cell" {
-  plan = "map\n########\n1.//.@R#\n########\nend\nexit 1 Stairs\nperson R refuses Rob Hale"
-  expect screen_on(plan, "dc").contains("R✓██")
-  expect_parts(screen_on(plan, "dchhhhh\x1b[F\r"), ["Rob Hale was still in", "R*██"])
-  expect_parts(screen_on(plan, "dchhhhh\r"), ["You left by Stairs at 0:07.", "R✓██"])
+  expect screen_on(commented, "dc").contains("R✓██")
+  expect_parts(screen_on(commented, "dchhhhh\x1b[F\r"), ["Rob Hale was still in", "R*██"])
+  expect_parts(screen_on(commented, "dchhhhh\r"), ["You left by Stairs at 0:07.", "R✓██"])
 }
 
 test "an initial that's too wide to share its cell gives way to the mark" {
   screen = screen_on(sales.replace("Mark Ward", "王芳"), "h\x1b[F\r")
   expect her_row(screen) == "@ · ++Ma░░**██"
+}
+
+test "a plan's comments stay off the screen" {
+  screen = screen_on(commented, "")
+  expect screen.starts_with("Sales//North ") and her_row(screen) == "E!· / / · @ Ro██"
+  expect_parts(screen, ["E! Stairs to 0:40", "In sight: Rob Hale (not leaving)"])
 }
 
 test "w says her way out and marks it, and takes no time" {
