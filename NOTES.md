@@ -19,6 +19,7 @@
 13. The route that's marked when I ask is unbroken, from where I stand to the exit that's named.
 14. `s` shuts at most one door, and is never refused while an empty open door is beside me.
 15. Nobody on a cell hides a finding's mark from me.
+16. A comment changes nothing in a drill.
 
 ## Other rules
 - The warden sees all around her, at any distance. Walls, cabinets, exits and shut doors block her view, even where two touch only at a corner. Desks and people don't.

@@ -115,6 +115,49 @@ test "every line of a plan that's accepted has an effect" (seed: u32) {
   }
 }
 
+fn outcome_of(lines: [Text]) -> (Plan?, Problem?) {
+  plan = parse(lines.join("\n")) catch problem { return (none, problem) }
+  (plan, none)
+}
+
+const comment_words: List<Str> = [
+  " ", "\t", "/", "//", "map", "end", "at 0:10", "Zoë", "\x1b", "\r",
+]
+
+// Rule 16.
+test "a plan is read, or refused, just as it would be without its comments" (seed: u32) {
+  var rng = random.new(seed), lines = annex.lines().map(line => Text(line))
+
+  // A line that's cut short may be refused.
+  for _ in 0..rng.below(4) {
+    line = extra_lines[rng.below(extra_lines.size)]
+    lines.push(if rng.chance(0.3) { line[..rng.below(line.size)] } else { line })
+  }
+
+  var annotated = copy lines
+  for number, edit line in annotated {
+    is_map_row = 2 <= number <= 5
+    if is_map_row or rng.chance(0.5) { continue }
+    gap = [" ", "\t", " \t ", ""][rng.below(if line.is_empty() { 4 } else { 3 })]
+    line.add("{gap}//")
+    for _ in 0..rng.below(5) { line.add(comment_words[rng.below(comment_words.size)]) }
+  }
+
+  expect outcome_of(annotated) == outcome_of(lines)
+}
+
+test "slashes are part of a name unless two follow a space or a tab" {
+  name = each("Sales//North", "Sales///", "Sales / North", "Sales/ /North", "Café\u{a0}//North")
+  expect parse(annex + "\nroom @ {name}{each("", " // a note")}").rooms[1].name == name
+}
+
+test "the map's rows have no comments" {
+  expect parse(annex.replace("@..+", "@.//")).floor.tiles[12..14] == [:door, :door]
+  expect problem_after("k..#", "k..# // .") == "line 4: column 11: there's a gap in the outer wall"
+  expect problem_after("k..#", "k..#\t// .") == "line 4: tabs and control characters aren't allowed"
+  expect problem_after("end", "// .\nend") == "line 7: column 1: there's a gap in the outer wall"
+}
+
 test "a time has minutes and two digits of seconds" {
   time = each("", "90", "1:5", "1:60", "-1:00", ":30", "1:30:00", "99999999999999999:00")
   expect problem_with("time {time}") == "line 9: expected a time such as 2:30"
