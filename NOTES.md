@@ -66,4 +66,6 @@
 - A door between two rooms counts as part of the smaller one.
 - A plan is refused if its outer wall has a gap, the warden can't walk to every cell and exit, every exit is blocked at 0:00, a mark is unexplained or used twice on the map, it has a second `time` or `title`, or two people share a name, apart from case and spacing.
 - A plan is also refused if someone who refuses or needs help has a coat, someone needs help and there's no refuge, a refuge is on an exit or names no exit, or two refuges share a cell or an exit.
+- Every line between `map` and `end` is a row of the map, even one that begins with `//`.
+- A comment may hold tabs and control characters, which are refused elsewhere in a plan. `--print-plan` prints a plan just as it's written, comments and all.
 - The program exits with 0 after a quit, however the drill went, 1 for a bad plan or no terminal, 2 for a bad option, and 130 after Ctrl-C.

@@ -46,7 +46,7 @@ In the review, Enter shows a finding on the map, with `*` on each of its cells, 
 | `block 1 at 0:40` | That exit is blocked from then on. At least one has to be open at 0:00. |
 | `time 2:30` | The warden should be out by then. |
 | `title East wing` | The drill has this name. |
-| `// …` | A comment. |
+| `// …` | A comment, to the end of the line. It can also follow any line but a row of the map, after a space or a tab. In the map, `//` is two open doors. |
 
 Stand tall things against a wall. Someone could circle a free-standing one for ever, or a corridor that forms a ring, so one warden may never clear that room. Add `--print-plan` to check a plan without walking it.
 

@@ -73,17 +73,22 @@ fn split_sections(text: Str) -> Sections {
   var map_line: Int? = none, is_in_map = false
   for index, raw_line in text.trim_prefix("\u{feff}").lines() {
     line = index + 1
-    content = raw_line.trim()
-    if raw_line.trim_end().char_list().any(char => char.is_unsafe_to_print()) {
+    uncommented = without_comment(raw_line)
+    is_map_row = is_in_map and uncommented.trim() != "end"
+    kept = (if is_map_row { raw_line } else { uncommented }).trim_end()
+    if kept.char_list().any(char => char.is_unsafe_to_print()) {
       fail Problem { line, message: "tabs and control characters aren't allowed" }
     }
 
-    if is_in_map {
-      if content == "end" { is_in_map = false } else { map_rows.push(raw_line.trim_end()) }
+    content = kept.trim_start()
+    if is_map_row {
+      map_rows.push(kept)
+    } else if is_in_map {
+      is_in_map = false
     } else if content == "map" {
       if map_line is not none { fail Problem { line, message: "there's already a map" } }
       (map_line, is_in_map) = (line, true)
-    } else if not content.is_empty() and not content.starts_with("//") {
+    } else if not content.is_empty() {
       (keyword, rest) = first_word(content)
       if keyword is "title" | "time" and entries.any(entry => entry.keyword == keyword) {
         fail Problem { line, message: "there's already a `{keyword}` line" }
@@ -96,6 +101,14 @@ fn split_sections(text: Str) -> Sections {
   line = map_line else fail Problem { line: none, message: "the plan has no map" }
   if is_in_map { fail Problem { line, message: "the map has no `end` line" } }
   Sections { entries, map_rows, first_map_line: line + 1 }
+}
+
+// A comment begins with `//`, at the start of the line or after a space or a tab.
+fn without_comment(line: Str) -> Str {
+  if line.starts_with("//") { return "" }
+  (before_space, _) = line.cut_text(" //")
+  (before_tab, _) = before_space.cut_text("\t//")
+  before_tab
 }
 
 fn first_word(text: Str) -> (Str, Str) {
