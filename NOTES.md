@@ -1,7 +1,7 @@
 # Notes
 
 ## Open questions about the spec
-- **Is it right that `w` goes by what she knows?** The ticket reckons her way out "as in the review", but the review has hindsight: it knows of doors that were opened out of her sight, and of blocks that the radio hasn't mentioned yet. Showing those would break rule 6, so `w` leaves them out. It can then give a longer time than the review, another exit or none, and on a walk of over 46 seconds it can name an exit that turns out to be blocked first.
+None.
 
 ## Rules that must always hold
 1. A cell counts as clear only after I've seen it.
@@ -44,6 +44,7 @@
 - Someone inside whose report stands is a fault only if they're stranded, or their refuge's exit is blocked by the end. The verdict counts every report that stands, fault or not.
 - She's "without an open exit" when every exit is blocked, and earlier, when none that's still open can be reached before it's blocked. Each door that's shut in her way costs her a second. We don't count on anyone opening it for her, but if someone did and she had a way out again, the steps before that aren't flagged.
 - `w` gives the quickest walk, setting off now, through an exit before that's blocked, and the first exit listed on a tie. It takes each door as she last saw it, and an exit that the radio hasn't mentioned as staying open. Each shut door costs a second.
+- `w` goes by what she knows, while the review has hindsight. So `w` can give a longer time than the review, another exit or none, and on a walk of over 46 seconds it can name an exit that turns out to be blocked first.
 - The answer to `w` takes the place of the latest messages, as a refusal does. It and its marks go at any key, even one that does nothing. The view stays on her, so a long route may run off the screen.
 - She "should have left" at her last chance to be out in time if she was late, at her last chance to get out at all if she missed it, and when she stayed too long on a clear floor. The review judges these, and the flagged steps, with hindsight of when exits closed.
 - Two rules say that she stayed too long, and she's told by the first that applies. Both ignore the seconds before the latest lapse of a report, and those before her latest return:
