@@ -46,5 +46,5 @@ fn main() {
   screen.play(large_plan(), steps)
 
   keys = "\r" + "dllll".repeat(49) + "d" + " ".repeat(300) + "c" + "h".repeat(197)
-  screen.play(crowded_plan(), [(keys, "with 100 reported inside")])
+  screen.play(crowded_plan(), [(keys, "with 100 reported inside"), ("\x1b[F\r", "G*██")])
 }
