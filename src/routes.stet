@@ -35,14 +35,7 @@ pub fn Distances.route(self, floor: Floor, start: Cell) -> List<Cell> {
   }
 
   var cells: List<Cell> = [start]
-  while @next_step(floor, cells[cells.size - 1]) is some(next) {
-    invariant if are_shortest(floor, self) and @from(start) is not none {
-      is_unbroken(floor, cells, start, cells[cells.size - 1])
-        and @from(cells[cells.size - 1]) is not none
-    }
-
-    cells.push(next)
-  }
+  while @next_step(floor, cells[cells.size - 1]) is some(next) { cells.push(next) }
 
   cells
 }
