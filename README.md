@@ -64,12 +64,12 @@ The rules:
 - **The start.** An exit is open at the alarm, though you may be too far away to reach it in time.
 - **Clear cells.** A cell is unseen until it has been in view. After that it's doubtful exactly when you see someone on it, a reported person is on it, or someone unreported could have got there unnoticed. That allows them a cell each second, but not through a door that you found still shut. So no occupant ever stands on a clear cell. A room counts as clear exactly when each of its cells is clear, or doubtful only because a reported person is on it.
 - **Moves.** Everyone moves one cell a second at most. Nobody is ever in a wall, a desk, a cabinet or a shut door, or leaves by a blocked exit. Someone who refuses never moves, and someone who needs help never uses an exit. It's only tested that people go where they should, and that the drill ends when every exit is blocked.
-- **Shutting doors.** `s` shuts just the door that's described above, unless someone steps into it in that second, and no other action shuts any. It's refused only if no empty open door is beside you. The words of a refusal are only tested.
+- **Shutting doors.** `s` shuts just the door that's described above, unless someone steps into it in that second, and no other action shuts any. While you walk, it's refused only if no empty open door is beside you. The words of a refusal are only tested.
 - **Reports.** A call reports exactly those in view who are unreported, and refusing, at a refuge or stranded. A report lapses when that person moves. Until then they're just where you saw them, and the roll call never counts them as out. It's only tested when a call is refused, and which reports the review calls faults.
 - **Your way out.** `w` goes by what you know: the doors as you last saw them, and the blocks that the radio has mentioned. On that knowledge, it finds the nearest exit that you can get through in time, the first listed on a tie, and how many seconds away it is. It finds none only if you know of none. Its route is unbroken, from where you stand to that exit, and asking leaves the drill as it was. It's only tested that the route is a quickest one.
 - **Flagged steps.** A step is flagged exactly when no walk gets you through an exit before that's blocked, either from there or from anywhere you stood later. A shut door on the way costs a second.
 - **Your last chance.** If you were late, the review finds your last chance to be out in time. When it gives a last chance to get out at all, it checks each time that you had a way out then. It's only tested that this one was the last.
-- **Staying too long.** The review finds whether you stayed over 20 seconds too long once the floor was clear, after allowing time to shut any open doors. It ignores the seconds before a report last lapsed, and those before your latest return. A return is the first time that you direct someone at a refuge after the radio has named its exit, whether or not they move. It's only tested that the drill records whom each `d` reached. The review never says that you stayed too long unless you could have been out over 20 seconds sooner. The time allowed for doors is only tested. So are the exit that's named and the cells that are marked, here and for a last chance.
+- **Staying too long.** The review finds whether you stayed over 20 seconds too long once the floor was clear, after allowing time to shut any open doors. It ignores the seconds before a report last lapsed, and those before your latest return. A return is the first time that you direct each person at each refuge after the radio has named its exit, whether or not they move. It's only tested that the drill records whom each `d` reached. The review never says that you stayed too long unless you could have been out over 20 seconds sooner. The time allowed for doors is only tested. So are the exit that's named and the cells that are marked, here and for a last chance.
 - **Rooms.** A room's findings mark exactly its unseen cells. If you looked in, they also mark the doubtful cells that count against it, unless those all hold people you see at the end. For a room in doubt, the review finds the last second that it counted as clear. It also finds who went in after a given second, and when each first did. It's only tested that those two seconds are the same.
 - **The roll call** has one answer for each of the plan's people, under their name, and calls them safe exactly when they have left by an exit.
 - **The map, while you walk,** places only the people who are in view or whose reports stand. It has each door as you last saw it (or as it was at the alarm), each cell's status as above, and no marks but a route from `w`. The radio has no news of an exit until 45 seconds before it's blocked. It's only tested that the route goes at your next key, and that the screen gives nothing else away, such as who will refuse.
@@ -80,7 +80,7 @@ The rules:
 - Sight is compared with straight lines on every kind of tile, and never gets into a sealed space.
 - On whole drills, on generated, jumbled and tiny floors, the statuses, the flags, the moments to leave, the reentry findings, the choice of refuge, the reports and the roll call's lines are compared with plain versions. The review has to leave nothing out, and a warden who leaves when and how it says has to get out in time. Praise for rooms and doors has to be true as it's worded, and a warden who shuts each door behind her is never blamed for one.
 - Your way out is compared with a plain version, and with the review's wherever hindsight adds nothing. A warden who follows a route of up to 46 seconds has to be out by that exit within the time given. The marks on the screen have to lead from you to the exit that's named, and a drill with `w` before every key has to match one without.
-- Two drills that differ only in what you can't see or hear are given the same keys, and have to show the same screen, colors and all, before and after `w`. That includes who will refuse or needs help, until you direct them. The map's glyphs are checked cell by cell, and so are a finding's marks. Each message has to reach the screen whole. After any keys in the replay, a small screen has to show the right part of the floor.
-- A careful warden makes a clean sweep of each of 100 generated floors, within the 7:00 that they allow. Every line of a plan that's accepted has to have an effect. What each line means, directing people and the rest of the review's screens have examples.
+- Two drills that differ only in what you can't see or hear are given the same keys, and have to show the same screen, colors and all, before and after `w`. That includes who will refuse or needs help, until you direct them. The map's glyphs are checked cell by cell, and so are a finding's marks, including those on occupied cells. Each message has to reach the screen whole. After any keys in the replay, a small screen has to show the right part of the floor.
+- A careful warden makes a clean sweep of each of 100 generated floors, within the 7:00 that they allow. Every line of a plan that's accepted has to have an effect, and comments that are added at random have to have none. What each line means, directing people and the rest of the review's screens have examples.
 
 Memory grows by about three bytes for each cell and second. A ten-minute walk past 100 rooms and 100 people took 34 MB, and 2 ms for a typical key.
