@@ -20,7 +20,9 @@ A practice walk for volunteer fire wardens, in a full-screen terminal of 80 by 2
 | `w` | say your way out, and mark it with `*` until your next key |
 | `?`, `q` | show the briefing, stop |
 
-Each action but `w` takes one second, and time stands still in between. A cell is unseen (`░`), clear (`·`) or doubtful (`?`), and an open doorway (`/`) has to be checked too. People open doors but never shut them, so shut each door behind you: if it's still shut at your last look, nobody went in.
+Each action but `w` takes one second, unless it's refused, and time stands still in between. The radio warns you 45 seconds before an exit is blocked. The drill ends when you leave, when every exit is blocked, or when you stop it.
+
+A cell is unseen (`░`), clear (`·`) or doubtful (`?`), and an open doorway (`/`) has to be checked too. People open doors but never shut them, so shut each door behind you: if it's still shut at your last look, nobody went in.
 
 `s` chooses among the open doors beside you that have nobody in them. If your latest move was out of one of those, it shuts that one, even if you have waited since. Otherwise it takes the first of north, east, south and west.
 
@@ -46,7 +48,7 @@ In the review, Enter shows a finding on the map, with `*` on each of its cells, 
 | `block 1 at 0:40` | That exit is blocked from then on. At least one has to be open at 0:00. |
 | `time 2:30` | The warden should be out by then. |
 | `title East wing` | The drill has this name. |
-| `// …` | A comment, to the end of the line. It can also follow any line but a row of the map, after a space or a tab. In the map, `//` is two open doors. |
+| `// …` | A comment, to the end of the line. It can also follow any line but a row of the map, after a space or a tab. Every line between `map` and `end` is a row, so there `//` is two open doors. |
 
 Stand tall things against a wall. Someone could circle a free-standing one for ever, or a corridor that forms a ring, so one warden may never clear that room. Add `--print-plan` to check a plan without walking it.
 
