@@ -120,6 +120,17 @@ pub const facing_doors = """
   block 1 at 0:46
   """
 
+// Ann Lee waits three steps away, beyond an open door that's beside the warden.
+pub const anns_office = """
+  map
+  #######
+  1.@/.A#
+  #######
+  end
+  exit 1 Stairs
+  person A waits Ann Lee
+  """
+
 pub const commented = """
   map // the floor
   ########

@@ -2,7 +2,7 @@
 import sockets { FakeSignals }
 import system { FakeDisk, FakeEnv, FakeLog, FakeStdin, FakeStdout }
 import unix { FakeTerminal }
-import ./helpers { long_kitchen, nias_hall, open_kitchen, robs_kitchen, suite_with }
+import ./helpers { anns_office, long_kitchen, nias_hall, open_kitchen, robs_kitchen, suite_with }
 
 fn disk_with_plan() -> FakeDisk {
   var disk = FakeDisk.new()
@@ -120,4 +120,26 @@ test "the review is printed when she quits" {
   expect Stdout.out.contains(
     "Fire drill (--seed 5): 2 things to work on\n\nYour way out\n  ✓ You left"
   )
+}
+
+test "no review is printed if she quits a second walk" {
+  run_as_written()
+  Fs.files["suite.plan"] = copy anns_office.bytes
+  Env.arguments = ["suite.plan", "--seed", "1"]
+  Stdin.after(1s, "\rhh")
+  Stdin.after(2s, "rqq")
+  expect main() == 0 and Stdout.out.contains("Review of Fire drill")
+  expect not Stdout.out.contains("(--seed 1)") and not Stdout.out.contains("\nRoll call\n")
+}
+
+test "a bad option exits with 2, and prints nothing on standard output" {
+  if each(true, false) { Env.arguments = ["--seed", "x"] } else { Env.arguments = ["--bogus"] }
+  expect main() == 2 and Stdout.out.is_empty()
+}
+
+test "a plan is printed just as it's written, with its comments" {
+  plan = anns_office.replace("exit 1 Stairs", "exit 1 Stairs // the only one")
+  Fs.files["suite.plan"] = copy plan.bytes
+  Env.arguments = ["suite.plan", "--seed", "1", "--print-plan"]
+  expect main() == 0 and Stdout.out == plan.bytes
 }

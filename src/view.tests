@@ -1,5 +1,5 @@
 // A Session runs the view with no terminal.
-import ./helpers { commented, nias_hall, robs_kitchen, suite_with, two_way_hall }
+import ./helpers { anns_office, commented, nias_hall, robs_kitchen, suite_with, two_way_hall }
 import ./plan_file
 
 fn render(edit session: ui.Session, edit state: App) -> Text {
@@ -322,4 +322,126 @@ test "the briefing names w, and still fits" {
   screen = screen_after("?")
   expect_parts(screen, ["Check that", "w      show your way out", "XX blocked exit", "quit"])
   expect not screen.contains("…")
+}
+
+fn heading_of(screen: Str) -> Text { screen.lines()[0] }
+
+test "a door stays open if someone steps into it as she shuts it" {
+  stepped_in = screen_on(anns_office, "ds")
+  expect heading_of(stepped_in).ends_with("0:02") and her_row(stepped_in) == "EX· @ An· · ██"
+  expect not stepped_in.contains("Someone is in the doorway.")
+
+  refused = screen_on(anns_office, "dss")
+  expect heading_of(refused).ends_with("0:02") and refused.contains("Someone is in the doorway.")
+  expect her_row(screen_on(anns_office, "ds ")).contains("@ / ")
+}
+
+test "nobody hears her through a shut door" {
+  screen = screen_on(anns_office, "sd")
+  expect screen.contains("Nobody that you can see is near enough to hear you.")
+  expect heading_of(screen).ends_with("0:01")
+}
+
+// Ann Lee has just the time to reach the only exit that's open.
+const last_exit = """
+  map
+  #######
+  1@..A.2
+  #######
+  end
+  exit 1 West stairs
+  exit 2 East stairs
+  person A waits Ann Lee
+  block 1 at 0:00
+  block 2 at 0:02
+  """
+
+test "a step into a wall or a blocked exit says why it's refused, and takes no time" {
+  (keys, reason) =
+    each(("k", "You can't walk there."), ("kh", "That exit is blocked. Find another."))
+  screen = screen_on(last_exit, keys)
+  expect screen.contains(reason) and heading_of(screen).ends_with("0:00")
+}
+
+test "she sends someone to an exit only if they can reach it in time" {
+  expect screen_on(last_exit, "khd").contains("0:01 You send Ann Lee to East stairs.")
+  expect screen_on(last_exit.replace("..A.", ".A.."), "khd")
+    .contains("0:01 There's no exit that Ann Lee can reach in time.")
+}
+
+const forgotten_coat = """
+  map
+  ######
+  1A@.k#
+  ######
+  end
+  exit 1 Stairs
+  person A waits Ann Lee
+  coat A at k
+  """
+
+test "she sees someone go back for a coat, and then stay with it" {
+  waits = each(0..=4)
+  expect screen_on(forgotten_coat, "d" + " ".repeat(waits)).contains(
+    "In sight: Ann Lee ({if waits < 4 { "going back for a coat" } else { "not leaving" }})"
+  )
+}
+
+test "she sees at the alarm who is packing up or wandering" {
+  (habit, words) = each(("leaves", "packing up"), ("wanders", "wandering"))
+  expect screen_on(forgotten_coat.replace("waits", habit), "")
+    .contains("In sight: Ann Lee ({words})")
+}
+
+// Both people start on a refuge, and the radio names both exits at 0:05.
+const two_refuges = """
+  map
+  ###########
+  1A...@...B2
+  ###########
+  end
+  exit 1 West stairs
+  exit 2 East stairs
+  refuge A by 1
+  refuge B by 2
+  person A needs-help Ann Lee
+  person B needs-help Bo Park
+  block 1 at 0:50
+  block 2 at 0:50
+  """
+
+test "after two returns, her time runs from the second" {
+  returns = "dchhhdllllllld"
+  expect screen_on(two_refuges, "dchhhd").contains("0:06 There's no refuge for Ann Lee.")
+  expect screen_on(two_refuges, returns).contains("0:14 There's no refuge for Bo Park.")
+  expect screen_on(two_refuges, returns + " ".repeat(20) + "l")
+    .contains("a clean sweep, with 2 reported inside")
+  expect screen_on(two_refuges, returns + " ".repeat(21) + "l")
+    .contains("At 0:14 you should have left by East stairs.")
+}
+
+test "[ and ] jump ten seconds, and stop at the ends of the replay" {
+  (jumps, time) = each(
+    ("", "0:25"),
+    ("[", "0:15"),
+    ("[[", "0:05"),
+    ("[[[", "0:00"),
+    ("[[[]", "0:10"),
+    ("[[[]]", "0:20"),
+    ("[[[]]]", "0:25"),
+  )
+  expect screen_on(anns_office, " ".repeat(23) + "hh\r{jumps}").contains("Replay {time} of 0:25")
+}
+
+test "the heading gives the time allowed, and the drill goes on after it" {
+  (waits, ending) = each((1, "0:01 of 0:02"), (3, "0:03 of 0:02"), (4, "0:04 of 0:02"))
+  screen = screen_on("{anns_office}\ntime 0:02", " ".repeat(waits))
+  expect heading_of(screen).ends_with(ending) and screen.contains("arrows walk")
+}
+
+test "a second's messages are cut off once they've taken all of the map's rows" {
+  plan = two_way_hall.replace("West stairs", "The stairs{" past the lifts".repeat(12)}")
+  screen = screen_on(plan, "", size: (40, 14))
+  expect screen.contains("0:00 Radio: The stairs") and screen.contains("…")
+  expect not screen.contains("@") and not screen.contains("will be blocked")
 }
