@@ -9,7 +9,7 @@ import ./roll_call { Answer, call_roll }
 import ./routes { distances_to }
 import ./sweep { Status }
 
-part review/leaving, review/people, review/rooms
+part proofs/staying, review/leaving, review/people, review/restarts, review/rooms, review/staying
 
 pub table Topic | title: Str {
   leaving       | "Your way out"
