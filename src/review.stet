@@ -1,6 +1,6 @@
 // What the learner is told after her walk.
 import ./drill { Drill, has_status, was_all_clear, was_reported, was_seen }
-import ./escape { can_be_out_by, can_delay, can_leave }
+import ./escape { WayOut, can_be_out_by, can_delay, can_leave }
 import ./floor { Cell }
 import ./messages { appearance }
 import ./plan { Room, Second, clock }

@@ -1,14 +1,14 @@
 // Rule 7: what the claims on staying too long mean, in terms of what really happened.
 part of review
 
-spec fn lingered_from(walk: Drill, time: Second) -> Bool {
+spec fn broke_shut_doors_rule(walk: Drill, time: Second) -> Bool {
   first_counted(walk) <= time <= walk.last_second_inside()
     and was_done(walk, time)
     and (every earlier in first_counted(walk)..time { not was_done(walk, earlier) })
     and can_be_out_by(walk, time, walk.time() - 21)
 }
 
-spec fn idled_from(walk: Drill, time: Second, delay: Int) -> Bool {
+spec fn broke_open_door_rule(walk: Drill, time: Second, delay: Int) -> Bool {
   first_counted(walk) <= time <= walk.last_second_inside()
     and was_floor_clear(walk, time)
     and (every earlier in first_counted(walk)..time { not was_floor_clear(walk, earlier) })

@@ -41,7 +41,7 @@ fn overtime(walk: Drill) -> Finding? {
     return Finding { topic: :leaving, text, time: 0 }
   }
 
-  should_have_left(walk, time, "That was your last chance to be out by {clock(allowed)}")
+  missed_chance(walk, time, "be out by {clock(allowed)}")
 }
 
 // Every step after the first that's flagged is flagged too.
@@ -64,15 +64,32 @@ fn cut_off(walk: Drill, first: Second) -> List<Finding> {
   }
 
   [
-    should_have_left(walk, first - 1, "That was your last chance to get out at all"),
+    missed_chance(walk, first - 1, "get out at all"),
     Finding { topic: :leaving, text, time: first, cells },
   ]
 }
 
-// The finding points out the route that she should have taken.
-fn should_have_left(walk: Drill, time: Second, reason: Str) -> Finding {
+fn missed_chance(walk: Drill, time: Second, aim: Str) -> Finding {
   way = escape.way_out(walk, time) else panic("she had a way out then")
+  should_have_left(walk, time, way, "That was your last chance to {aim}")
+}
+
+// The finding points out the route that she should have taken, and any doors to shut first.
+fn should_have_left(
+  walk: Drill,
+  time: Second,
+  way: WayOut,
+  reason: Str,
+  doors: [Cell] = [],
+) -> Finding {
   exit = walk.plan.exits[way.exit]
-  text = "At {clock(time)} you should have left by {exit.name}. {reason}."
-  Finding { topic: :leaving, text, time, cells: escape.route(walk, exit, time) }
+  route = escape.route(walk, exit, time)
+  chore: Text = if doors.is_empty() {
+    ""
+  } else {
+    "shut {doors.size.with_noun("door", "doors")} and "
+  }
+
+  text = "At {clock(time)} you should have {chore}left by {exit.name}. {reason}."
+  Finding { topic: :leaving, text, time, cells: route + doors.filter(door => not route.has(door)) }
 }

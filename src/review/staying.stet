@@ -7,11 +7,11 @@ const time_to_finish = 20
 fn stayed_too_long(walk: Drill) -> Finding? {
   // Rule 7: she's told whenever either rule says so, and the one for shut doors comes first.
   claim every time in 0..walk.scenes.size {
-    if lingered_from(walk, time) { result is some(finding) and finding.time == time }
+    if broke_shut_doors_rule(walk, time) { result is some(finding) and finding.time == time }
   }
 
   claim every time in 0..walk.scenes.size {
-    if idled_from(walk, time, door_time(walk, time)) { result is not none }
+    if broke_open_door_rule(walk, time, door_time(walk, time)) { result is not none }
   }
 
   // She's never told unless she could have left a clear floor over 20 seconds sooner.
@@ -27,74 +27,53 @@ fn stayed_too_long(walk: Drill) -> Finding? {
     }
   }
 
-  lingering(walk) else idling(walk)
+  stayed_with_doors_shut(walk) else stayed_with_a_door_open(walk)
 }
 
-fn lingering(walk: Drill) -> Finding? {
+fn stayed_with_doors_shut(walk: Drill) -> Finding? {
   // It names the first second that her job was done, if she could then have been out over 20
   // seconds before the walk ended.
-  claim if result is some(finding) { finding.is_fault and lingered_from(walk, finding.time) }
-  claim every time in 0..walk.scenes.size {
-    if lingered_from(walk, time) { result is not none }
+  claim if result is some(finding) {
+    finding.is_fault and broke_shut_doors_rule(walk, finding.time)
   }
 
-  time = try first_done(walk, first_counted(walk))
+  claim every time in 0..walk.scenes.size {
+    if broke_shut_doors_rule(walk, time) { result is not none }
+  }
+
+  time = try first_second_when(walk, each => {
+    has_clear_floor(walk, each) and open_doors(walk, each).is_empty()
+  })
+
   way = try escape.way_out(walk, time)
   if walk.time() <= time + way.steps + time_to_finish { return none }
-  should_have_left(walk, time, "The whole floor was clear, and its doors were shut")
+  should_have_left(walk, time, way, "The whole floor was clear, and its doors were shut")
 }
 
-fn idling(walk: Drill) -> Finding? {
+fn stayed_with_a_door_open(walk: Drill) -> Finding? {
   // It names the first second that the floor was clear, if a door was open then, and she could have
   // had her door time and still been out over 20 seconds before the walk ended.
   claim if result is some(finding) {
-    finding.is_fault and idled_from(walk, finding.time, door_time(walk, finding.time))
+    finding.is_fault and broke_open_door_rule(walk, finding.time, door_time(walk, finding.time))
   }
 
   claim every time in 0..walk.scenes.size {
-    if idled_from(walk, time, door_time(walk, time)) { result is not none }
+    if broke_open_door_rule(walk, time, door_time(walk, time)) { result is not none }
   }
 
-  time = try first_clear(walk, first_counted(walk))
+  time = try first_second_when(walk, each => has_clear_floor(walk, each))
   doors = open_doors(walk, time)
   if doors.is_empty() { return none }
   delay = door_time(walk, time)
   way = try escape.way_out(walk, time, delay)
   if walk.time() <= time + delay + way.steps + time_to_finish { return none }
-
-  exit = walk.plan.exits[way.exit]
-  route = escape.route(walk, exit, time)
-  text = "At {clock(time)} you should have shut {doors.size.with_noun("door", "doors")} and left by {exit.name}. The whole floor was clear."
-  Finding { topic: :leaving, text, time, cells: route + doors.filter(door => not route.has(door)) }
+  should_have_left(walk, time, way, "The whole floor was clear", doors)
 }
 
-fn first_done(walk: Drill, since: Second) -> Second? {
-  claim if result is some(time) {
-    since <= time <= walk.last_second_inside() and was_done(walk, time)
-  }
-
-  claim every later in since..=walk.last_second_inside() {
-    if was_done(walk, later) { result is some(time) and time <= later }
-  }
-
-  for time in since..walk.last_second_inside() + 1 {
-    if has_clear_floor(walk, time) and open_doors(walk, time).is_empty() { return time }
-  }
-
-  none
-}
-
-fn first_clear(walk: Drill, since: Second) -> Second? {
-  claim if result is some(time) {
-    since <= time <= walk.last_second_inside() and was_floor_clear(walk, time)
-  }
-
-  claim every later in since..=walk.last_second_inside() {
-    if was_floor_clear(walk, later) { result is some(time) and time <= later }
-  }
-
-  for time in since..walk.last_second_inside() + 1 {
-    if has_clear_floor(walk, time) { return time }
+// Looks only at the seconds that count, while she was inside.
+fn first_second_when(walk: Drill, holds: fn(Second) -> Bool) -> Second? {
+  for time in first_counted(walk)..walk.last_second_inside() + 1 {
+    if holds(time) { return time }
   }
 
   none
