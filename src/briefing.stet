@@ -51,7 +51,7 @@ pub fn show() {
 
 fn explain(symbol: Symbol, meaning: Str) {
   ui.styled_text(
-    [Run { text: symbol.glyph, style: symbol.style() }, Run { text: " {meaning}" }],
+    [Run { text: symbol.glyph(), style: symbol.style() }, Run { text: " {meaning}" }],
     width: :fixed(entry_columns),
   )
 }

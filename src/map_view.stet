@@ -1,5 +1,6 @@
 // Draws a floor. A cell is two columns wide, so that it looks square. Each kind of cell has a glyph
 // of its own, so the map can be read without color.
+import unicode
 import extra/tui { Frame, Style }
 import ./floor { Cell, Direction, Floor }
 import ./plan { Exit, Plan, Room, Second }
@@ -7,25 +8,27 @@ import ./radio
 import ./sweep { Status }
 
 // The colors are from the 256-color palette.
-pub table Symbol | glyph: Str | ink: u8 | paper: u8 {
-  warden         | "@ "       | 231     | 27
-  person         | "Jo"       | 16      | 219
-  reported       | "?✓"       | 16      | 183
-  unseen         | "░░"       | 240     | 233
-  in_view        | "· "       | 157     | 28
-  clear          | "· "       | 71      | 22
-  doubtful       | "? "       | 222     | 130
-  marked         | "**"       | 16      | 51
-  wall           | "██"       | 60      | 60
-  cabinet        | "▓▓"       | 103     | 60
-  desk           | "=="       | 252     | 239
-  shut_door      | "++"       | 16      | 179
-  open_door      | "/ "       | 222     | 236
-  refuge         | "⌂·"       | 231     | 22
-  open_exit      | "EX"       | 16      | 46
-  closing_exit   | "E!"       | 16      | 226
-  blocked_exit   | "XX"       | 231     | 160
+pub table Symbol | left: Str | right: Str | ink: u8 | paper: u8 {
+  warden         | "@"       | " "        | 231     | 27
+  person         | "J"       | "o"        | 16      | 219
+  reported       | "?"       | "✓"        | 16      | 183
+  unseen         | "░"       | "░"        | 240     | 233
+  in_view        | "·"       | " "        | 157     | 28
+  clear          | "·"       | " "        | 71      | 22
+  doubtful       | "?"       | " "        | 222     | 130
+  marked         | "*"       | "*"        | 16      | 51
+  wall           | "█"       | "█"        | 60      | 60
+  cabinet        | "▓"       | "▓"        | 103     | 60
+  desk           | "="       | "="        | 252     | 239
+  shut_door      | "+"       | "+"        | 16      | 179
+  open_door      | "/"       | " "        | 222     | 236
+  refuge         | "⌂"       | "·"        | 231     | 22
+  open_exit      | "E"       | "X"        | 16      | 46
+  closing_exit   | "E"       | "!"        | 16      | 226
+  blocked_exit   | "X"       | "X"        | 231     | 160
 }
+
+pub fn Symbol.glyph(self) -> Text { "{@left}{@right}" }
 
 pub fn Symbol.style(self) -> Style {
   Style { color: :numbered(@ink), background: :numbered(@paper) }
@@ -53,44 +56,21 @@ pub fn draw(edit frame: Frame, plan: Plan, picture: Picture) {
   (focus_column, focus_row) = plan.floor.position(picture.focus)
   left = first_shown(plan.floor.width, frame.columns / 2, focus_column)
   top = first_shown(plan.floor.height(), frame.rows, focus_row)
+  people = people_by_cell(plan, picture)
   for row in 0..frame.rows {
-    for column in 0..frame.columns / 2 {
-      cell = plan.floor.cell_at(left + column, top + row) else continue
-      symbol = symbol_at(plan, picture, cell) else continue
-      (glyph, style) = appearance(symbol, picture.ground(cell))
-      frame.put(column * 2, row, glyph, style)
-    }
-  }
+    for column in 0..frame.columns by 2 {
+      cell = plan.floor.cell_at(left + column / 2, top + row) else continue
+      ground = picture.ground(cell)
+      symbol = symbol_at(plan, picture, cell, ground) else continue
+      here = people.get(cell) else nobody
 
-  for number, spot in picture.people {
-    if spot is some(cell) and cell != picture.warden and not picture.reported.has(cell) {
-      (column, row) = plan.floor.position(cell)
-      is_halved = picture.has_marks_on_top and picture.marked.has(cell)
-      frame.put(
-        (column - left) * 2,
-        row - top,
-        first_columns(plan.people[number].name, if is_halved { 1 } else { 2 }),
-        Symbol.person.style(),
-      )
-    }
-  }
+      // If the frame's width is odd, its last column shows nothing but initials.
+      if column + 1 == frame.columns and here.first_letter is none { continue }
+      (first, second) = halves(symbol, ground, here, picture.has_marks_on_top)
 
-  // A report takes half of its cell. Anyone else there is left out, or they'd seem to be reported.
-  for number, spot in picture.reported {
-    cell = spot else continue
-    (column, row) = plan.floor.position(cell)
-    style = Symbol.reported.style()
-    if picture.people[number] is not none and cell != picture.warden {
-      frame.put((column - left) * 2, row - top, first_columns(plan.people[number].name, 1), style)
-    }
-
-    frame.put((column - left) * 2 + 1, row - top, Symbol.reported.glyph[1..], style)
-  }
-
-  if picture.has_marks_on_top {
-    for cell in picture.marked {
-      (column, row) = plan.floor.position(cell)
-      frame.put((column - left) * 2 + 1, row - top, "*", Symbol.marked.style())
+      // The left half goes last, since a wide letter there fills the whole cell.
+      frame.put(column + 1, row, second.text, second.style)
+      frame.put(column, row, first.text, first.style)
     }
   }
 
@@ -102,30 +82,87 @@ pub fn draw(edit frame: Frame, plan: Plan, picture: Picture) {
   }
 }
 
-// A door or an exit gives up half of its glyph to show that it's marked. An open doorway has to be
+// What's drawn in one of a cell's two columns.
+data Half { text: Str, style: Style }
+
+// Returns what the left and the right half of a cell show. `symbol` is the warden or else the tile,
+// and `ground` is the cell's mark or else its status.
+//
+// A door or an exit gives up its right half to show that it's marked. An open doorway has to be
 // checked like any other cell, so it also shows its status there, and so does a refuge.
-fn appearance(symbol: Symbol, ground: Symbol) -> (Text, Style) {
-  match (symbol, ground) {
-    (:shut_door | :open_door | :open_exit | :closing_exit | :blocked_exit, :marked) =>
-      ("{symbol.glyph[..1]}*", ground.style())
-    (:open_door, :unseen) => ("/░", ground.style())
-    (:open_door, :doubtful) => ("/?", ground.style())
-    (:open_door, _) => (symbol.glyph, ground.style())
-    (:refuge, _) =>
-      (first_columns(symbol.glyph, 1) + first_columns(ground.glyph, 1), ground.style())
-    else => (symbol.glyph, symbol.style())
+fn halves(symbol: Symbol, ground: Symbol, people: People, has_marks_on_top: Bool) -> (Half, Half) {
+  is_marked_opening = ground is :marked
+    and symbol is :shut_door | :open_door | :open_exit | :closing_exit | :blocked_exit
+  style = if is_marked_opening or symbol is :open_door | :refuge {
+    ground.style()
+  } else {
+    symbol.style()
   }
+
+  name_style = if people.has_report { Symbol.reported.style() } else { Symbol.person.style() }
+
+  left = if people.first_letter is some(letter) {
+    Half { text: letter, style: name_style }
+  } else {
+    Half { text: symbol.left, style }
+  }
+
+  right = if has_marks_on_top and ground is :marked {
+    Half { text: Symbol.marked.right, style: Symbol.marked.style() }
+  } else if people.has_report {
+    Half { text: Symbol.reported.right, style: Symbol.reported.style() }
+  } else if people.second_letter is some(letter) {
+    Half { text: letter, style: name_style }
+  } else if is_marked_opening
+      or symbol is :refuge
+      or (symbol is :open_door and ground is :unseen | :doubtful) {
+    Half { text: ground.left, style }
+  } else {
+    Half { text: symbol.right, style }
+  }
+
+  (left, right)
 }
 
-// As much of a name or a glyph as fits in so many columns.
-fn first_columns(text: Str, columns: Size) -> Text {
-  var letters = ""
-  for letter in text.chars {
-    if tui.display_width("{letters}{letter}") > columns { break }
-    letters.push_char(letter)
+// What there is to show of the people on one cell.
+data People { first_letter: Text? = none, second_letter: Text? = none, has_report: Bool = false }
+
+const nobody = People {}
+
+// Where people share a cell, each letter is from the last of them whose name has one to go there.
+fn people_by_cell(plan: Plan, picture: Picture) -> Map<Cell, People> {
+  var cells = Map<Cell, People>()
+  for spot in picture.reported {
+    if spot is some(cell) { cells[cell] = People { has_report: true } }
   }
 
-  letters
+  for number, spot in picture.people {
+    cell = spot else continue
+    edit here = cells.get_or_insert(cell, nobody)
+
+    // The warden hides anyone on her cell. So does a report, or they'd seem to be reported too.
+    if cell == picture.warden or (here.has_report and picture.reported[number] is none) { continue }
+    is_halved = here.has_report or (picture.has_marks_on_top and picture.marked.has(cell))
+    start = first_columns(plan.people[number].name, if is_halved { 1 } else { 2 })
+    letters = unicode.graphemes(start).filter(letter => tui.display_width(letter) > 0)
+    here.first_letter = letters.first() else continue
+
+    // A wide letter leaves a blank, if someone else's initial takes its place.
+    if tui.display_width(start) == 2 { here.second_letter = letters.get(1) else " " }
+  }
+
+  cells
+}
+
+// As much of a name as fits in so many columns.
+fn first_columns(name: Str, columns: Size) -> Str {
+  var end: Size = 0
+  for letter in name.chars {
+    if tui.display_width(name[..end + letter.utf8_size()]) > columns { break }
+    end += letter.utf8_size()
+  }
+
+  name[..end]
 }
 
 fn first_shown(length: Int, room: Int, focus: Int) -> Int {
@@ -172,14 +209,14 @@ fn pan_along(length: Size, room: Size, focus: Int, is_forward: Bool) -> Int? {
   if to == from { none } else { to + room / 2 }
 }
 
-fn symbol_at(plan: Plan, picture: Picture, cell: Cell) -> Symbol? {
+fn symbol_at(plan: Plan, picture: Picture, cell: Cell, ground: Symbol) -> Symbol? {
   if cell == picture.warden { return :warden }
   match plan.floor.tile(cell) {
     :outside => none
     :wall => :wall
     :cabinet => :cabinet
     :desk => :desk
-    :carpet => if plan.is_refuge(cell) { :refuge } else { picture.ground(cell) }
+    :carpet => if plan.is_refuge(cell) { :refuge } else { ground }
     :door => if picture.shut_doors.has(cell) { :shut_door } else { :open_door }
     :exit =>
       exit_symbol(plan.exits[plan.exit_at(cell) else panic("every exit is listed")], picture.time)

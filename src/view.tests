@@ -62,6 +62,16 @@ test "a wide name stays inside its cell" {
   expect screen_after("lkk", "person k waits 王芳").contains("██王· ")
 }
 
+test "a name of one letter leaves the other half of its cell as it was" {
+  expect screen_after("lkk", "person k waits J").contains("██J · ")
+  expect screen_after("h\r", "person k waits J").contains("██J░░░")
+}
+
+test "the last column of an odd width shows an initial, but no floor" {
+  expect her_row(screen_on(anns_office, "", size: (11, 24))) == "EX· @ / · A"
+  expect her_row(screen_on(anns_office, "", size: (9, 24))) == "EX· @ /"
+}
+
 test "a door that's opened out of her sight still looks shut" {
   keys = "lkkks" + " ".repeat(60)
   expect screen_after(keys, "person s leaves Ann") == screen_after(keys)

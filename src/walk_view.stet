@@ -77,7 +77,7 @@ fn exit_list(walk: Drill) {
       :blocked => " blocked"
     }
 
-    runs.push(Run { text: symbol.glyph, style: symbol.style() })
+    runs.push(Run { text: symbol.glyph(), style: symbol.style() })
     runs.push(Run { text: " {exit.name}{news}  " })
   }
 
