@@ -2,10 +2,41 @@
 // shut when she set off, which takes her a step. The review judges that with hindsight, but the
 // advice that she gets while she walks goes by what she knows.
 import ./drill { Drill }
-import ./floor { Cell }
-import ./plan { Exit, Second }
+import ./floor { Cell, Floor }
+import ./plan { Exit, Plan, Second }
 import ./radio
-import ./routes { Distances, can_reach, distances_are_exact, distances_to, is_unbroken }
+import ./routes { can_reach, distances_are_exact, distances_to, is_unbroken }
+
+// What a way out is worked out from. Hindsight and what she knows differ only in this.
+data Outlook {
+  start: Cell,
+  sets_off_at: Second,
+  shut_doors: Set<Cell>,
+  // When each of the plan's exits is blocked, if it's taken to be.
+  blocked_at: List<Second?>,
+}
+
+// The doors as they really stood at this time, and every block that was to come.
+fn with_hindsight(walk: Drill, time: Second, delay: Size = 0) -> Outlook {
+  Outlook {
+    start: walk.scenes[time].warden,
+    sets_off_at: time + delay,
+    shut_doors: walk.scenes[time].shut_doors(),
+    blocked_at: walk.plan.exits.map(exit => exit.blocked_at),
+  }
+}
+
+// Rule 6: each door as she last saw it, and only the blocks that the radio has mentioned.
+fn as_she_knows_it(walk: Drill) -> Outlook {
+  Outlook {
+    start: walk.now().warden,
+    sets_off_at: walk.time(),
+    shut_doors: walk.thought_shut,
+    blocked_at: walk.plan.exits.map(exit => {
+      if radio.news_of(exit, walk.time()) is :open { none } else { exit.blocked_at }
+    }),
+  }
+}
 
 // Whether a walk that she begins at this time gets through this exit, before it's blocked, in at
 // most so many steps. With a delay she sets off that much later, from the same cell and with the
@@ -61,8 +92,8 @@ pub fn flagged_steps(walk: Drill) -> List<Bool> {
 
 pub data WayOut { exit: Size, steps: Size }
 
-// Returns the nearest exit that she could have got through, had she set off at this time, or after
-// this delay.
+// Returns the nearest exit that she could really have got through, had she set off at this time, or
+// after this delay.
 pub fn way_out(walk: Drill, time: Second, delay: Size = 0) -> WayOut? {
   require time < walk.scenes.size
 
@@ -78,59 +109,12 @@ pub fn way_out(walk: Drill, time: Second, delay: Size = 0) -> WayOut? {
     }
   }
 
-  nearest_exit(walk.plan.exits.map(exit => steps_to_use(walk, exit, time, delay)))
-}
-
-// Takes the steps to each exit that's of use. On a tie, it returns the first that's listed.
-fn nearest_exit(steps_to: [Size?]) -> WayOut? {
-  claim if result is some(way) { way.exit < steps_to.size and steps_to[way.exit] == way.steps }
-  claim every number, usable in steps_to {
-    if usable is some(steps) { is_no_worse(result, number, steps) }
-  }
-
-  var nearest: WayOut? = none
-  for number, usable in steps_to {
-    steps = usable else continue
-    if nearest is some(way) and way.steps <= steps { continue }
-    nearest = WayOut { exit: number, steps }
-  }
-
-  nearest
-}
-
-// The choice is nearer than this exit, or is as near and isn't listed after it.
-spec fn is_no_worse(choice: WayOut?, exit: Int, steps: Int) -> Bool {
-  choice is some(way) and (way.steps < steps or (way.steps == steps and way.exit <= exit))
-}
-
-fn steps_to_use(walk: Drill, exit: Exit, time: Second, delay: Size) -> Size? {
-  require time < walk.scenes.size
-
-  claim if result is some(steps) { can_use(walk, exit, time, steps, delay) }
-  claim every limit: Size {
-    if can_use(walk, exit, time, limit, delay) { result is some(steps) and steps <= limit }
-  }
-
-  scene = walk.scenes[time]
-  distances = her_distances(walk, exit, time)
-  prove every limit: Size {
-    routes.is_within(distances.steps, scene.warden, limit)
-      == can_reach(walk.plan.floor, scene.shut_doors(), scene.warden, exit.cell(), limit)
-  } by {
-    distances_are_exact(walk.plan.floor, distances, scene.warden, limit)
-  }
-
-  steps = try distances.from(scene.warden)
-  if exit.lets_through(time + delay, steps) { steps } else { none }
-}
-
-fn her_distances(walk: Drill, exit: Exit, time: Second) -> Distances {
-  distances_to(walk.plan.floor, exit.cell(), walk.scenes[time].shut_doors())
+  with_hindsight(walk, time, delay).way_out(walk.plan)
 }
 
 // Returns the cells of her quickest walk to this exit, from where she was at this time.
 pub fn route(walk: Drill, exit: Exit, time: Second) -> List<Cell> {
-  her_distances(walk, exit, time).route(walk.plan.floor, walk.scenes[time].warden)
+  with_hindsight(walk, time).route(walk.plan.floor, exit)
 }
 
 // Returns the last time that she could have set off and been out by the deadline.
@@ -153,8 +137,6 @@ pub fn last_chance(walk: Drill, deadline: Second) -> Second? {
 // What she's told if she asks for her way out. With no way out, the route is empty.
 pub data Advice { way: WayOut?, route: List<Cell> }
 
-// Rule 6: this takes each door as she last saw it, and allows only for the blocks that the radio
-// has mentioned.
 pub fn advice(walk: Drill) -> Advice {
   claim if result.way is some(way) {
     way.exit < walk.plan.exits.size and seems_usable(walk, walk.plan.exits[way.exit], way.steps)
@@ -178,10 +160,9 @@ pub fn advice(walk: Drill) -> Advice {
     none => result.route.is_empty()
   }
 
-  way = nearest_exit(walk.plan.exits.map(exit => expected_steps(walk, exit)))
-    else return Advice { way: none, route: [] }
-  distances = expected_distances(walk, walk.plan.exits[way.exit])
-  Advice { way, route: distances.route(walk.plan.floor, walk.now().warden) }
+  outlook = as_she_knows_it(walk)
+  way = outlook.way_out(walk.plan) else return Advice { way: none, route: [] }
+  Advice { way, route: outlook.route(walk.plan.floor, walk.plan.exits[way.exit]) }
 }
 
 // Whether, for all that she knows, a walk of at most so many steps gets her through this exit.
@@ -192,24 +173,66 @@ pub spec fn seems_usable(walk: Drill, exit: Exit, steps: Int) -> Bool {
     and can_reach(walk.plan.floor, walk.thought_shut, walk.now().warden, exit.distances.goal, steps)
 }
 
-fn expected_steps(walk: Drill, exit: Exit) -> Size? {
-  claim if result is some(steps) { seems_usable(walk, exit, steps) }
-  claim every limit: Size {
-    if seems_usable(walk, exit, limit) { result is some(steps) and steps <= limit }
-  }
-
-  distances = expected_distances(walk, exit)
-  prove every limit: Size {
-    routes.is_within(distances.steps, walk.now().warden, limit)
-      == can_reach(walk.plan.floor, walk.thought_shut, walk.now().warden, exit.cell(), limit)
-  } by {
-    distances_are_exact(walk.plan.floor, distances, walk.now().warden, limit)
-  }
-
-  steps = try distances.from(walk.now().warden)
-  if radio.rules_out(exit, walk.time(), steps) { none } else { steps }
+fn Outlook.way_out(self, plan: Plan) -> WayOut? {
+  nearest_exit(List.filled_by(plan.exits.size, number => {
+    @steps_through(plan.floor, plan.exits[number], @blocked_at[number])
+  }))
 }
 
-fn expected_distances(walk: Drill, exit: Exit) -> Distances {
-  distances_to(walk.plan.floor, exit.cell(), walk.thought_shut)
+// Returns the fewest steps that get her through this exit, unless it's blocked by then.
+fn Outlook.steps_through(self, floor: Floor, exit: Exit, blocked_at: Second?) -> Size? {
+  claim if result is some(steps) { gets_through(self, floor, exit, blocked_at, steps) }
+  claim every limit: Size {
+    if gets_through(self, floor, exit, blocked_at, limit) {
+      result is some(steps) and steps <= limit
+    }
+  }
+
+  distances = distances_to(floor, exit.cell(), @shut_doors)
+  prove every limit: Size {
+    routes.is_within(distances.steps, @start, limit)
+      == can_reach(floor, @shut_doors, @start, exit.cell(), limit)
+  } by {
+    distances_are_exact(floor, distances, @start, limit)
+  }
+
+  steps = try distances.from(@start)
+  if blocked_at is some(time) and @sets_off_at + steps > time { none } else { steps }
+}
+
+spec fn gets_through(
+  outlook: Outlook,
+  floor: Floor,
+  exit: Exit,
+  blocked_at: Second?,
+  steps: Int,
+) -> Bool {
+  (if blocked_at is some(time) { outlook.sets_off_at + steps <= time })
+    and can_reach(floor, outlook.shut_doors, outlook.start, exit.distances.goal, steps)
+}
+
+fn Outlook.route(self, floor: Floor, exit: Exit) -> List<Cell> {
+  distances_to(floor, exit.cell(), @shut_doors).route(floor, @start)
+}
+
+// Takes the steps to each exit that's of use. On a tie, it returns the first that's listed.
+fn nearest_exit(steps_to: [Size?]) -> WayOut? {
+  claim if result is some(way) { way.exit < steps_to.size and steps_to[way.exit] == way.steps }
+  claim every number, usable in steps_to {
+    if usable is some(steps) { is_no_worse(result, number, steps) }
+  }
+
+  var nearest: WayOut? = none
+  for number, usable in steps_to {
+    steps = usable else continue
+    if nearest is some(way) and way.steps <= steps { continue }
+    nearest = WayOut { exit: number, steps }
+  }
+
+  nearest
+}
+
+// The choice is nearer than this exit, or is as near and isn't listed after it.
+spec fn is_no_worse(choice: WayOut?, exit: Int, steps: Int) -> Bool {
+  choice is some(way) and (way.steps < steps or (way.steps == steps and way.exit <= exit))
 }
