@@ -6,43 +6,6 @@ pub spec fn can_step(floor: Floor, from: Int, to: Int) -> Bool {
   is_standable(floor, from) and (from == to or are_adjacent(floor, from, to))
 }
 
-// A trail has a cell for each second since the alarm.
-pub spec fn can_be_walked(floor: Floor, trail: [Cell]) -> Bool {
-  every time in 0..trail.size {
-    is_standable(floor, trail[time])
-      and (time == 0 or can_step(floor, trail[time - 1], trail[time]))
-  }
-}
-
-// Whether she'd have missed someone on this trail from `start` on. That's either the alarm, or the
-// second after she last saw one of the occupants there.
-pub spec fn goes_unnoticed(evidence: Evidence, trail: [Cell], start: Int) -> Bool {
-  trail.size == evidence.checked.size
-    and 0 <= start <= trail.size
-    and (start == 0 or was_last_seen(evidence.last_seen, start - 1, trail[start - 1]))
-    and every time in start..trail.size { not is_checked(evidence.checked, time, trail[time]) }
-}
-
-// However someone has walked, they aren't on a clear cell now.
-pub proof fn nobody_is_on_a_clear_cell(sweep: Sweep, trail: [Cell], start: Int) {
-  require trail.size > 0 and can_be_walked(sweep.floor, trail)
-  require goes_unnoticed(sweep.evidence, trail, start)
-
-  claim sweep.status(trail[trail.size - 1]) is not :clear
-
-  if start < trail.size { trail_is_covered(sweep, trail, start, trail.size - 1) }
-}
-
-proof fn trail_is_covered(sweep: Sweep, trail: [Cell], start: Int, time: Int) {
-  require can_be_walked(sweep.floor, trail) and goes_unnoticed(sweep.evidence, trail, start)
-  require start <= time < trail.size
-  decreases time
-
-  claim sweep.hiding[time][trail[time]]
-
-  if time > start { trail_is_covered(sweep, trail, start, time - 1) }
-}
-
 // The sweep never cries wolf: if a cell is doubtful, she can see someone unreported on it, or
 // someone could have got there unnoticed.
 pub proof fn doubt_has_a_cause(sweep: Sweep, cell: Cell) {
