@@ -5,8 +5,8 @@ import ./occupant { Occupant, is_in_character, is_in_place }
 import ./plan { Plan, Room, Second, is_lawful_move, is_sound }
 import ./sight
 import ./sweep {
-  Evidence, Look, Sighting, Status, Sweep, adds_doors, adds_people, can_step, could_hide_at,
-  is_checked, was_last_seen, was_shut,
+  Evidence, Look, Location, Status, Sweep, adds_doors, adds_people, can_step, could_hide_at,
+  is_checked, lists_someone_at, was_shut,
 }
 
 part proofs/doors, proofs/drill, proofs/evidence, proofs/knowledge, proofs/reports

@@ -1,9 +1,9 @@
 // What the warden can be sure of, worked out from her looks alone.
 //
 // For each second we keep the cells where someone could be out of her sight. At the alarm that's
-// all that she can't see. It spreads from there, and from wherever she last saw each occupant, at a
-// cell each second, which is as fast as anyone walks. Someone whose report stands is as good as in
-// sight, so nothing spreads from them.
+// all that she can't see. It spreads from there, and from wherever she last located each occupant,
+// at a cell each second, which is as fast as anyone walks. Someone whose report stands is as good
+// as in sight, so nothing spreads from them.
 import ./floor { Cell, Floor, are_adjacent, is_standable }
 import ./plan { Second }
 
@@ -35,13 +35,14 @@ pub fn Look.located(self) -> List<Cell?> {
   List.filled_by(@people.size, person => @people[person] else @reported[person])
 }
 
-pub data Sighting { time: Second, cell: Cell }
+// Where she knew someone to be, and when.
+pub data Location { time: Second, cell: Cell }
 
 pub data Evidence {
   // For each second, the cells where she'd have known of anyone. A later look may add to these.
   checked: List<List<Bool>>,
-  // One for each occupant. Each second that their report stands counts as a sighting.
-  last_seen: List<Sighting?>,
+  // For each occupant, the latest second that she saw them or that their report stood.
+  last_located: List<Location?>,
   // As in the latest look.
   reported: List<Cell?>,
 }
@@ -53,17 +54,18 @@ pub type Sweep {
   hiding: List<List<Bool>>,
 }
   claim @seen.size == @floor.size() and @hiding.size == @evidence.checked.size
-  claim @evidence.reported.size == @evidence.last_seen.size
+  claim @evidence.reported.size == @evidence.last_located.size
   claim every time in 0..@hiding.size { is_up_to_date(@floor, @evidence, @hiding, time) }
 
 pub fn Sweep.new(take floor: Floor, occupants: Size) -> Sweep {
-  claim result.evidence.last_seen.size == occupants
+  claim result.evidence.last_located.size == occupants
   claim result.floor == floor and not result.seen.has(true)
-  claim result.evidence.checked.is_empty() and result.evidence.last_seen.all(last => last is none)
+  claim result.evidence.checked.is_empty()
+    and result.evidence.last_located.all(last => last is none)
 
   evidence = Evidence {
     checked: [],
-    last_seen: List.filled(occupants, none),
+    last_located: List.filled(occupants, none),
     reported: List.filled(occupants, none),
   }
 
@@ -72,15 +74,15 @@ pub fn Sweep.new(take floor: Floor, occupants: Size) -> Sweep {
 
 // Adds the next second. That can tell her about earlier ones, which are then worked out again.
 pub fn Sweep.add(edit self, look: Look) {
-  require look.in_view.size == @floor.size() and look.people.size == @evidence.last_seen.size
+  require look.in_view.size == @floor.size() and look.people.size == @evidence.last_located.size
   require look.reported.size == look.people.size
 
   claim @floor == old @floor and @evidence.reported == look.reported
   claim every cell in 0..@seen.size { @seen[cell] == ((old @seen)[cell] or look.in_view[cell]) }
   claim adds_doors(old @evidence.checked + [look.in_view], @evidence.checked, look.shut_doors)
   claim adds_people(
-    old @evidence.last_seen,
-    @evidence.last_seen,
+    old @evidence.last_located,
+    @evidence.last_located,
     look.located(),
     old @evidence.checked.size,
   )
@@ -89,7 +91,7 @@ pub fn Sweep.add(edit self, look: Look) {
   @seen = List.filled_by(@seen.size, cell => @seen[cell] or look.in_view[cell])
   @evidence.checked.push(look.in_view)
   @hiding.truncate(note_doors(edit @evidence.checked, look.shut_doors))
-  @hiding.truncate(note_people(edit @evidence.last_seen, look.located(), now))
+  @hiding.truncate(note_people(edit @evidence.last_located, look.located(), now))
   @evidence.reported = look.reported
   catch_up(@floor, @evidence, edit @hiding)
 }
@@ -102,9 +104,9 @@ pub fn Sweep.status(self, cell: Cell) -> Status {
   now = @evidence.checked.size - 1
   if not @seen[cell] { return :unseen }
   if @hiding[now][cell] { return :doubtful }
-  here = Sighting { time: now, cell }
-  if not @evidence.last_seen.has(here) { return :clear }
-  for person, last in @evidence.last_seen {
+  here = Location { time: now, cell }
+  if not @evidence.last_located.has(here) { return :clear }
+  for person, last in @evidence.last_located {
     if last == here and @evidence.reported[person] is none { return :doubtful }
   }
 
@@ -153,12 +155,12 @@ fn note_door(edit checked: List<List<Bool>>, door: Cell, since: Second) -> Secon
 }
 
 // Returns the first second whose hiding places this may change.
-fn note_people(edit last_seen: List<Sighting?>, people: [Cell?], now: Second) -> Second {
-  require people.size == last_seen.size
+fn note_people(edit last_located: List<Location?>, people: [Cell?], now: Second) -> Second {
+  require people.size == last_located.size
 
-  claim adds_people(old last_seen, last_seen, people, now)
+  claim adds_people(old last_located, last_located, people, now)
   claim result <= now and every person in 0..people.size {
-    if people[person] is not none and (old last_seen)[person] is some(earlier) {
+    if people[person] is not none and (old last_located)[person] is some(earlier) {
       result <= earlier.time + 1
     }
   }
@@ -166,8 +168,11 @@ fn note_people(edit last_seen: List<Sighting?>, people: [Cell?], now: Second) ->
   var first_changed = now
   for person, spot in people {
     cell = spot else continue
-    if last_seen[person] is some(earlier) { first_changed = min(first_changed, earlier.time + 1) }
-    last_seen[person] = Sighting { time: now, cell }
+    if last_located[person] is some(earlier) {
+      first_changed = min(first_changed, earlier.time + 1)
+    }
+
+    last_located[person] = Location { time: now, cell }
   }
 
   first_changed
@@ -186,21 +191,25 @@ fn catch_up(floor: Floor, evidence: Evidence, edit hiding: List<List<Bool>>) {
     origins = if time == 0 {
       List.filled(floor.size(), true)
     } else {
-      with_last_sightings(hiding[time - 1], evidence.last_seen, time - 1)
+      with_last_locations(hiding[time - 1], evidence.last_located, time - 1)
     }
 
     hiding.push(spread(floor, origins, evidence.checked[time]))
   }
 }
 
-fn with_last_sightings(take cells: List<Bool>, last_seen: [Sighting?], time: Second) -> List<Bool> {
+fn with_last_locations(
+  take cells: List<Bool>,
+  last_located: [Location?],
+  time: Second,
+) -> List<Bool> {
   claim result.size == (old cells).size
   claim every cell in 0..result.size {
-    result[cell] == ((old cells)[cell] or was_last_seen(last_seen, time, cell))
+    result[cell] == ((old cells)[cell] or lists_someone_at(last_located, time, cell))
   }
 
-  for sighting in last_seen {
-    if sighting is some(last) and last.time == time { cells[last.cell] = true }
+  for location in last_located {
+    if location is some(last) and last.time == time { cells[last.cell] = true }
   }
 
   cells

@@ -10,8 +10,8 @@ spec fn sums_up(
 ) -> Bool {
   (every cell in 0..seen.size { seen[cell] == was_ever_in_view(views, cell) })
     and has_every_watch(evidence.checked, scenes, views, seen.size)
-    and evidence.last_seen.size == people
-    and has_last_sightings(evidence.last_seen, scenes, views)
+    and evidence.last_located.size == people
+    and has_last_locations(evidence.last_located, scenes, views)
 }
 
 spec fn has_every_watch(
@@ -27,10 +27,14 @@ spec fn has_every_watch(
   }
 }
 
-spec fn has_last_sightings(last_seen: [Sighting?], scenes: [Scene], views: [List<Bool>]) -> Bool {
-  every number, sighting in last_seen {
-    match sighting {
-      some(last) => was_last_seen_then(scenes, views, number, last.time)
+spec fn has_last_locations(
+  last_located: [Location?],
+  scenes: [Scene],
+  views: [List<Bool>],
+) -> Bool {
+  every number, location in last_located {
+    match location {
+      some(last) => is_last_time_located(scenes, views, number, last.time)
         and last.cell == scenes[last.time].people[number].cell
       none => every time in 0..scenes.size { not was_located(scenes, views, number, time) }
     }
@@ -74,7 +78,12 @@ proof fn sweep_keeps_up(
     after.evidence.checked,
     look.shut_doors,
   )
-  require adds_people(before.evidence.last_seen, after.evidence.last_seen, look.located(), now)
+  require adds_people(
+    before.evidence.last_located,
+    after.evidence.last_located,
+    look.located(),
+    now,
+  )
   require after.evidence.reported == look.reported
 
   claim sums_up(after.seen, after.evidence, scenes, views, plan.people.size)
@@ -89,7 +98,7 @@ proof fn sweep_keeps_up(
   }
 
   doubt_agrees(plan, scenes, views, after, now)
-  sightings_agree(plan, scenes, views, after.evidence.last_seen, now)
+  locations_agree(plan, scenes, views, after.evidence.last_located, now)
 }
 
 proof fn look_adds_watches(
@@ -118,18 +127,19 @@ proof fn look_adds_watches(
   door_times_are_exact(plan, scenes, cell, time, now)
 }
 
-proof fn sightings_agree(
+proof fn locations_agree(
   plan: Plan,
   scenes: [Scene],
   views: [List<Bool>],
-  last_seen: [Sighting?],
+  last_located: [Location?],
   time: Int,
 ) {
   require is_a_history(plan, scenes) and 0 <= time < scenes.size
-  require last_seen.size == plan.people.size and has_last_sightings(last_seen, scenes, views)
+  require last_located.size == plan.people.size and has_last_locations(last_located, scenes, views)
 
   claim every cell in 0..plan.floor.tiles.size {
-    was_last_seen(last_seen, time, cell) == was_last_seen_at(scenes, views, time, cell)
+    lists_someone_at(last_located, time, cell)
+      == was_anyone_last_located_at(scenes, views, time, cell)
   }
 }
 
@@ -145,7 +155,7 @@ proof fn doubt_agrees(plan: Plan, scenes: [Scene], views: [List<Bool>], sweep: S
 
   if time > 0 {
     doubt_agrees(plan, scenes, views, sweep, time - 1)
-    sightings_agree(plan, scenes, views, sweep.evidence.last_seen, time - 1)
+    locations_agree(plan, scenes, views, sweep.evidence.last_located, time - 1)
   }
 }
 

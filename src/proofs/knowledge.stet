@@ -39,7 +39,7 @@ pub spec fn was_ever_in_view(views: [List<Bool>], cell: Int) -> Bool {
   any time in 0..views.size { is_checked(views, time, cell) }
 }
 
-// Whether someone could have walked here unnoticed, since the alarm or since she last saw them.
+// Whether someone could have walked here unnoticed, since the alarm or since she last located them.
 pub spec fn could_be_at(
   floor: Floor,
   scenes: [Scene],
@@ -53,7 +53,7 @@ pub spec fn could_be_at(
   if time <= 0 { return true }
   any origin in 0..floor.tiles.size {
     can_step(floor, origin, cell)
-      and (was_last_seen_at(scenes, views, time - 1, origin)
+      and (was_anyone_last_located_at(scenes, views, time - 1, origin)
         or could_be_at(floor, scenes, views, time - 1, origin))
   }
 }
@@ -74,13 +74,19 @@ pub spec fn is_shut(scene: Scene, door: Int) -> Bool {
 }
 
 // She located someone on this cell at this time, and hasn't since.
-pub spec fn was_last_seen_at(scenes: [Scene], views: [List<Bool>], time: Int, cell: Int) -> Bool {
+pub spec fn was_anyone_last_located_at(
+  scenes: [Scene],
+  views: [List<Bool>],
+  time: Int,
+  cell: Int,
+) -> Bool {
   0 <= time < scenes.size and any number, person in scenes[time].people {
-    person.cell == cell and was_last_seen_then(scenes, views, number, time)
+    person.cell == cell and is_last_time_located(scenes, views, number, time)
   }
 }
 
-pub spec fn was_last_seen_then(
+// She located this person at this time, and hasn't since.
+pub spec fn is_last_time_located(
   scenes: [Scene],
   views: [List<Bool>],
   number: Int,

@@ -22,7 +22,7 @@ pub proof fn doubt_has_a_cause(sweep: Sweep, cell: Cell) {
 
 pub spec fn is_status(sweep: Sweep, cell: Int, status: Status) -> Bool {
   now = sweep.evidence.checked.size - 1
-  is_occupied = was_last_seen(sweep.evidence.last_seen, now, cell)
+  is_occupied = lists_someone_at(sweep.evidence.last_located, now, cell)
   is_in_doubt = has_unreported(sweep.evidence, now, cell)
     or could_hide_at(sweep.floor, sweep.evidence, now, cell)
   0 <= cell < sweep.seen.size and match status {
@@ -34,8 +34,8 @@ pub spec fn is_status(sweep: Sweep, cell: Int, status: Status) -> Bool {
 }
 
 pub spec fn has_unreported(evidence: Evidence, now: Int, cell: Int) -> Bool {
-  any person, sighting in evidence.last_seen {
-    sighting is some(last)
+  any person, location in evidence.last_located {
+    location is some(last)
       and last.time == now
       and last.cell == cell
       and person < evidence.reported.size
@@ -50,7 +50,7 @@ pub spec fn could_hide_at(floor: Floor, evidence: Evidence, time: Int, cell: Int
   if time <= 0 { return true }
   any origin in 0..floor.tiles.size {
     can_step(floor, origin, cell)
-      and (was_last_seen(evidence.last_seen, time - 1, origin)
+      and (lists_someone_at(evidence.last_located, time - 1, origin)
         or could_hide_at(floor, evidence, time - 1, origin))
   }
 }
@@ -70,9 +70,10 @@ pub spec fn is_checked(checked: [List<Bool>], time: Int, cell: Int) -> Bool {
   0 <= time < checked.size and 0 <= cell < checked[time].size and checked[time][cell]
 }
 
-pub spec fn was_last_seen(last_seen: [Sighting?], time: Int, cell: Int) -> Bool {
-  any sighting in last_seen {
-    sighting is some(last) and last.time == time and last.cell == cell
+// The sweep's own record has someone as last located on this cell at this time.
+pub spec fn lists_someone_at(last_located: [Location?], time: Int, cell: Int) -> Bool {
+  any location in last_located {
+    location is some(last) and last.time == time and last.cell == cell
   }
 }
 
@@ -90,8 +91,8 @@ pub spec fn was_shut(doors: [(Cell, Second)], cell: Int, time: Int) -> Bool {
 }
 
 pub spec fn adds_people(
-  before: [Sighting?],
-  after: [Sighting?],
+  before: [Location?],
+  after: [Location?],
   people: [Cell?],
   now: Int,
 ) -> Bool {
@@ -112,18 +113,19 @@ spec fn is_up_to_date(floor: Floor, evidence: Evidence, hiding: [List<Bool>], ti
         == (is_standable(floor, cell)
           and not evidence.checked[time][cell]
           and (time == 0
-            or can_be_entered(floor, hiding[time - 1], evidence.last_seen, time - 1, cell)))
+            or can_be_entered(floor, hiding[time - 1], evidence.last_located, time - 1, cell)))
     }
 }
 
 spec fn can_be_entered(
   floor: Floor,
   hiding: [Bool],
-  last_seen: [Sighting?],
+  last_located: [Location?],
   time: Int,
   cell: Int,
 ) -> Bool {
   any origin in 0..hiding.size {
-    (hiding[origin] or was_last_seen(last_seen, time, origin)) and can_step(floor, origin, cell)
+    (hiding[origin] or lists_someone_at(last_located, time, origin))
+      and can_step(floor, origin, cell)
   }
 }

@@ -32,11 +32,11 @@ fn account_for(walk: Drill, number: Size, answer: Answer) -> Finding {
   }
 }
 
-// A report only lapses after she has directed someone that she can see. So once it has, their last
-// sighting is a real one.
+// A report only lapses after she has directed someone that she can see. So once it has, she last
+// located them by sight.
 fn last_contact(walk: Drill, number: Size, reported_at: Second?) -> Text {
   if reported_at is some(time) { return "You reported them at {clock(time)}." }
-  match walk.sweep.evidence.last_seen[number] {
+  match walk.sweep.evidence.last_located[number] {
     some(sighting) => "You last saw them at {clock(sighting.time)}."
     none => "You never saw them."
   }
