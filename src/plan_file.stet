@@ -71,19 +71,15 @@ spec fn has_an_open_exit(plan: Plan) -> Bool {
 fn split_sections(text: Str) -> Sections {
   var entries = List<Entry>(), map_rows = List<Str>()
   var map_line: Int? = none, is_in_map = false
-  for index, raw_line in text.trim_prefix("\u{feff}").lines() {
+  for index, written in text.trim_prefix("\u{feff}").lines() {
     line = index + 1
-    uncommented = without_comment(raw_line)
-    is_map_row = is_in_map and uncommented.trim() != "end"
-    kept = (if is_map_row { raw_line } else { uncommented }).trim_end()
-    if kept.char_list().any(char => char.is_unsafe_to_print()) {
-      fail Problem { line, message: "tabs and control characters aren't allowed" }
+    if is_in_map and without_comment(written).trim() != "end" {
+      map_rows.push(printable(written, line))
+      continue
     }
 
-    content = kept.trim_start()
-    if is_map_row {
-      map_rows.push(kept)
-    } else if is_in_map {
+    content = printable(without_comment(written), line).trim_start()
+    if is_in_map {
       is_in_map = false
     } else if content == "map" {
       if map_line is not none { fail Problem { line, message: "there's already a map" } }
@@ -101,6 +97,16 @@ fn split_sections(text: Str) -> Sections {
   line = map_line else fail Problem { line: none, message: "the plan has no map" }
   if is_in_map { fail Problem { line, message: "the map has no `end` line" } }
   Sections { entries, map_rows, first_map_line: line + 1 }
+}
+
+// Drops the blanks at the end of a line, and refuses it if the rest isn't safe to print.
+fn printable(text: Str, line: Int) -> Str {
+  trimmed = text.trim_end()
+  if trimmed.char_list().any(char => char.is_unsafe_to_print()) {
+    fail Problem { line, message: "tabs and control characters aren't allowed" }
+  }
+
+  trimmed
 }
 
 // A comment begins with `//`, at the start of the line or after a space or a tab.
