@@ -1,8 +1,9 @@
 // The plain version of getting out: press every arrow at once, a second at a time, until an exit
 // lets her through.
-import ./drill { Scene }
+import ./drill { Drill, Scene }
+import ./escape { WayOut }
 import ./floor { Cell }
-import ./plan { Plan }
+import ./plan { Exit, Plan, Second }
 
 // Where she is, and the door that she has just opened.
 data Stance { cell: Cell, opened: Cell? = none }
@@ -53,4 +54,32 @@ pub fn steps_to(plan: Plan, scene: Scene, goal: Cell) -> Size {
 
 pub fn is_blocked(plan: Plan, cell: Cell, time: Int) -> Bool {
   plan.exits.any(exit => exit.cell() == cell and exit.blocked_at is some(since) and since <= time)
+}
+
+// For her advice, this tries each exit by itself, on the floor as she knows it.
+pub fn expected_way(walk: Drill) -> WayOut? {
+  scene = Scene {
+    ..walk.now(),
+    shut_since: Map.of(walk.thought_shut.keys(), door => (door, Second(0))),
+  }
+
+  var ways = List<(Int, Size)>()
+  for number, exit in walk.plan.exits {
+    exits = walk.plan.exits.map(each => Exit {
+      ..each,
+      blocked_at: if each.cell() != exit.cell() {
+        0
+      } else if exit.blocked_at is some(time) and time <= scene.time + 45 {
+        time
+      } else {
+        none
+      },
+    })
+
+    if earliest_exit(Plan { ..walk.plan, exits }, scene) is some(out) {
+      ways.push((out - scene.time, number))
+    }
+  }
+
+  ways.min().map(((steps, exit)) => WayOut { exit, steps: Size(steps) })
 }

@@ -1,15 +1,18 @@
 // The rules in NOTES.md, checked on whole drills on generated floors.
 import random
 import ./careful_warden
-import ./drill { Drill, Scene, is_in_earshot }
+import ./drill { Drill, Scene }
 import ./escape
 import ./floor { Cell, Direction }
 import ./messages { appearance }
 import ./plain_doubt
-import ./plain_escape { earliest_exit, is_blocked, steps_to }
+import ./plain_escape { earliest_exit, expected_way, is_blocked, steps_to }
+import ./plain_leaving { expected_moments, has_a_lapse, open_doors, return_times }
+import ./plain_reentry { expected_reentry, is_all_in_sight }
 import ./plain_reports
+import ./plain_roll_call { expected_line }
 import ./plain_sight
-import ./plan { Exit, Plan, Room, Second, clock }
+import ./plan { Second, clock }
 import ./plan_file
 import ./review { Finding, Review }
 import ./sample_drills {
@@ -174,109 +177,6 @@ fn check_flags(walk: Drill, review: Review) {
   expect (finding?.cells.size else 0) == expected.count(is_flagged => is_flagged)
 }
 
-// When she should have left and why, and the doors that she should have shut first.
-data Departure { time: Int, reason: Text, doors: List<Cell> = [], door_time: Size = 0 }
-
-// The plain version of when she should have left, and why.
-fn expected_moments(walk: Drill) -> List<Departure> {
-  inside = walk.scenes.filter(scene => walk.plan.floor.tiles[scene.warden] is not :exit)
-  exit_times = inside.map(scene => earliest_exit(walk.plan, scene))
-  var moments = List<Departure>()
-  returns = return_times(walk)
-  restart = inside.find_last_where(scene => has_a_lapse(walk, scene) or returns.has(scene.time))
-  counted = inside[(restart else 0)..]
-  if counted.first_where(
-    scene => is_clear(walk, scene) and open_doors(walk, scene).is_empty()
-  )?.time is some(time)
-      and exit_times[time] is some(out)
-      and walk.time() - out > 20 {
-    moments.push(Departure { time, reason: "The whole floor was clear, and its doors were shut." })
-  } else if counted.first_where(scene => is_clear(walk, scene)) is some(scene) {
-    doors = open_doors(walk, scene)
-    door_time = Size(doors.sum(door => 2 * steps_to(walk.plan, scene, door) + 1))
-    if not doors.is_empty()
-        and earliest_exit(walk.plan, Scene { ..scene, time: scene.time + door_time }) is some(out)
-        and walk.time() - out > 20 {
-      moments.push(Departure {
-        time: scene.time,
-        reason: "The whole floor was clear.",
-        doors,
-        door_time,
-      })
-    }
-  }
-
-  if walk.plan.time_allowed is some(allowed)
-      and inside.any(scene => scene.time == allowed)
-      and exit_times.find_last_where(each => each is some(out) and out <= allowed) is some(time) {
-    moments.push(Departure {
-      time,
-      reason: "That was your last chance to be out by {clock(allowed)}.",
-    })
-  }
-
-  if exit_times.last() is some(none)
-      and exit_times.find_last_where(each => each is not none) is some(time) {
-    moments.push(Departure { time, reason: "That was your last chance to get out at all." })
-  }
-
-  moments
-}
-
-// Whether someone who was reported has just moved.
-fn has_a_lapse(walk: Drill, scene: Scene) -> Bool {
-  for number, before in walk.scenes[max(scene.time - 1, 0)].people {
-    if before.reported_at is not none and before.cell != scene.people[number].cell { return true }
-  }
-
-  false
-}
-
-// The plain version of her returns, worked out from when she pressed d and who could hear it.
-fn return_times(walk: Drill) -> List<Second> {
-  plan = walk.plan
-  var times = List<Second>()
-  for number in 0..plan.people.size {
-    for refuge in plan.refuges {
-      blocked_at = plan.exits[refuge.exit].blocked_at else continue
-      first = walk.scenes.first_where(
-        scene => scene.time >= blocked_at - 45
-          and scene.people[number].cell == refuge.cell()
-          and appearance(scene.people[number].activity) == "at a refuge"
-          and pressed_d(walk, scene.time)
-          and is_in_earshot(plan.floor, scene.warden, refuge.cell())
-          and plain_sight.places_in_view(plan.floor, scene)[refuge.cell()]
-      ) else continue
-      times.push(first.time + 1)
-    }
-  }
-
-  times
-}
-
-fn pressed_d(walk: Drill, time: Second) -> Bool {
-  walk.events.any(
-    ((end, event)) => end == time + 1
-      and event is :directed(_, _) | :sent_to_refuge(_, _) | :refused_to_leave(_)
-  )
-}
-
-fn is_clear(walk: Drill, scene: Scene) -> Bool {
-  for cell, tile in walk.plan.floor.tiles {
-    if tile is :carpet | :door and walk.statuses[scene.time][cell] is :unseen | :doubtful {
-      return false
-    }
-  }
-
-  true
-}
-
-fn open_doors(walk: Drill, scene: Scene) -> List<Cell> {
-  List<Cell>
-    .filled_by(walk.plan.floor.size(), cell => cell)
-    .filter(cell => walk.plan.floor.tiles[cell] is :door and not scene.shut_since.has(cell))
-}
-
 fn moments_in(review: Review) -> List<Finding> {
   review.findings.filter(finding => finding.text.contains("you should have"))
 }
@@ -360,34 +260,6 @@ test "if she's told that she stayed too long, she could have been out over 20 se
   }
 }
 
-// The plain version of her advice: try each exit by itself, on the floor as she knows it.
-fn expected_way(walk: Drill) -> escape.WayOut? {
-  scene = Scene {
-    ..walk.now(),
-    shut_since: Map.of(walk.thought_shut.keys(), door => (door, Second(0))),
-  }
-
-  var ways = List<(Int, Size)>()
-  for number, exit in walk.plan.exits {
-    exits = walk.plan.exits.map(each => Exit {
-      ..each,
-      blocked_at: if each.cell() != exit.cell() {
-        0
-      } else if exit.blocked_at is some(time) and time <= scene.time + 45 {
-        time
-      } else {
-        none
-      },
-    })
-
-    if earliest_exit(Plan { ..walk.plan, exits }, scene) is some(out) {
-      ways.push((out - scene.time, number))
-    }
-  }
-
-  ways.min().map(((steps, exit)) => escape.WayOut { exit, steps: Size(steps) })
-}
-
 // A drill that's cut short at any second. On a generated floor, she may be far from an exit.
 fn unfinished_walk(seed: u32) -> Drill {
   plan = match seed % 3 {
@@ -443,14 +315,6 @@ test "the rules hold for a careful warden who stays on" {
   }
 }
 
-// Whether the room's doubtful cells all hold people that she sees at the end.
-fn is_all_in_sight(walk: Drill, room: Room) -> Bool {
-  in_view = plain_sight.places_in_view(walk.plan.floor, walk.now())
-  room.cells
-    .filter(cell => walk.statuses[walk.time()][cell] is :doubtful)
-    .all(cell => in_view[cell] and walk.now().people.any(person => person.cell == cell))
-}
-
 // The review points out all the carpet that's unseen or doubtful and no other, but leaves out a
 // room's doubt if that's all in sight.
 fn check_cells_reviewed(walk: Drill, review: Review) {
@@ -465,36 +329,6 @@ fn check_cells_reviewed(walk: Drill, review: Review) {
         == (status is :unseen or (status is :doubtful and not excused.has(cell)))
     }
   }
-}
-
-// The plain version: live through the drill, and keep a log for the room that starts afresh
-// whenever it's clear.
-fn expected_reentry(walk: Drill, room: Room) -> Text? {
-  var log: Text? = none, arrivals = Map<Int, Text>(), outside = Set<Int>()
-  for time, scene in walk.scenes {
-    if room.cells.all(cell => walk.statuses[time][cell] is :clear | :reported) {
-      log = "{room.name} was clear at {clock(time)}, but could have been reentered."
-      arrivals.clear()
-      outside.clear()
-    }
-
-    for number, person in walk.plan.people {
-      if not room.cells.has(scene.people[number].cell) {
-        outside.add(number)
-      } else if outside.has(number) and not arrivals.has(number) {
-        arrivals[number] = " {person.name} did go in, at {clock(time)}."
-      }
-    }
-  }
-
-  statuses = walk.statuses[walk.time()]
-  doubtful = room.cells.count(cell => statuses[cell] is :doubtful)
-  was_looked_into =
-    room.cells.any(cell => walk.plan.floor.tiles[cell] is :carpet and statuses[cell] is not :unseen)
-  if is_all_in_sight(walk, room) or not was_looked_into { return none }
-  start = log
-    else return "{room.name} was never all clear. Someone could have reached {doubtful} of the cells that you'd seen."
-  start + arrivals.keys().sorted().map(number => arrivals[number]).join("")
 }
 
 fn check_reentries(walk: Drill, review: Review) {
@@ -554,31 +388,6 @@ fn check_roll(walk: Drill, review: Review, views: [List<Bool>]) {
       expect lines[number].text == "{person.name} left by {exit} at {clock(scene.time)}."
     }
   }
-}
-
-// The plain version of the line for someone who is inside, and of whether it's a fault.
-fn expected_line(walk: Drill, views: [List<Bool>], number: Size) -> (Text, Bool) {
-  (plan, person) = (walk.plan, walk.now().people[number])
-  shown_as = appearance(person.activity)
-  start = "{plan.people[number].name} was still in {plan.place_name(person.cell)}, {shown_as}."
-  call = person.reported_at else {
-    seen = walk.scenes.find_last_where(
-      scene => plain_doubt.is_seen(plan.floor, walk.scenes, views, number, scene.time)
-    ) else return ("{start} You never saw them.", true)
-    return ("{start} You last saw them at {clock(seen)}.", true)
-  }
-
-  line = "{start} You reported them at {clock(call)}."
-  for refuge in plan.refuges {
-    exit = plan.exits[refuge.exit]
-    if shown_as == "at a refuge"
-        and refuge.cell() == person.cell
-        and is_blocked(plan, exit.cell(), walk.time()) {
-      return ("{line} {exit.name} was blocked.", true)
-    }
-  }
-
-  (line, shown_as == "stranded")
 }
 
 // Praise for the rooms and the doors has to be true just as it's worded.
