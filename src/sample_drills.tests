@@ -1,7 +1,7 @@
 // Floors and walks for the tests that check whole drills.
 import random { Rng }
 import ./drill { Action, Drill }
-import ./floor { Direction }
+import ./floor { Cell, Direction }
 import ./generator
 import ./plan { Habit, Person, Plan, Refuge }
 import ./plan_file
@@ -230,4 +230,14 @@ pub fn fuss(take plan: Plan, seed: u32, seconds: Size) -> Drill {
   }
 
   walk
+}
+
+// Walks on from here along a route, with the keys that she would press.
+pub fn follow(edit walk: Drill, route: [Cell]) {
+  for cell in route[1..] {
+    direction = Direction.all.first_where(
+      each => walk.plan.floor.beside(walk.now().warden, each) == cell
+    ) else panic("the route jumps")
+    while walk.now().warden != cell { walk.act(:step(direction)) }
+  }
 }
