@@ -2,7 +2,7 @@
 import ./drill { Drill }
 import ./escape
 import ./plain_escape { expected_way }
-import ./sample_drills { follow, generated, jumbled, potter, warren }
+import ./sample_drills { follow, generated, jumbled, walk_and_leave_late, warren }
 
 // A drill that's cut short at any second. On a generated floor, she may be far from an exit.
 fn unfinished_walk(seed: u32) -> Drill {
@@ -12,7 +12,7 @@ fn unfinished_walk(seed: u32) -> Drill {
     else => warren(seed)
   }
 
-  potter(plan, seed, Size(each(0, 5, 15, 30, 45)))
+  walk_and_leave_late(plan, seed, Size(each(0, 5, 15, 30, 45)))
 }
 
 test "her advice is the quickest way out that she knows of" (seed: u32) {

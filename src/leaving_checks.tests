@@ -6,7 +6,10 @@ import ./plain_escape { earliest_exit, is_blocked }
 import ./plain_leaving { expected_moments }
 import ./plan { clock }
 import ./review { Finding, Review }
-import ./sample_drills { closets, dawdle, follow, fuss, jumbled, potter, refuge_hall, warren }
+import ./sample_drills {
+  closets, walk_and_stay, follow, walk_and_report, jumbled, walk_and_leave_late, refuge_hall,
+  warren,
+}
 
 pub fn check_flags(walk: Drill, review: Review) {
   had_a_way = walk.scenes.map(scene => earliest_exit(walk.plan, scene) is not none)
@@ -59,20 +62,20 @@ fn route_in(walk: Drill, finding: Finding) -> List<Cell> {
 test "whenever she stops, she's told that she stayed too long just if a rule says so" (seed: u32) {
   plan = closets(seed)
   for seconds in 0..90 {
-    walk = dawdle(plan, seed, Size(seconds))
+    walk = walk_and_stay(plan, seed, Size(seconds))
     check_moments(walk, Review.of(walk))
   }
 }
 
 test "the same holds if she goes back to people at refuges, however often" (seed: u32) {
-  walk = fuss(refuge_hall(seed), seed, each(25, 35, 45, 55, 65))
+  walk = walk_and_report(refuge_hall(seed), seed, each(25, 35, 45, 55, 65))
   check_moments(walk, Review.of(walk))
 }
 
 test "had she left when and how the review says, she'd have been out in time" (seed: u32) {
   plan = if each(true, false) { warren(seed) } else { jumbled(seed) }
-  for finding in moments_in(Review.of(potter(plan, seed))) {
-    var walk = potter(plan, seed, finding.time)
+  for finding in moments_in(Review.of(walk_and_leave_late(plan, seed))) {
+    var walk = walk_and_leave_late(plan, seed, finding.time)
     follow(edit walk, route_in(walk, finding))
     expect walk.ending is some(:left(_)) and not Review.of(walk).flagged.has(true)
     if finding.text.contains("to be out by") {
@@ -84,10 +87,10 @@ test "had she left when and how the review says, she'd have been out in time" (s
 test "if she's told that she stayed too long, she could have been out over 20 seconds sooner" (
   seed: u32,
 ) {
-  whole = dawdle(closets(seed), seed, Size(seed % 90))
+  whole = walk_and_stay(closets(seed), seed, Size(seed % 90))
   for finding in moments_in(Review.of(whole)) {
     if not finding.text.contains("floor was clear") { continue }
-    var walk = dawdle(whole.plan, seed, finding.time)
+    var walk = walk_and_stay(whole.plan, seed, finding.time)
     follow(edit walk, route_in(whole, finding))
     expect walk.ending is some(:left(_)) and whole.time() - walk.time() > 20
   }

@@ -1,7 +1,9 @@
 import random
 import ./app { App }
 import ./helpers { walk_on }
-import ./sample_drills { fuss, generated, jumbled, potter, warren, with_refuges }
+import ./sample_drills {
+  walk_and_report, generated, jumbled, walk_and_leave_late, warren, with_refuges,
+}
 import ./view
 
 // Returns the two halves of each cell. A wide letter fills both.
@@ -43,9 +45,9 @@ test "the map marks just a finding's cells, whoever is on them, with no need of 
 
   plan.people[Int(seed / 3) % plan.people.size].name = "王芳"
   walk = if each(true, false) {
-    potter(plan, seed)
+    walk_and_leave_late(plan, seed)
   } else {
-    fuss(with_refuges(plan, seed), seed, 60)
+    walk_and_report(with_refuges(plan, seed), seed, 60)
   }
 
   var viewer = Viewer.new(walk), key = "\r"
@@ -144,7 +146,7 @@ fn crop(screen: Str, corner: (Int, Int), size: (Int, Int)) -> List<List<Char>> {
 type Twins { small: Viewer, whole: Viewer, size: (Int, Int), limit: (Int, Int) }
 
 fn Twins.new(seed: u32, edit rng: random.Rng) -> Twins {
-  walk = potter(if seed % 2 == 0 { generated(seed) } else { warren(seed) }, seed)
+  walk = walk_and_leave_late(if seed % 2 == 0 { generated(seed) } else { warren(seed) }, seed)
   (width, height) = (walk.plan.floor.width, walk.plan.floor.height())
   size = (rng.between(1, width), rng.between(1, height))
   var twins = Twins {

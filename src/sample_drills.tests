@@ -82,77 +82,6 @@ pub fn closets(seed: u32) -> Plan {
   plan
 }
 
-// She walks at random and shuts many doors, but never leaves. With fewer seconds, it's the start of
-// the same walk.
-pub fn dawdle(take plan: Plan, seed: u32, seconds: Size) -> Drill {
-  var rng = random.new(seed), walk = Drill.new(plan, seed)
-  while walk.ending is none and walk.time() < seconds {
-    action = any_action(edit rng)
-    if not is_leaving(walk, action) {
-      walk.act(action) catch _ {}
-    }
-  }
-
-  walk
-}
-
-fn is_leaving(walk: Drill, action: Action) -> Bool {
-  action is :step(direction)
-    and walk.plan.floor.tile(walk.plan.floor.beside(walk.now().warden, direction)) is :exit
-}
-
-// She walks at random, while the exits close early.
-pub fn walk_carelessly(take plan: Plan, seed: u32) -> Drill {
-  var rng = random.new(seed)
-  for edit exit in plan.exits {
-    exit.blocked_at = if rng.chance(0.9) { Size(rng.below(90)) } else { none }
-  }
-
-  var walk = Drill.new(plan, seed), heading = Direction.east
-  while walk.ending is none and walk.time() < 80 {
-    if rng.chance(0.3) { heading = Direction.all[rng.below(4)] }
-    action: Action = match rng.below(8) {
-      0 => :direct
-      1 => :shut_door
-      else => :step(heading)
-    }
-
-    walk.act(action) catch _ {}
-  }
-
-  walk
-}
-
-// She walks at random and shuts many doors, but takes no exit until late in the drill. With fewer
-// seconds, it's the start of the same walk.
-pub fn potter(take plan: Plan, seed: u32, seconds: Size = 70) -> Drill {
-  var rng = random.new(seed)
-  plan.time_allowed = Size(rng.below(60))
-  for edit exit in plan.exits {
-    exit.blocked_at = if rng.chance(0.8) { Size(rng.below(70)) } else { none }
-  }
-
-  var walk = Drill.new(plan, seed)
-  earliest_exit = rng.below(60)
-  while walk.ending is none and walk.time() < seconds {
-    action = any_action(edit rng)
-    if not is_leaving(walk, action) or walk.time() >= earliest_exit {
-      walk.act(action) catch _ {}
-    }
-  }
-
-  walk
-}
-
-pub fn any_action(edit rng: Rng) -> Action {
-  match rng.below(16) {
-    0 => :wait
-    1 => :direct
-    2 | 3 => :shut_door
-    else => :step(Direction.all[rng.below(4)])
-  }
-}
-
 // Gives each exit a refuge, anywhere at all, and has most people refuse or need help.
 pub fn with_refuges(take plan: Plan, seed: u32) -> Plan {
   var rng = random.new(seed)
@@ -213,20 +142,87 @@ pub fn refuge_hall(seed: u32) -> Plan {
   with_refuges(plan, seed)
 }
 
-// She walks at random, and often directs people or calls, but never leaves. With fewer seconds,
-// it's the start of the same walk.
-pub fn fuss(take plan: Plan, seed: u32, seconds: Size) -> Drill {
-  var rng = random.new(seed), walk = Drill.new(plan, seed)
-  while walk.ending is none and walk.time() < seconds {
-    action: Action = match rng.below(6) {
-      0 => :direct
-      1 => :call
-      else => any_action(edit rng)
-    }
+// She walks at random and shuts many doors, but never leaves.
+pub fn walk_and_stay(take plan: Plan, seed: u32, seconds: Size) -> Drill {
+  var rng = random.new(seed)
+  walk_at_random(Drill.new(plan, seed), edit rng, seconds, any_action)
+}
 
-    if not is_leaving(walk, action) {
+// The same, but she often directs people or calls.
+pub fn walk_and_report(take plan: Plan, seed: u32, seconds: Size) -> Drill {
+  var rng = random.new(seed)
+  walk_at_random(Drill.new(plan, seed), edit rng, seconds, often_direct_or_call)
+}
+
+// The plan is given a time limit and blocks, and she may take an exit late in the drill.
+pub fn walk_and_leave_late(take plan: Plan, seed: u32, seconds: Size = 70) -> Drill {
+  var rng = random.new(seed)
+  plan.time_allowed = Size(rng.below(60))
+  for edit exit in plan.exits {
+    exit.blocked_at = if rng.chance(0.8) { Size(rng.below(70)) } else { none }
+  }
+
+  may_leave_at = rng.below(60)
+  walk_at_random(Drill.new(plan, seed), edit rng, seconds, any_action, may_leave_at)
+}
+
+// With fewer seconds, it's the start of the same walk.
+fn walk_at_random(
+  take walk: Drill,
+  edit rng: Rng,
+  seconds: Size,
+  choose: fn(edit Rng) -> Action,
+  may_leave_at: Int? = none,
+) -> Drill {
+  while walk.ending is none and walk.time() < seconds {
+    action = choose(edit rng)
+    if not is_leaving(walk, action) or (may_leave_at is some(time) and walk.time() >= time) {
       walk.act(action) catch _ {}
     }
+  }
+
+  walk
+}
+
+fn is_leaving(walk: Drill, action: Action) -> Bool {
+  action is :step(direction)
+    and walk.plan.floor.tile(walk.plan.floor.beside(walk.now().warden, direction)) is :exit
+}
+
+fn any_action(edit rng: Rng) -> Action {
+  match rng.below(16) {
+    0 => :wait
+    1 => :direct
+    2 | 3 => :shut_door
+    else => :step(Direction.all[rng.below(4)])
+  }
+}
+
+fn often_direct_or_call(edit rng: Rng) -> Action {
+  match rng.below(6) {
+    0 => :direct
+    1 => :call
+    else => any_action(edit rng)
+  }
+}
+
+// She walks at random, while the exits close early.
+pub fn walk_carelessly(take plan: Plan, seed: u32) -> Drill {
+  var rng = random.new(seed)
+  for edit exit in plan.exits {
+    exit.blocked_at = if rng.chance(0.9) { Size(rng.below(90)) } else { none }
+  }
+
+  var walk = Drill.new(plan, seed), heading = Direction.east
+  while walk.ending is none and walk.time() < 80 {
+    if rng.chance(0.3) { heading = Direction.all[rng.below(4)] }
+    action: Action = match rng.below(8) {
+      0 => :direct
+      1 => :shut_door
+      else => :step(heading)
+    }
+
+    walk.act(action) catch _ {}
   }
 
   walk

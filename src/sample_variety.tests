@@ -4,7 +4,10 @@ import ./drill { Drill }
 import ./leaving_checks { moments_in }
 import ./plain_leaving { has_a_lapse, return_times }
 import ./review { Review }
-import ./sample_drills { closets, dawdle, fuss, potter, refuge_hall, small_with_refuges, warren }
+import ./sample_drills {
+  closets, walk_and_stay, walk_and_report, walk_and_leave_late, refuge_hall, small_with_refuges,
+  warren,
+}
 
 fn samples(walk_for: fn(u32) -> Drill) -> List<Drill> {
   List.filled_by(200, seed => walk_for(u32(seed)))
@@ -20,13 +23,13 @@ fn expect_often(texts: [Text], parts: [Str]) {
 }
 
 test "the sample drills bring out every kind of finding" {
-  expect_often(reports_of(samples(seed => potter(warren(seed), seed))), [
+  expect_often(reports_of(samples(seed => walk_and_leave_late(warren(seed), seed))), [
     "did go in", "never all clear", "to be out by", "to get out at all", "left open", "Al left by",
   ])
 }
 
 test "the closets bring out each way of staying too long" {
-  expect_often(reports_of(samples(seed => dawdle(closets(seed), seed, 89))), [
+  expect_often(reports_of(samples(seed => walk_and_stay(closets(seed), seed, 89))), [
     "its doors were shut",
     "shut 1 door and",
     "doors and left by Up",
@@ -35,7 +38,7 @@ test "the closets bring out each way of staying too long" {
 }
 
 test "the floors with refuges bring out each kind of report, and lapses" {
-  walks = samples(seed => fuss(small_with_refuges(seed), seed, 90))
+  walks = samples(seed => walk_and_report(small_with_refuges(seed), seed, 90))
   expect_often(reports_of(walks), [
     "refusing. You reported",
     "refuge. You reported",
@@ -51,7 +54,7 @@ test "the floors with refuges bring out each kind of report, and lapses" {
 
 test "the hall with refuges brings out returns that move nobody, under both rules" {
   var texts = List<Text>()
-  for walk in samples(seed => fuss(refuge_hall(seed), seed, 65)) {
+  for walk in samples(seed => walk_and_report(refuge_hall(seed), seed, 65)) {
     if return_times(walk).max() is some(time) and not has_a_lapse(walk, walk.scenes[time]) {
       texts += moments_in(Review.of(walk)).filter(each => each.time == time).map(each => each.text)
     }

@@ -7,7 +7,7 @@ import ./plain_escape { is_blocked, steps_to }
 import ./plain_reports
 import ./plain_sight
 import ./plan { Second }
-import ./sample_drills { fuss, small_with_refuges }
+import ./sample_drills { walk_and_report, small_with_refuges }
 
 // Nobody jumps, or goes through a wall, a shut door or a blocked exit.
 pub fn check_trail(walk: Drill, trail: [Cell]) {
@@ -102,7 +102,7 @@ pub fn check_statuses(walk: Drill, views: [List<Bool>]) {
 }
 
 test "a call is refused just if there's nobody in sight to report" (seed: u32) {
-  var walk = fuss(small_with_refuges(seed), seed, each(0..30))
+  var walk = walk_and_report(small_with_refuges(seed), seed, each(0..30))
   in_view = plain_sight.places_in_view(walk.plan.floor, walk.now())
   if walk.now().people.any(
     person => in_view[person.cell]

@@ -11,7 +11,8 @@ import ./review_checks {
   check_cells_reviewed, check_doors, check_praise, check_reentries, check_roll,
 }
 import ./sample_drills {
-  fuss, generated, jumbled, potter, small_with_refuges, walk_carelessly, warren,
+  walk_and_report, generated, jumbled, walk_and_leave_late, small_with_refuges, walk_carelessly,
+  warren,
 }
 import ./walk_checks {
   check_clear_cells, check_refuges, check_reports, check_statuses, check_trail,
@@ -65,11 +66,11 @@ test "the rules hold on a jumbled floor" (seed: u32) {
 }
 
 test "the rules hold for a warden who potters about a warren" (seed: u32) {
-  check_rules(potter(warren(seed), seed))
+  check_rules(walk_and_leave_late(warren(seed), seed))
 }
 
 test "the rules hold for a warden who directs people and calls at random" (seed: u32) {
-  check_rules(fuss(small_with_refuges(seed), seed, each(15, 35, 60, 90)))
+  check_rules(walk_and_report(small_with_refuges(seed), seed, each(15, 35, 60, 90)))
 }
 
 test "a careful warden makes a clean sweep of a generated floor, in time" {
