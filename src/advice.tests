@@ -2,17 +2,11 @@
 import ./drill { Drill }
 import ./escape
 import ./plain_escape { expected_way }
-import ./sample_drills { follow, generated, jumbled, walk_and_leave_late, warren }
+import ./sample_drills { any_floor, follow, walk_and_leave_late }
 
 // A drill that's cut short at any second. On a generated floor, she may be far from an exit.
 fn unfinished_walk(seed: u32) -> Drill {
-  plan = match seed % 3 {
-    0 => generated(seed)
-    1 => jumbled(seed)
-    else => warren(seed)
-  }
-
-  walk_and_leave_late(plan, seed, Size(each(0, 5, 15, 30, 45)))
+  walk_and_leave_late(any_floor(seed), seed, Size(each(0, 5, 15, 30, 45)))
 }
 
 test "her advice is the quickest way out that she knows of" (seed: u32) {

@@ -7,7 +7,7 @@ import ./plain_leaving { expected_moments }
 import ./plan { clock }
 import ./review { Finding, Review }
 import ./sample_drills {
-  closets, walk_and_stay, follow, walk_and_report, jumbled, walk_and_leave_late, refuge_hall,
+  closets, follow, jumbled, refuge_hall, walk_and_leave_late, walk_and_report, walk_and_stay,
   warren,
 }
 

@@ -2,7 +2,7 @@ import random
 import ./app { App }
 import ./helpers { walk_on }
 import ./sample_drills {
-  walk_and_report, generated, jumbled, walk_and_leave_late, warren, with_refuges,
+  any_floor, generated, walk_and_leave_late, walk_and_report, warren, with_refuges,
 }
 import ./view
 
@@ -37,12 +37,7 @@ fn expected_initial(walk: Drill, time: Size, cell: Cell) -> Char? {
 }
 
 test "the map marks just a finding's cells, whoever is on them, with no need of color" (seed: u32) {
-  var plan = match seed % 3 {
-    0 => generated(seed)
-    1 => jumbled(seed)
-    else => warren(seed)
-  }
-
+  var plan = any_floor(seed)
   plan.people[Int(seed / 3) % plan.people.size].name = "王芳"
   walk = if each(true, false) {
     walk_and_leave_late(plan, seed)

@@ -58,6 +58,15 @@ pub fn warren(seed: u32) -> Plan {
   }
 }
 
+// Seeds take it in turn to give a generated floor, a jumbled one and so many warrens.
+pub fn any_floor(seed: u32, warrens: u32 = 1) -> Plan {
+  match seed % (2 + warrens) {
+    0 => generated(seed)
+    1 => jumbled(seed)
+    else => warren(seed)
+  }
+}
+
 // An empty hall with three closets off it, which a random walk soon clears. Each ? is a door.
 const closets_drawing = """
   ########

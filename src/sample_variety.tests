@@ -5,7 +5,7 @@ import ./leaving_checks { moments_in }
 import ./plain_leaving { has_a_lapse, return_times }
 import ./review { Review }
 import ./sample_drills {
-  closets, walk_and_stay, walk_and_report, walk_and_leave_late, refuge_hall, small_with_refuges,
+  closets, refuge_hall, small_with_refuges, walk_and_leave_late, walk_and_report, walk_and_stay,
   warren,
 }
 

@@ -7,7 +7,7 @@ import ./plain_escape { is_blocked, steps_to }
 import ./plain_reports
 import ./plain_sight
 import ./plan { Second }
-import ./sample_drills { walk_and_report, small_with_refuges }
+import ./sample_drills { small_with_refuges, walk_and_report }
 
 // Nobody jumps, or goes through a wall, a shut door or a blocked exit.
 pub fn check_trail(walk: Drill, trail: [Cell]) {

@@ -4,7 +4,7 @@ import ./floor { Cell }
 import ./plain_doubt { is_seen }
 import ./plain_sight { places_in_view }
 import ./plan { Habit, Person, Plan, Second }
-import ./sample_drills { generated, jumbled, warren, with_refuges }
+import ./sample_drills { any_floor, with_refuges }
 import ./view
 
 // A drill on a screen of its own, with the cells that have been in view in each second.
@@ -52,12 +52,7 @@ fn World.senses(self) -> Senses {
 }
 
 fn any_plan(seed: u32, edit rng: Rng) -> Plan {
-  var plan = match seed % 4 {
-    0 => generated(seed)
-    1 => jumbled(seed)
-    else => warren(seed)
-  }
-
+  var plan = any_floor(seed, warrens: 2)
   for edit exit in plan.exits { exit.blocked_at = Size(rng.below(200)) }
   if rng.chance(0.5) { with_refuges(plan, seed) } else { plan }
 }

@@ -11,7 +11,7 @@ import ./review_checks {
   check_cells_reviewed, check_doors, check_praise, check_reentries, check_roll,
 }
 import ./sample_drills {
-  walk_and_report, generated, jumbled, walk_and_leave_late, small_with_refuges, walk_carelessly,
+  generated, jumbled, small_with_refuges, walk_and_leave_late, walk_and_report, walk_carelessly,
   warren,
 }
 import ./walk_checks {
