@@ -1,25 +1,9 @@
 import random
 import ./app { App }
+import ./fake_screen { Screen, read_map }
 import ./helpers { walk_on }
 import ./sample_drills {
   any_floor, generated, walk_and_leave_late, walk_and_report, warren, with_refuges,
-}
-import ./view
-
-// Returns the two halves of each cell. A wide letter fills both.
-fn read_map(screen: Str, walk: Drill, time: Size) -> List<(Char, Char)> {
-  floor = walk.plan.floor
-  rows = screen.replace("王", "王王").lines().map(line => line.pad_end(240).char_list())
-
-  // The map is placed by finding her on it.
-  (her_column, her_row) = floor.position(walk.scenes[time].warden)
-  top = rows.find_where(row => row.has('@')) else panic("she isn't drawn")
-  left = rows[top].find('@') else panic("she isn't drawn")
-  List.filled_by(floor.size(), cell => {
-    (column, row) = floor.position(cell)
-    glyph = rows[top + row - her_row][left + (column - her_column) * 2..]
-    (glyph[0], glyph[1])
-  })
 }
 
 // The plain version of who is shown beside the mark on this cell, if anyone.
@@ -45,9 +29,9 @@ test "the map marks just a finding's cells, whoever is on them, with no need of 
     walk_and_report(with_refuges(plan, seed), seed, 60)
   }
 
-  var viewer = Viewer.new(walk), key = "\r"
+  var viewer = review_screen(walk), key = "\r"
   for finding in review.Review.of(walk).findings {
-    for cell, (left, right) in read_map(viewer.press(key), walk, finding.time) {
+    for cell, (left, right) in read_map(viewer.press(key).text(), walk, finding.time) {
       expect (cell, right == '*') == (cell, finding.cells.has(cell))
       if right == '*' and expected_initial(walk, finding.time, cell) is some(initial) {
         expect left == initial
@@ -58,18 +42,10 @@ test "the map marks just a finding's cells, whoever is on them, with no need of 
   }
 }
 
-// A review on a screen of its own.
-type Viewer { state: App, session: ui.Session }
-
-fn Viewer.new(take walk: Drill, size: (Int, Int) = (80, 24)) -> Viewer {
+fn review_screen(take walk: Drill, size: (Int, Int) = (80, 24)) -> Screen {
   var state = App { walk, seed: 1 }
   state.start_review()
-  Viewer { state, session: ui.Session.new(size) }
-}
-
-fn Viewer.press(edit self, keys: Str) -> Text {
-  @session.send_keys(keys)
-  @session.render((edit provider) => with ui.View = edit provider { view.show(edit @state) }).text()
+  Screen.new(state, size)
 }
 
 const up = "\x1b[A"
@@ -96,35 +72,35 @@ const show_priya = down.repeat(9) + "\r"
 fn shows_kitchen(screen: Str) -> Bool { screen.contains("██Kitchen") and screen.contains("Pr░░██") }
 
 test "the view stays on a finding while she goes back in time" {
-  var viewer = Viewer.new(walk_on(wide_floor, "...<"))
-  expect viewer.press(show_priya).contains("Priya Nair was still in Kitchen")
+  var viewer = review_screen(walk_on(wide_floor, "...<"))
+  expect viewer.press(show_priya).text().contains("Priya Nair was still in Kitchen")
   for time in reverse 0..4 {
-    screen = viewer.press(back)
+    screen = viewer.press(back).text()
     expect screen.contains("Replay 0:0{time}") and shows_kitchen(screen)
   }
 }
 
 test "h and l move the view as far as the floor's edge, until she chooses a finding" {
-  var viewer = Viewer.new(walk_on(wide_floor, "...<"))
-  east_end = viewer.press(show_priya + back.repeat(4))
-  expect viewer.press("l") == east_end
-  expect not viewer.press("hhhhh").contains("EX@ ")
-  west_end = viewer.press("h")
-  expect west_end.contains("EX@ ") and viewer.press("h") == west_end
-  expect viewer.press(forward) == west_end.replace("Replay 0:00", "Replay 0:01")
-  screen = viewer.press(up + down)
+  var viewer = review_screen(walk_on(wide_floor, "...<"))
+  east_end = viewer.press(show_priya + back.repeat(4)).text()
+  expect viewer.press("l").text() == east_end
+  expect not viewer.press("hhhhh").text().contains("EX@ ")
+  west_end = viewer.press("h").text()
+  expect west_end.contains("EX@ ") and viewer.press("h").text() == west_end
+  expect viewer.press(forward).text() == west_end.replace("Replay 0:00", "Replay 0:01")
+  screen = viewer.press(up + down).text()
   expect screen.contains("Replay 0:04") and screen.contains("██Kitchen") and screen.contains("Pr")
 }
 
 test "no key is lost if she types it before the replay is drawn" {
-  var viewer = Viewer.new(walk_on(wide_floor, "...<"))
-  expect viewer.press(show_priya + back + "hhhhhh").contains("EX@ ")
-  expect viewer.press("\r\rhhhhhh" + back).contains("EX@ ")
+  var viewer = review_screen(walk_on(wide_floor, "...<"))
+  expect viewer.press(show_priya + back + "hhhhhh").text().contains("EX@ ")
+  expect viewer.press("\r\rhhhhhh" + back).text().contains("EX@ ")
 }
 
 test "the replay's hints name the keys that move the view, and fit on the screen" {
-  var viewer = Viewer.new(walk_on(wide_floor, "<"))
-  hints = viewer.press("\r").lines()[23]
+  var viewer = review_screen(walk_on(wide_floor, "<"))
+  hints = viewer.press("\r").text().lines()[23]
   expect hints.starts_with("↑↓ finding") and hints.contains("h j k l") and hints.ends_with("q quit")
 }
 
@@ -138,15 +114,15 @@ fn crop(screen: Str, corner: (Int, Int), size: (Int, Int)) -> List<List<Char>> {
 }
 
 // A replay on a screen that's no larger than its floor, beside one that shows the whole floor.
-type Twins { small: Viewer, whole: Viewer, size: (Int, Int), limit: (Int, Int) }
+type Twins { small: Screen, whole: Screen, size: (Int, Int), limit: (Int, Int) }
 
 fn Twins.new(seed: u32, edit rng: random.Rng) -> Twins {
   walk = walk_and_leave_late(if seed % 2 == 0 { generated(seed) } else { warren(seed) }, seed)
   (width, height) = (walk.plan.floor.width, walk.plan.floor.height())
   size = (rng.between(1, width), rng.between(1, height))
   var twins = Twins {
-    small: Viewer.new(walk, (size.0 * 2 + rng.below(2), size.1 + text_rows)),
-    whole: Viewer.new(walk, (width * 2, height + text_rows)),
+    small: review_screen(walk, (size.0 * 2 + rng.below(2), size.1 + text_rows)),
+    whole: review_screen(walk, (width * 2, height + text_rows)),
     size,
     limit: (width - size.0, height - size.1),
   }
@@ -162,7 +138,7 @@ fn Twins.press(edit self, key: Str) {
 }
 
 fn Twins.expect_view(edit self, corner: (Int, Int)) {
-  expect crop(@small.press(""), (0, 0), @size) == crop(@whole.press(""), corner, @size)
+  expect crop(@small.render().text(), (0, 0), @size) == crop(@whole.render().text(), corner, @size)
 }
 
 fn Twins.keep_on_floor(self, column: Int, row: Int) -> (Int, Int) {
@@ -247,7 +223,7 @@ test "she can bring any cell into view at any second, on a screen of any size" (
 }
 
 test "on a floor that fits the screen, the keys that move the view do nothing" {
-  var viewer = Viewer.new(walk_on(wide_floor, "...<"), (each(140, 141, 200), each(10, 24)))
-  screen = viewer.press(show_priya)
-  expect viewer.press(each("h", "j", "k", "l")) == screen
+  var viewer = review_screen(walk_on(wide_floor, "...<"), (each(140, 141, 200), each(10, 24)))
+  screen = viewer.press(show_priya).text()
+  expect viewer.press(each("h", "j", "k", "l")).text() == screen
 }

@@ -1,10 +1,6 @@
-// A Session runs the view with no terminal.
+import ./fake_screen { Screen }
 import ./helpers { anns_office, commented, nias_hall, robs_kitchen, suite_with, two_way_hall }
 import ./plan_file
-
-fn render(edit session: ui.Session, edit state: App) -> Text {
-  session.render((edit provider) => with ui.View = edit provider { show(edit state) }).text()
-}
 
 // Returns the text on the screen after she closes the briefing and types these keys.
 fn screen_after(keys: Str, lines: Str = "", size: (Int, Int) = (80, 24)) -> Text {
@@ -12,9 +8,8 @@ fn screen_after(keys: Str, lines: Str = "", size: (Int, Int) = (80, 24)) -> Text
 }
 
 fn screen_on(plan: Str, keys: Str, size: (Int, Int) = (80, 24)) -> Text {
-  var state = App.new(plan_file.parse(plan), 1), session = ui.Session.new(size)
-  session.send_keys("\r{keys}")
-  render(edit session, edit state)
+  var screen = Screen.new(App.new(plan_file.parse(plan), 1), size)
+  screen.press("\r{keys}").text()
 }
 
 test "the arrows and h, j, k and l walk" {
@@ -126,14 +121,14 @@ test "the replay flags each second that she had no exit" {
 test "r starts the same drill again" { expect screen_after("lkhhr") == screen_after("") }
 
 test "any keys can be pressed on a screen of any size" (choices: List<u8>, columns: u8, rows: u8) {
-  var state = App.new(plan_file.parse(suite_with("person k wanders Ann\nblock 2 at 0:09")), 1)
-  var session = ui.Session.new((Int(columns), Int(rows) % 40))
-  _ = render(edit session, edit state)
+  plan = plan_file.parse(suite_with("person k wanders Ann\nblock 2 at 0:09"))
+  var screen = Screen.new(App.new(plan, 1), (Int(columns), Int(rows) % 40))
+  _ = screen.render().text()
   for choice in choices {
-    events = session.active_events()
-    session.send_event(events[choice % events.size])
-    _ = render(edit session, edit state)
-    expect state.walk.ending is none or state.debrief is not none
+    events = screen.session.active_events()
+    screen.session.send_event(events[choice % events.size])
+    _ = screen.render().text()
+    expect screen.state.walk.ending is none or screen.state.debrief is not none
   }
 }
 

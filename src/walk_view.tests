@@ -1,30 +1,32 @@
 // Rule 6: while she walks, the screen shows only what she could know.
 import random { Rng }
+import ./fake_screen { Screen, read_map }
 import ./floor { Cell }
 import ./plain_doubt { is_seen }
 import ./plain_sight { places_in_view }
 import ./plan { Habit, Person, Plan, Second }
 import ./sample_drills { any_floor, with_refuges }
-import ./view
 
 // A drill on a screen of its own, with the cells that have been in view in each second.
-type World { state: App, session: ui.Session, views: List<List<Bool>> = [] }
+type World { screen: Screen, views: List<List<Bool>> = [] }
 
 fn World.new(take plan: Plan, seed: u32) -> World {
-  World { state: App { ..App.new(plan, seed), dialog: none }, session: ui.Session.new((80, 24)) }
+  World { screen: Screen.new(App { ..App.new(plan, seed), dialog: none }) }
 }
 
+fn World.walk(self) -> read Drill { @screen.state.walk }
+
+fn World.is_over(self) -> Bool { @screen.state.debrief is not none }
+
 fn World.press(edit self, keys: Str) -> tui.Frame {
-  @session.send_keys(keys)
-  frame =
-    @session.render((edit provider) => with ui.View = edit provider { view.show(edit @state) })
-  walk = @state.walk
+  frame = @screen.press(keys)
+  walk = @screen.state.walk
   if @views.size < walk.scenes.size { @views.push(places_in_view(walk.plan.floor, walk.now())) }
   frame
 }
 
 fn World.people_in_sight(self) -> List<Size> {
-  walk = @state.walk
+  walk = @walk()
   List<Size>
     .filled_by(walk.plan.people.size, number => number)
     .filter(number => is_seen(walk.plan.floor, walk.scenes, @views, number, walk.time()))
@@ -38,7 +40,7 @@ data Senses {
 }
 
 fn World.senses(self) -> Senses {
-  (walk, scene) = (@state.walk, @state.walk.now())
+  (walk, scene) = (@walk(), @walk().now())
   Senses {
     people: @people_in_sight().map(number => {
       person = scene.people[number]
@@ -97,8 +99,8 @@ fn compare_worlds(seed: u32) -> Second {
   var key = ""
   for _ in 0..120 {
     (screen, other_screen) = (one.press(key), other.press(key))
-    if one.state.debrief is not none or other.state.debrief is not none { break }
-    expect one.state.walk.time() == other.state.walk.time()
+    if one.is_over() or other.is_over() { break }
+    expect one.walk().time() == other.walk().time()
     if one.senses() != other.senses() { break }
     expect screen.text() == other_screen.text()
     expect screen.runs() == other_screen.runs()
@@ -106,7 +108,7 @@ fn compare_worlds(seed: u32) -> Second {
     key = any_key(edit rng)
   }
 
-  one.state.walk.time()
+  one.walk().time()
 }
 
 test "two drills that she can't tell apart have the same screen, colors and all" (seed: u32) {
@@ -131,7 +133,7 @@ test "nothing shows who will refuse or needs help, until she directs one of them
   var one = World.new(plan, seed), other = World.new(Plan { ..plan, people }, seed), key = ""
   for _ in 0..60 {
     (screen, other_screen) = (one.press(key), other.press(key))
-    if other.state.walk.events.any(
+    if other.walk().events.any(
       ((_, event)) => event is :directed(number, _) and people[number] != plan.people[number]
     ) {
       break
@@ -144,7 +146,7 @@ test "nothing shows who will refuse or needs help, until she directs one of them
 
 // The plain version of the map: what should be drawn on a cell where someone could stand.
 fn World.expected_glyph(self, cell: Cell) -> Text {
-  walk = @state.walk
+  walk = @walk()
   reported = walk.now().people
     .find_last_where(person => person.cell == cell and person.reported_at is not none)
   if cell == walk.now().warden {
@@ -179,24 +181,6 @@ fn World.expected_glyph(self, cell: Cell) -> Text {
   }
 }
 
-// Reads the ground and the exits off the screen. The map is placed by finding her on it.
-fn World.glyphs(self, screen: Str) -> Map<Cell, Text> {
-  rows = screen.lines().map(line => line.pad_end(240).char_list())
-  floor = @state.walk.plan.floor
-  (her_column, her_row) = floor.position(@state.walk.now().warden)
-  top = rows.find_where(row => row.has('@')) else panic("she isn't drawn")
-  left = rows[top].find('@') else panic("she isn't drawn")
-  var glyphs = Map<Cell, Text>()
-  for cell, tile in floor.tiles {
-    if tile is not :carpet | :door | :exit { continue }
-    (column, row) = floor.position(cell)
-    glyph = rows[top + row - her_row][left + (column - her_column) * 2..]
-    glyphs[cell] = "{glyph[0]}{glyph[1]}"
-  }
-
-  glyphs
-}
-
 test "the map has each cell's status, each door as she last saw it, and those in sight" (
   seed: u32,
 ) {
@@ -204,9 +188,11 @@ test "the map has each cell's status, each door as she last saw it, and those in
   var world = World.new(any_plan(seed, edit rng), seed), key = ""
   for _ in 0..60 {
     screen = world.press(key).text()
-    if world.state.debrief is not none { break }
-    for cell, glyph in world.glyphs(screen) {
-      if world.state.walk.plan.floor.can_stand(cell) { expect glyph == world.expected_glyph(cell) }
+    if world.is_over() { break }
+    for cell, (left, right) in read_map(screen, world.walk(), world.walk().time()) {
+      if world.walk().plan.floor.can_stand(cell) {
+        expect "{left}{right}" == world.expected_glyph(cell)
+      }
     }
 
     key = any_key(edit rng)
@@ -233,11 +219,11 @@ test "every message is on the screen, whole, in the second that she gets it" (se
   var world = World.new(crowded(any_plan(seed, edit rng), edit rng), seed), key = ""
   for _ in 0..40 {
     screen = world.press(key).text().words().list().join(" ")
-    if world.state.debrief is not none { break }
-    if world.state.refusal is some(refusal) {
+    if world.is_over() { break }
+    if world.screen.state.refusal is some(refusal) {
       expect screen.contains(refusal.message)
     } else {
-      for message in messages.at(world.state.walk, world.state.walk.time()) {
+      for message in messages.at(world.walk(), world.walk().time()) {
         expect screen.contains(message)
       }
     }
@@ -254,12 +240,12 @@ test "asking for her way out changes nothing in the drill or its review" (seed: 
   for _ in 0..40 {
     key = any_key(edit rng)
     expect asking.press("w{key}").runs() == other.press(key).runs()
-    expect asking.state.walk.scenes == other.state.walk.scenes
-    if other.state.debrief is not none { break }
+    expect asking.walk().scenes == other.walk().scenes
+    if other.is_over() { break }
   }
 
-  if other.state.debrief is none { _ = (asking.press("wqy"), other.press("qy")) }
-  expect other.state.debrief is not none and asking.state.debrief == other.state.debrief
+  if not other.is_over() { _ = (asking.press("wqy"), other.press("qy")) }
+  expect other.is_over() and asking.screen.state.debrief == other.screen.state.debrief
 }
 
 // Rule 13. With nobody else in, no mark is hidden.
@@ -268,11 +254,11 @@ test "the marks on the screen lead from her to the exit that's named" (seed: u32
   var world = World.new(Plan { ..any_plan(seed, edit rng), people: [] }, seed)
   for _ in 0..40 {
     screen = world.press("{any_key(edit rng)}w").text()
-    if world.state.debrief is not none { break }
+    if world.is_over() { break }
 
-    (plan, warden) = (world.state.walk.plan, world.state.walk.now().warden)
-    marked = world.glyphs(screen)
-      .filter_map((cell, glyph) => if glyph.ends_with("*") { cell } else { none })
+    (plan, warden) = (world.walk().plan, world.walk().now().warden)
+    glyphs = read_map(screen, world.walk(), world.walk().time())
+    marked = List<Cell>.filled_by(glyphs.size, cell => cell).filter(cell => glyphs[cell].1 == '*')
     exit = plan.exits.first_where(each => screen.contains("Your way out is {each.name},")) else {
       expect screen.contains("You can't reach any exit in time.") and marked.is_empty()
       continue
