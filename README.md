@@ -1,14 +1,74 @@
 # The Warden's Last Look
 
-A practice walk for volunteer fire wardens, in a full-screen terminal of 80 by 24 or more. You check an invented office floor during a drill, while exits close and occupants wander. The review then shows your unseen corners, the rooms that could have been reentered, the moments when you should have left, and a roll call.
+This program lets a volunteer fire warden practice checking that a floor is empty. You walk an invented office during a drill, while exits close and occupants wander. A review then shows the corners that you never saw, the rooms that could have been reentered and the moments when you should have left, and accounts for everyone by name.
+
+## Running it
+
+You need the Stet toolchain, and a terminal of 80 by 24 or more. `stet build` writes the program to `tmp/main`. Run that by itself to walk a new floor, or give it a trainer's plan. Add `--seed` and a number to get the same drill each time.
+
+## A first walk
 
     stet build
-    tmp/main                                    # walk a new floor
-    tmp/main --seed 7                           # walk the same drill each time
-    tmp/main plans/east-wing.plan               # walk a trainer's plan
-    tmp/main --seed 7 --print-plan > my.plan    # save a floor, to edit it
+    tmp/main plans/east-wing.plan --seed 1
+
+Press Enter to close the briefing. You're the `@`, and `h`, `j`, `k` and `l` take you left, down, up and right. Type `llkkk` to go into the kitchen, and `jjs` to come out and shut its door. Then type `llllllllkk` to go into Accounts, and `d` to send Priya Nair out. The screen now shows this:
+
+```
+Accounts                                        1 of 6 areas clear  0:19 of 2:30
+
+
+                ██Kitchen█████████Accounts████████Toilets█████
+                ██· · · · · · ▓▓██· · · ▓▓· · · ██░░▓▓░░▓▓░░██
+                ██· · ======· · ██· · · ▓▓· · Pr██░░▓▓░░▓▓░░██
+                ██· · · · · · · ██====· @ · · · ██░░░░░░░░░░██
+                ████████++██████████████/ ████████████/?██████
+                E!· · ? · · · · · · · · · · · · ? ? ? ? ? ? ██
+                ██· ? ? ? · · · · · · · · · · · · ? ? ? ? ? EX
+                ██████++████████████████████████████++████████
+                ██░░░░░░░░░░░░░░░░░░██░░░░░░░░░░░░░░░░░░░░░░██
+                ██░░░░==========░░░░██░░====░░====░░====░░░░██
+                ██░░░░░░░░░░░░░░░░▓▓██░░░░░░░░░░░░░░░░░░░░░░██
+                ██Meeting room████████Sales███████████████████
+
+
+
+E! West stairs to 0:40  EX East stairs
+In sight: Priya Nair (leaving)
+
+0:15 Someone has opened a door of Toilets.
+0:19 You send Priya Nair to East stairs.
+arrows walk  d direct  c call  s shut door  w route  space wait  ? help  q stop
+```
+
+Type `jjd` to go back to the corridor and direct the people there, and `jllllllllll` to leave by the east stairs, with half of the floor unchecked. The review opens, and `q` quits and prints it:
+
+```
+East wing (--seed 1): 8 things to work on
+
+Your way out
+  ✓ You left by East stairs at 0:33.
+
+Unseen corners
+  ! You never looked into Meeting room.
+  ! You never saw 13 cells of Sales.
+  ! You never saw 4 cells of Toilets.
+
+Reentry
+  ! Sales was never all clear. Someone could have reached 14 of the cells that you'd seen.
+  ! Toilets was never all clear. Someone could have reached 5 of the cells that you'd seen.
+
+Doors
+  ! 3 doors were left open: Accounts, Sales, Toilets.
+
+Roll call
+  ! Priya Nair was still in Corridor, leaving. You last saw them at 0:33.
+  ! Tom Okafor was still in Corridor, going back for a coat. You last saw them at 0:33.
+  ✓ Wen Li left by East stairs at 0:27.
+```
 
 ## Walking
+
+Your job is to see every part of the floor, send people out, shut the doors and leave in time.
 
 | Key | Does |
 |-|-|
@@ -30,11 +90,13 @@ Some people refuse to leave, and some can't use the stairs, which you only learn
 
 Your way out is the quickest walk that gets you through an exit before that's blocked, and each shut door on it costs a second. `w` goes by what you know: each door as you last saw it, and only the blocks that the radio has mentioned. The review has hindsight, so the two can differ.
 
+## The review
+
 In the review, Enter shows a finding on the map, with `*` on each of its cells, whoever is on them. There, Left and Right replay the walk with everyone where they really were, and `[` and `]` jump ten seconds. If the floor is larger than the screen, `h` `j` `k` `l` move the view, and choosing a finding puts it back. If you quit from the review, it's printed. Walking again discards it.
 
 ## Writing a plan
 
-[plans/east-wing.plan](plans/east-wing.plan) is a short example, and a generated plan has every kind of line. The map goes between the lines `map` and `end`. It's drawn with `#` for a wall, `.` carpet, `=` a desk, `%` a tall cabinet, `+` a shut door, `/` an open door, a space for the outside and `@` the warden. Any other character is a *mark*, which names one cell for these lines, as `@` can too:
+A trainer can write a plan from scratch, or save a generated one with `tmp/main --seed 7 --print-plan > my.plan` and edit it. [plans/east-wing.plan](plans/east-wing.plan) is a short example, and a generated plan has every kind of line. The map goes between the lines `map` and `end`. It's drawn with `#` for a wall, `.` carpet, `=` a desk, `%` a tall cabinet, `+` a shut door, `/` an open door, a space for the outside and `@` the warden. Any other character is a *mark*, which names one cell for these lines, as `@` can too:
 
 | Line | Means |
 |-|-|
@@ -52,37 +114,38 @@ In the review, Enter shows a finding on the map, with `*` on each of its cells, 
 
 Stand tall things against a wall. Someone could circle a free-standing one for ever, or a corridor that forms a ring, so one warden may never clear that room. Add `--print-plan` to check a plan without walking it.
 
+A large plan is fine. Memory grows by about three bytes for each cell and second, and a ten-minute walk past 100 rooms and 100 people took 34 MB, and 2 ms for a typical key.
+
 ## What's proved
 
-These hold for every second of every drill, on any plan that's accepted. They don't rule out a crash. They're about the answers that the program works out, and for all of them, these jobs are only tested:
+`stet prove` shows that these hold for every second of every drill, on any plan that's accepted. They're about the answers that the program works out, and they don't rule out a crash. They all depend on the four jobs that begin the next section. [NOTES.md](NOTES.md) has the exact rules.
+
+- **Clear cells.** A cell is unseen until it has been in view. After that it's doubtful exactly when you see someone on it, a reported person is on it, or someone unreported could have got there unnoticed. No occupant ever stands on a clear cell. A room counts as clear exactly when it has no unseen cell, and no doubt but its reported people.
+- **Moves.** An exit is open at the alarm. Nobody moves more than a cell a second, is in a wall, the furniture or a shut door, or leaves by a blocked exit. Someone who refuses never moves, and someone who needs help never uses an exit.
+- **Doors.** `s` shuts just the door that's described above, unless someone steps into it, and nothing else shuts one. It's refused only if no empty open door is beside you.
+- **Reports.** A call reports exactly those in view who are unreported, and refusing, at a refuge or stranded. Until they move, they're just where you saw them, and aren't counted as out.
+- **Your way out.** Going by what you know, `w` finds the nearest exit that you can get through in time, if there is one, and how far it is. Its route is unbroken, and asking leaves the drill as it was.
+- **When you should have left.** A step is flagged exactly when you had no way out, either from there or from anywhere you stood later. If you were late, the review finds your last chance to be out in time, if you had one.
+- **Staying too long.** The review never says that you stayed too long unless you could have left a clear floor over 20 seconds sooner. Given the time that it allows for doors and the record of whom you directed, it says so whenever one of its two rules applies.
+- **Rooms.** A room's findings mark exactly its unseen cells. If you looked in, they also mark the doubtful cells that count against it, unless those all hold people that you see at the end. The review finds the last second that such a room was clear, and who went in after a given second.
+- **The roll call** has one answer for each person, under their name, and calls them safe exactly when they have left by an exit.
+- **What you're shown.** While you walk, the map is given only the people who are in view or reported, the doors as you last saw them, each cell's status, and no marks but a route from `w`. The radio has no news of an exit until 45 seconds before it's blocked. In the replay, moving the view toward something off the screen brings it nearer, and skips no row or column.
+
+## What's only tested
+
+`stet test --scripts` runs the tests. Everything above depends on four jobs that aren't proved:
 
 - reading the plan as the trainer wrote it, and putting every cell in a room
 - working out which cells are in view
 - making each key do its own job, and nothing else
 - gathering the answers into the review, putting them into words and drawing them
 
-The rules:
+These are only tested too:
 
-- **The start.** An exit is open at the alarm, though you may be too far away to reach it in time.
-- **Clear cells.** A cell is unseen until it has been in view. After that it's doubtful exactly when you see someone on it, a reported person is on it, or someone unreported could have got there unnoticed. That allows them a cell each second, but not through a door that you found still shut. So no occupant ever stands on a clear cell. A room counts as clear exactly when each of its cells is clear, or doubtful only because a reported person is on it.
-- **Moves.** Everyone moves one cell a second at most. Nobody is ever in a wall, a desk, a cabinet or a shut door, or leaves by a blocked exit. Someone who refuses never moves, and someone who needs help never uses an exit. It's only tested that people go where they should, and that the drill ends when every exit is blocked.
-- **Shutting doors.** `s` shuts just the door that's described above, unless someone steps into it in that second, and no other action shuts any. While you walk, it's refused only if no empty open door is beside you. The words of a refusal are only tested.
-- **Reports.** A call reports exactly those in view who are unreported, and refusing, at a refuge or stranded. A report lapses when that person moves. Until then they're just where you saw them, and the roll call never counts them as out. It's only tested when a call is refused, and which reports the review calls faults.
-- **Your way out.** `w` goes by what you know: the doors as you last saw them, and the blocks that the radio has mentioned. On that knowledge, it finds the nearest exit that you can get through in time, the first listed on a tie, and how many seconds away it is. It finds none only if you know of none. Its route is unbroken, from where you stand to that exit, and asking leaves the drill as it was. It's only tested that the route is a quickest one.
-- **Flagged steps.** A step is flagged exactly when no walk gets you through an exit before that's blocked, either from there or from anywhere you stood later. A shut door on the way costs a second.
-- **Your last chance.** If you were late, the review finds your last chance to be out in time. When it gives a last chance to get out at all, it checks each time that you had a way out then. It's only tested that this one was the last.
-- **Staying too long.** The review finds whether you stayed over 20 seconds too long once the floor was clear, after allowing time to shut any open doors. It ignores the seconds before a report last lapsed, and those before your latest return. A return is the first time that you direct each person at each refuge after the radio has named its exit, whether or not they move. It's only tested that the drill records whom each `d` reached. The review never says that you stayed too long unless you could have been out over 20 seconds sooner. The time allowed for doors is only tested. So are the exit that's named and the cells that are marked, here and for a last chance.
-- **Rooms.** A room's findings mark exactly its unseen cells. If you looked in, they also mark the doubtful cells that count against it, unless those all hold people you see at the end. For a room in doubt, the review finds the last second that it counted as clear. It also finds who went in after a given second, and when each first did. It's only tested that those two seconds are the same.
-- **The roll call** has one answer for each of the plan's people, under their name, and calls them safe exactly when they have left by an exit.
-- **The map, while you walk,** places only the people who are in view or whose reports stand. It has each door as you last saw it (or as it was at the alarm), each cell's status as above, and no marks but a route from `w`. The radio has no news of an exit until 45 seconds before it's blocked. It's only tested that the route goes at your next key, and that the screen gives nothing else away, such as who will refuse.
-- **The replay's view.** If some of the floor is off the screen in one direction, moving the view that way goes toward it, and skips no row or column.
+- **The drill.** People go where they should, the drill records whom each `d` reached, a call with nobody to report is refused, and the drill ends when every exit is blocked.
+- **Routes.** A marked route is a quickest one, and the review names the right exit.
+- **The review.** It allows the right time for shutting doors, lists the doors left open, counts reentries from a room's last clear second, and blames the right people in the roll call. Your last chance to get out at all was really the last. That you had a way out then is checked on every call.
+- **The screen.** It gives nothing away, such as who will refuse, and a route's marks go at your next key.
+- **Generated floors.** A careful warden makes a clean sweep of 100 of them in the time that they allow.
 
-## What's only tested
-
-- Sight is compared with straight lines on every kind of tile, and never gets into a sealed space.
-- On whole drills, on generated, jumbled and tiny floors, the statuses, the flags, the moments to leave, the reentry findings, the choice of refuge, the reports and the roll call's lines are compared with plain versions. The review has to leave nothing out, and a warden who leaves when and how it says has to get out in time. Praise for rooms and doors has to be true as it's worded, and a warden who shuts each door behind her is never blamed for one.
-- Your way out is compared with a plain version, and with the review's wherever hindsight adds nothing. A warden who follows a route of up to 46 seconds has to be out by that exit within the time given. The marks on the screen have to lead from you to the exit that's named, and a drill with `w` before every key has to match one without.
-- Two drills that differ only in what you can't see or hear are given the same keys, and have to show the same screen, colors and all, before and after `w`. That includes who will refuse or needs help, until you direct them. The map's glyphs are checked cell by cell, and so are a finding's marks, including those on occupied cells. Each message has to reach the screen whole. After any keys in the replay, a small screen has to show the right part of the floor.
-- A careful warden makes a clean sweep of each of 100 generated floors, within the 7:00 that they allow. Every line of a plan that's accepted has to have an effect, and comments that are added at random have to have none. What each line means, directing people and the rest of the review's screens have examples.
-
-Memory grows by about three bytes for each cell and second. A ten-minute walk past 100 rooms and 100 people took 34 MB, and 2 ms for a typical key.
+Many of the tests play random drills on generated, jumbled and tiny floors, and compare the answers with slow, plain versions of the rules. Others give the same keys to two drills that differ only in what you can't know, and expect the same screen.

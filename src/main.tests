@@ -2,6 +2,7 @@
 import sockets { FakeSignals }
 import system { FakeDisk, FakeEnv, FakeLog, FakeStdin, FakeStdout }
 import unix { FakeTerminal }
+import ./fake_screen { Screen }
 import ./helpers { anns_office, long_kitchen, nias_hall, open_kitchen, robs_kitchen, suite_with }
 
 fn disk_with_plan() -> FakeDisk {
@@ -142,4 +143,24 @@ test "a plan is printed just as it's written, with its comments" {
   Fs.files["suite.plan"] = copy plan.bytes
   Env.arguments = ["suite.plan", "--seed", "1", "--print-plan"]
   expect main() == 0 and Stdout.out == plan.bytes
+}
+
+const readme: [u8] = embed "../README.md"
+const east_wing: [u8] = embed "../plans/east-wing.plan"
+
+test "the first walk in README.md runs as it's shown" {
+  run_as_written()
+  text = readme.utf8_lossy()
+  [_, shown_screen, _, shown_review, _] =
+    text.split_text("```").list() else panic("it has two blocks")
+  keys: List<Text> = ["llkkk", "jjs", "llllllllkk", "d", "jjd", "jllllllllll"]
+  expect keys.all(each => text.contains("`{each}`"))
+
+  var screen = Screen.new(App.new(plan_file.parse(east_wing.utf8_lossy()), 1))
+  expect screen.press("\r" + keys[..4].join("")).text().trim() == shown_screen.trim()
+
+  Fs.files["east-wing.plan"] = copy east_wing
+  Env.arguments = ["east-wing.plan", "--seed", "1"]
+  Stdin.after(1s, "\r{keys.join("")}q")
+  expect main() == 0 and Stdout.out.ends_with(shown_review.trim_start())
 }
